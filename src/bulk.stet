@@ -1,0 +1,36 @@
+// What a bulk edit says: which records it's for, and what it does to one of their fields.
+
+// A bulk edit is for the records that pass every test in `condition`.
+pub data BulkEdit { condition: List<Test>, field: Text, change: Change }
+
+pub data Test { field: Text, comparison: Comparison, text: Text }
+
+pub table Comparison | symbol: Str {
+  equals             | "="
+  contains           | "~"
+}
+
+pub type Change = set(Text) | replace(outdated: Text, current: Text)
+
+pub fn Test.accepts(self, text: Str) -> Bool {
+  match @comparison {
+    :equals => text == @text
+    :contains => text.contains(@text)
+  }
+}
+
+// Returns the field's new text, or none if there's nothing in it to replace.
+pub fn Change.applied_to(self, text: Str) -> Text? {
+  match self {
+    :set(new_text) => new_text
+    :replace(outdated, _) if not text.contains(outdated) => none
+    :replace(outdated, current) => replace_outdated(text, outdated, current)
+  }
+}
+
+// If the current name contains the outdated one, text that already has it is left alone. Otherwise
+// two catalogers who each replaced "York" with "New York" would get "New New York" between them.
+fn replace_outdated(text: Str, outdated: Str, current: Str) -> Text {
+  if not current.contains(outdated) { return text.replace(outdated, current) }
+  text.split_text(current).map(part => part.replace(outdated, current)).join(current)
+}
