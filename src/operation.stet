@@ -1,0 +1,38 @@
+// The operations that nodes exchange, and how they're related in time.
+import ./bulk { BulkEdit }
+
+// A node's position in the list of nodes, which all of them know.
+pub type NodeId = Size
+
+// For each node, how many of its operations have been seen. Those are always its earliest ones.
+pub type Version = List<Size>
+
+// Who made an operation, and what they had seen.
+pub data Stamp {
+  author: NodeId,
+  index: Size,  // How many operations the author had made before this one.
+  time: Size,  // A Lamport clock, which is later than that of everything in `seen`.
+  seen: Version,
+}
+
+// A label only has to be unique among one node's records, so offline nodes can't clash.
+pub data RecordName { author: NodeId, label: Text }
+
+pub data FieldText { field: Text, text: Text }
+pub data Entry { label: Text, fields: List<FieldText> }
+pub data Correction { record: RecordName, field: Text, text: Text }
+
+pub type Action = enter(Entry) | correct(Correction) | bulk(BulkEdit)
+
+pub data Operation { stamp: Stamp, action: Action }
+
+pub fn Stamp.has_seen(self, other: Stamp) -> Bool {
+  @seen.get(other.author) is some(count) and other.index < count
+}
+
+pub fn Stamp.is_concurrent_with(self, other: Stamp) -> Bool {
+  not @has_seen(other) and not other.has_seen(self)
+}
+
+// Sorting by this gives the agreed order. No two operations tie, as each node's times only rise.
+pub fn Stamp.turn(self) -> (Size, NodeId) { (@time, @author) }
