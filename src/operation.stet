@@ -26,6 +26,9 @@ pub type Action = enter(Entry) | correct(Correction) | bulk(BulkEdit)
 
 pub data Operation { stamp: Stamp, action: Action }
 
+// An operation whose kind is known.
+pub data Stamped<T> { stamp: Stamp, body: T }
+
 pub fn Stamp.has_seen(self, other: Stamp) -> Bool {
   @seen.get(other.author) is some(count) and other.index < count
 }

@@ -1,0 +1,61 @@
+// One field of one record, with everything that has been written to it.
+import ./operation { Stamp }
+
+pub data Write { stamp: Stamp, text: Text }
+
+// Both lists are in the agreed order. A field that the entry left out starts blank.
+pub type Field {
+  pub readonly entered: Text,
+  pub readonly corrections: List<Write> = [],
+  pub readonly bulk_writes: List<Write> = [],
+}
+  // No bulk edit writes to a field that was corrected by hand at the same time.
+  claim every write in @bulk_writes {
+    every correction in @corrections { not correction.stamp.is_concurrent_with(write.stamp) }
+  }
+
+pub fn Field.new(entered: Str) -> Field { Field { entered } }
+
+pub fn Field.add_correction(edit self, take correction: Write) {
+  proved require @bulk_writes.is_empty()
+
+  @corrections.push(correction)
+}
+
+pub fn Field.add_bulk_write(edit self, take write: Write) {
+  proved require @concurrent_correction(write.stamp) is none
+
+  @bulk_writes.push(write)
+}
+
+pub fn Field.concurrent_correction(self, bulk: Stamp) -> read Write? {
+  @corrections.last_where(correction => correction.stamp.is_concurrent_with(bulk))
+}
+
+// Returns the write that gave the field its text, or none if it's still as it was entered.
+pub fn Field.source(self) -> read Write? { @standing_write(@corrections.size) }
+
+pub fn Field.text(self) -> Str { @text_after(@corrections.size) }
+
+// Returns the text that a bulk edit is judged on. That counts corrections made at the same time,
+// wherever they fall in the agreed order, but not those made by someone who had seen the bulk edit.
+pub fn Field.text_for(self, bulk: Stamp) -> Str {
+  last = @corrections.find_last_where(correction => not correction.stamp.has_seen(bulk))
+  @text_after(if last is some(index) { index + 1 } else { 0 })
+}
+
+fn Field.text_after(self, correction_count: Size) -> Str {
+  require correction_count <= @corrections.size
+
+  if @standing_write(correction_count) is some(write) { write.text } else { @entered }
+}
+
+// Counts only the first `correction_count` corrections.
+fn Field.standing_write(self, correction_count: Size) -> read Write? {
+  require correction_count <= @corrections.size
+
+  if correction_count == 0 { return @bulk_writes.last() }
+  correction = @corrections[correction_count - 1]
+  if @bulk_writes.last() is some(write) and write.stamp.has_seen(correction.stamp) { return write }
+  correction
+}
