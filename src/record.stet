@@ -31,23 +31,78 @@ pub fn Record.new(
 ) -> Record {
   claim result.entered_at == entry.stamp and result.outcomes.size == bulk_edits.size
 
+  // A field's last correction stands, unless someone saw it and then bulk edited that field.
+  claim every index, correction in corrections {
+    if is_last_to_its_field(corrections, index) and not is_revised(correction, bulk_edits) {
+      result.text(correction.body.field) == correction.body.text
+    }
+  }
+
+  // Someone who had seen every bulk edit gets the record that they entered and corrected.
+  claim if every bulk in bulk_edits { entry.stamp.has_seen(bulk.stamp) } {
+    identical(result.fields, corrected_fields(entry.body, corrections))
+  }
+
   var record = Record {
     name: RecordName { author: entry.stamp.author, label: entry.body.label },
     entered_at: entry.stamp,
     fields: corrected_fields(entry.body, corrections),
   }
 
-  for bulk in bulk_edits { record.apply(bulk) }
+  for bulk in bulk_edits {
+    invariant ends_with_last_corrections(record.fields, corrections)
+    invariant is_written_only_by(record.fields, bulk_edits)
+
+    record.apply(bulk)
+  }
 
   record
 }
 
+spec fn is_last_to_its_field(corrections: [Stamped<Correction>], index: Int) -> Bool {
+  0 <= index < corrections.size and every later in index + 1..corrections.size {
+    corrections[later].body.field != corrections[index].body.field
+  }
+}
+
+spec fn is_revised(correction: Stamped<Correction>, bulk_edits: [Stamped<BulkEdit>]) -> Bool {
+  any bulk in bulk_edits {
+    bulk.body.field == correction.body.field and bulk.stamp.has_seen(correction.stamp)
+  }
+}
+
+spec fn ends_with_last_corrections(
+  fields: Map<Text, Field>,
+  corrections: [Stamped<Correction>],
+) -> Bool {
+  every index, correction in corrections {
+    if is_last_to_its_field(corrections, index) {
+      fields.get(correction.body.field) is some(field)
+        and field.corrections.last() is some(last)
+        and last.stamp == correction.stamp
+        and last.text == correction.body.text
+    }
+  }
+}
+
+spec fn is_written_only_by(fields: Map<Text, Field>, bulk_edits: [Stamped<BulkEdit>]) -> Bool {
+  every name, field in fields {
+    every write in field.bulk_writes {
+      any bulk in bulk_edits { bulk.body.field == name and bulk.stamp == write.stamp }
+    }
+  }
+}
+
 fn corrected_fields(entry: Entry, corrections: [Stamped<Correction>]) -> Map<Text, Field> {
   claim every _, field in result { field.bulk_writes.is_empty() }
+  claim ends_with_last_corrections(result, corrections)
 
   var fields = Map<Text, Field>()
   for entered in entry.fields { fields[entered.field] = Field(entered.text) }
-  for correction in corrections {
+  for done, correction in corrections {
+    invariant every _, field in fields { field.bulk_writes.is_empty() }
+    invariant ends_with_last_corrections(fields, corrections[..done])
+
     edit field = fields.get_or_insert(correction.body.field, Field(""))
     field.add_correction(Write { stamp: correction.stamp, text: correction.body.text })
   }
@@ -80,7 +135,32 @@ fn Record.outcome_of(self, bulk: Stamped<BulkEdit>) -> Outcome {
   :applied(changed)
 }
 
+// The spec's rule for whom a bulk edit reaches. It doesn't ask whether its author saw the record.
+spec fn Record.is_reached_by(self, bulk: Stamped<BulkEdit>) -> Bool {
+  not @entered_at.has_seen(bulk.stamp)
+    and (every test in bulk.body.condition { test.accepts(@text_for(test.field, bulk.stamp)) })
+    and (if @fields.get(bulk.body.field) is some(field) {
+      every correction in field.corrections {
+        correction.stamp.has_seen(bulk.stamp) or bulk.stamp.has_seen(correction.stamp)
+      }
+    })
+}
+
 fn Record.apply(edit self, bulk: Stamped<BulkEdit>) {
+  // A bulk edit writes its change to a record that it reaches, and writes nothing else.
+  claim if (old self).is_reached_by(bulk)
+      and bulk.body.change.applied_to((old self).text_for(bulk.body.field, bulk.stamp))
+        is some(text) {
+    @fields.get(bulk.body.field) is some(field)
+      and field.bulk_writes.last() == Write { stamp: bulk.stamp, text }
+  } else {
+    identical(@fields, old @fields)
+  }
+
+  claim every other: Text {
+    other == bulk.body.field or @fields.get(other) == (old @fields).get(other)
+  }
+
   outcome = @outcome_of(bulk)
   if outcome is :applied(text) {
     edit field = @fields.get_or_insert(bulk.body.field, Field(""))
