@@ -11,7 +11,7 @@ pub type Version = List<Size>
 pub data Stamp {
   author: NodeId,
   index: Size,  // How many operations the author had made before this one.
-  time: Size,  // A Lamport clock, which is later than that of everything in `seen`.
+  time: Size,   // A Lamport clock, which is later than that of everything in `seen`.
   seen: Version,
 }
 
