@@ -1,0 +1,99 @@
+// The rules that each node follows. It saves an operation before it shows or sends it, and keeps
+// asking its peers for whatever it lacks, so no single message matters.
+import ./log { OperationLog }
+import ./operation { Action, NodeId, Operation, RecordName, Version }
+
+const max_operations_per_message = 32
+
+// The operation may or may not have been saved, so the node must be dropped and then recovered.
+pub data PowerCut {}
+
+// A node's durable storage.
+pub port Journal {
+  append(operation: Operation) keeps fails PowerCut
+}
+
+pub type Message = have(Version) | operations(List<Operation>)
+pub data Packet { from: NodeId, to: NodeId, message: Message }
+
+pub type Refusal = label_taken(RecordName) | unknown_record(RecordName)
+
+pub type Node {
+  pub readonly id: NodeId,
+  pub readonly log: OperationLog,
+  records: Set<RecordName> = Set(),
+}
+
+// Starts a node from all that its journal holds, which is nothing the first time.
+pub fn Node.recover(id: NodeId, node_count: Size, journal: [Operation]) -> Node {
+  require id < node_count
+
+  var node = Node { id, log: OperationLog(node_count) }
+  for operation in journal { node.remember(operation) }
+  node
+}
+
+// Carries out the action of this node's cataloger, which needs no network.
+pub fn Node.perform(edit self, take action: Action) {
+  claim before Node.remember(_, operation) { last Journal.append(operation) returned _ }
+
+  if @refusal(action) is some(reason) { fail reason }
+  @save(Operation { stamp: @log.next_stamp(@id), action })
+}
+
+fn Node.refusal(self, action: Action) -> Refusal? {
+  match action {
+    :enter(entry) => {
+      name = RecordName { author: @id, label: entry.label }
+      if @records.has(name) { :label_taken(name) } else { none }
+    }
+    :correct(correction) if not @records.has(correction.record) =>
+      :unknown_record(correction.record)
+    :correct(_) | :bulk(_) => none
+  }
+}
+
+// Returns this tick's request, which goes to each peer in turn, or none if there are no peers.
+pub fn Node.request(self, tick: Size) -> Packet? {
+  node_count = @log.by_author.size
+  if node_count < 2 { return none }
+  peer = (@id + 1 + tick % (node_count - 1)) % node_count
+  Packet { from: @id, to: peer, message: :have(@log.version()) }
+}
+
+// Returns the reply, if there is one.
+pub fn Node.receive(edit self, packet: Packet) -> Packet? {
+  claim before Node.remember(_, operation) { last Journal.append(operation) returned _ }
+
+  match packet.message {
+    :have(version) => {
+      missing = @log.missing_from(version, max_operations_per_message)
+      if missing.is_empty() { return none }
+      Packet { from: @id, to: packet.from, message: :operations(missing) }
+    }
+    :operations(operations) => {
+      // One that's too early can be dropped, because a later request will bring it again.
+      for operation in operations {
+        if @log.is_next(operation.stamp) { @save(operation) }
+      }
+
+      none
+    }
+  }
+}
+
+// Saving first matters even for a peer's operation. If a crash could make a node forget a bulk edit
+// that its cataloger had seen, that edit would reach the records they entered next.
+fn Node.save(edit self, take operation: Operation) {
+  Journal.append(operation)
+  @remember(operation)
+}
+
+fn Node.remember(edit self, take operation: Operation) {
+  if operation.action is :enter(entry) {
+    @records.add(RecordName { author: operation.stamp.author, label: entry.label })
+  }
+
+  // allow(slow-guard): it has one step for each node, and stops a journal that's out of order.
+  @log.add(operation)
+}
