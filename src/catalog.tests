@@ -1,19 +1,7 @@
 import random
-import ./model { Event, Row }
+import ./model { Event }
 import ./operation { Action, NodeId, Operation }
-import ./samples
-
-fn rows_of(log: OperationLog) -> Map<RecordName, Row> {
-  catalog = Catalog(log)
-  var rows = Map<RecordName, Row>()
-  for name in catalog.names() {
-    record = catalog.record(name) else panic("a listed record exists")
-    rows[name] = Map<Text, Text>()
-    for field, _ in record.fields { rows[name][field] = record.text(field) }
-  }
-
-  rows
-}
+import ./samples { rows_of }
 
 // Three nodes that act, and pass on what they hold, at random. `held` is the model's side of
 // `logs`.

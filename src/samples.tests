@@ -1,9 +1,13 @@
-// Random actions for the tests. They use so few fields and words that they often overlap.
+// Helpers for comparing random runs with the model.
 import random
 import ./bulk { BulkEdit, Change, Comparison, Test }
+import ./catalog { Catalog }
+import ./log { OperationLog }
+import ./model { Row }
 import ./operation { Action, Correction, Entry, FieldText, RecordName }
 
-pub const field_names: List<Text> = ["place", "note"]
+// With so few fields and words, random actions often overlap.
+const field_names: List<Text> = ["place", "note"]
 const words: List<Text> = ["a", "b", "c"]
 
 fn pick(edit rng: random.Rng, choices: [Text]) -> Text { choices[rng.below(choices.size)] }
@@ -31,4 +35,17 @@ fn random_bulk_edit(edit rng: random.Rng, field: Str, text: Str) -> BulkEdit {
 
   change: Change = if rng.chance(0.5) { :set(text) } else { :replace(pick(edit rng, words), text) }
   BulkEdit { condition, field, change }
+}
+
+// Returns the log's catalog in the model's form.
+pub fn rows_of(log: OperationLog) -> Map<RecordName, Row> {
+  catalog = Catalog(log)
+  var rows = Map<RecordName, Row>()
+  for name in catalog.names() {
+    record = catalog.record(name) else panic("a listed record exists")
+    rows[name] = Map<Text, Text>()
+    for field, _ in record.fields { rows[name][field] = record.text(field) }
+  }
+
+  rows
 }
