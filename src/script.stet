@@ -1,0 +1,214 @@
+// Reads the script that drives a simulation. README.md describes its lines.
+import shlex
+import ./bulk { BulkEdit, Change, Comparison, Test }
+import ./network { NetworkFaults, Percent }
+import ./operation { Action, Correction, Entry, FieldText, NodeId, RecordName }
+
+pub data Script { nodes: List<Text>, steps: List<Step> }
+pub data Step { line_number: Size, command: Command }
+
+pub type Command =
+  | perform(NodeId, Action)
+  | enter_many(NodeId, Entry, count: u32)
+  | faults(NetworkFaults, crash_rate: Percent)
+  | offline(List<NodeId>)
+  | partition(List<NodeId>)
+  | online(List<NodeId>)
+  | crash(NodeId)
+  | crash_after(NodeId, writes: u32)
+  | restart(NodeId)
+  | wait(ticks: u32)
+  | settle
+  | show(NodeId?)
+
+pub data ScriptError { line_number: Size, message: Text }
+
+// What's wrong with a line, before its number is attached.
+data Mistake { message: Text }
+
+pub fn parse(text: Str) -> Script {
+  var script = Script { nodes: [], steps: [] }
+  for index, line in text.lines() {
+    script.add_line(index + 1, line) catch mistake {
+      fail ScriptError { line_number: index + 1, message: mistake.message }
+    }
+  }
+
+  script
+}
+
+fn Script.add_line(edit self, line_number: Size, line: Str) {
+  words = shlex.split(line, skip_comments: true)
+    else fail Mistake { message: "a quote or a backslash is left open" }
+  if words.is_empty() { return }
+  if @nodes.is_empty() {
+    @nodes = parse_node_names(words)
+  } else {
+    @steps.push(Step { line_number, command: @parse_command(words) })
+  }
+}
+
+fn expected(form: Str) -> Mistake { Mistake { message: "expected {form}" } }
+
+fn parse_node_names(words: [Text]) -> List<Text> {
+  ["nodes", _, ..] = words else fail expected("the script to begin with: nodes NAME...")
+  var names = List<Text>()
+  for word in words[1..] {
+    if names.has(word) { fail Mistake { message: "two nodes are called {word}" } }
+    names.push(parse_name(word))
+  }
+
+  names
+}
+
+fn Script.parse_command(self, words: [Text]) -> Command {
+  if words[0].strip_suffix(":") is some(node) { return @parse_action(@node(node), words[1..]) }
+  match words {
+    ["faults", ..] => parse_faults(words[1..])
+    ["offline", _, ..] => :offline(words[1..].map(word => @node(word)))
+    ["partition", _, ..] => :partition(words[1..].map(word => @node(word)))
+    ["online", _, ..] => :online(words[1..].map(word => @node(word)))
+    ["crash", node] => :crash(@node(node))
+    ["crash", node, "after", writes] => :crash_after(@node(node), parse_count(writes))
+    ["restart", node] => :restart(@node(node))
+    ["wait", ticks] => :wait(parse_count(ticks))
+    ["settle"] => :settle
+    ["show"] => :show(none)
+    ["show", node] => :show(@node(node))
+    else => fail expected(form_of_command(words[0]))
+  }
+}
+
+fn form_of_command(word: Str) -> Text {
+  match word {
+    "offline" | "partition" | "online" => "{word} NODE..."
+    "crash" => "crash NODE [after WRITES]"
+    "restart" => "restart NODE"
+    "wait" => "wait TICKS"
+    "settle" => "settle alone"
+    "show" => "show [NODE]"
+    else => "NODE: or one of faults, offline, partition, online, crash, restart, wait, settle, show"
+  }
+}
+
+fn Script.parse_action(self, node: NodeId, words: [Text]) -> Command {
+  match words {
+    ["enter", label, ..] => {
+      (stem, count) = label.cut('*')
+      entry = Entry { label: parse_name(stem), fields: parse_fields(words[2..]) }
+      digits = count else return :perform(node, :enter(entry))
+      :enter_many(node, entry, parse_count(digits))
+    }
+    ["correct", record, assignment] => {
+      FieldText { field, text } = parse_assignment(assignment)
+      :perform(node, :correct(Correction { record: @record_name(record), field, text }))
+    }
+    ["bulk", ..] => :perform(node, :bulk(parse_bulk_edit(words[1..])))
+    else => fail expected("enter LABEL FIELD=TEXT..., correct NODE/LABEL FIELD=TEXT, or bulk")
+  }
+}
+
+fn parse_bulk_edit(words: [Text]) -> BulkEdit {
+  match words {
+    ["set", assignment, ..] => {
+      FieldText { field, text } = parse_assignment(assignment)
+      BulkEdit { condition: parse_condition(words[2..]), field, change: :set(text) }
+    }
+    ["replace", outdated, "with", current, "in", field, ..] => {
+      if outdated.is_empty() { fail expected("some text to replace") }
+      change = Change.replace(outdated, current)
+      BulkEdit { condition: parse_condition(words[6..]), field: parse_name(field), change }
+    }
+    else => fail expected("bulk set FIELD=TEXT, or bulk replace TEXT with TEXT in FIELD")
+  }
+}
+
+fn parse_condition(words: [Text]) -> List<Test> {
+  var tests = List<Test>()
+  for pair in words.chunks(2) {
+    keyword = if tests.is_empty() { "where" } else { "and" }
+    if pair.size < 2 or pair[0] != keyword { fail expected("the line to end, or: {keyword} TEST") }
+    tests.push(parse_test(pair[1]))
+  }
+
+  tests
+}
+
+// The first symbol ends the field's name, so the text may contain either.
+fn parse_test(word: Str) -> Test {
+  for comparison in Comparison.all {
+    if word.cut_text(comparison.symbol) is (field, some(text)) and is_name(field) {
+      return Test { field, comparison, text }
+    }
+  }
+
+  fail expected("FIELD=TEXT or FIELD~TEXT, but found '{word}'")
+}
+
+fn parse_fields(words: [Text]) -> List<FieldText> {
+  var names = Set<Text>()
+  fields = words.map(word => parse_assignment(word))
+  for each in fields {
+    if not names.add(each.field) { fail Mistake { message: "{each.field} is given twice" } }
+  }
+
+  fields
+}
+
+fn parse_assignment(word: Str) -> FieldText {
+  (field, some(text)) = word.cut('=') else fail expected("NAME=VALUE, but found '{word}'")
+  FieldText { field: parse_name(field), text }
+}
+
+// A fault that isn't named is turned off.
+fn parse_faults(words: [Text]) -> Command {
+  var faults = NetworkFaults {}, crash_rate: Percent = 0
+  for setting in parse_fields(words) {
+    match setting.field {
+      "loss" => faults.loss = parse_percent(setting.text)
+      "duplicate" => faults.duplicate = parse_percent(setting.text)
+      "delay" => faults.delay = parse_count(setting.text)
+      "crash" => crash_rate = parse_percent(setting.text)
+      else => fail expected("loss, duplicate, delay or crash, but found '{setting.field}'")
+    }
+  }
+
+  :faults(faults, crash_rate)
+}
+
+fn parse_percent(word: Str) -> Percent {
+  if word.parse_digits(10) is some(number) and Percent.of(number) is some(percent) {
+    return percent
+  }
+
+  fail expected("a percentage from 0 to 99, but found '{word}'")
+}
+
+fn parse_count(word: Str) -> u32 {
+  if word.parse_digits(10) is some(number) and u32.of(number) is some(count) { return count }
+  fail expected("a number from 0 to {u32.max_value()}, but found '{word}'")
+}
+
+fn Script.node(self, name: Str) -> NodeId {
+  @nodes.find_where(each => each == name)
+    else fail Mistake { message: "no node is called '{name}'" }
+}
+
+fn Script.record_name(self, word: Str) -> RecordName {
+  (author, some(label)) = word.cut('/') else fail expected("NODE/LABEL, but found '{word}'")
+  RecordName { author: @node(author), label: parse_name(label) }
+}
+
+fn parse_name(word: Str) -> Text {
+  if not is_name(word) {
+    fail expected("a name with no spaces or =~/:*, but found '{word}'")
+  }
+
+  word
+}
+
+fn is_name(word: Str) -> Bool {
+  not word.is_empty() and word.char_list().all(c => {
+    not (c.is_space() or c.is_unsafe_to_print() or c is '=' | '~' | '/' | ':' | '*')
+  })
+}

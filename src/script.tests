@@ -1,0 +1,66 @@
+fn command(line: Str) -> Command { parse("nodes ann bo\n{line}").steps[0].command }
+
+fn mistake(text: Str) -> Text {
+  _ = parse(text) catch e { return "{e.line_number}: {e.message}" }
+  "none"
+}
+
+test "comments and blank lines are skipped, but counted" {
+  expect parse("# A museum\nnodes ann bo\r\n\nsettle  # Wait.\n")
+    == Script { nodes: ["ann", "bo"], steps: [Step { line_number: 4, command: :settle }] }
+}
+
+test "entries and corrections" {
+  entry = Entry { label: "vase", fields: [FieldText { field: "title", text: "A = B #2" }] }
+  expect command(`bo: enter vase title="A = B #2"`) == :perform(1, :enter(entry))
+  expect command(`bo: enter vase*50 title='A = B #2'`) == :enter_many(1, entry, 50)
+
+  record = RecordName { author: 1, label: "vase" }
+  expect command("ann: correct bo/vase place=")
+    == :perform(0, :correct(Correction { record, field: "place", text: "" }))
+}
+
+test "bulk edits" {
+  expect command("ann: bulk set place=Goa")
+    == :perform(0, :bulk(BulkEdit { condition: [], field: "place", change: :set("Goa") }))
+
+  condition: List<Test> = [
+    Test { field: "a", comparison: :equals, text: "x~y" },
+    Test { field: "b", comparison: :contains, text: "x=y" },
+  ]
+  expect command("ann: bulk replace with with where in note where a=x~y and b~x=y")
+    == :perform(0, :bulk(BulkEdit { condition, field: "note", change: :replace("with", "where") }))
+}
+
+test command {
+  "faults loss=30 delay=4 crash=5" => :faults(NetworkFaults { loss: 30, duplicate: 0, delay: 4 }, 5)
+  "faults duplicate=99"            => :faults(NetworkFaults { loss: 0, duplicate: 99, delay: 0 }, 0)
+  "offline bo ann"                 => :offline([1, 0])
+  "partition bo ann"               => :partition([1, 0])
+  "online bo"                      => :online([1])
+  "crash bo"                       => :crash(1)
+  "crash bo after 3"               => :crash_after(1, 3)
+  "restart bo"                     => :restart(1)
+  "wait 7"                         => :wait(7)
+  "show"                           => :show(none)
+  "show bo"                        => :show(1)
+}
+
+test mistake {
+  "settle"                                    => "1: expected the script to begin with: nodes NAME..."
+  "nodes a a"                                 => "1: two nodes are called a"
+  "nodes a/b"                                 => "1: expected a name with no spaces or =~/:*, but found 'a/b'"
+  "nodes a\nb: enter x"                       => "2: no node is called 'b'"
+  "nodes a\na: enter x t='y"                  => "2: a quote or a backslash is left open"
+  "nodes a\na: enter x t=Blue vase"           => "2: expected NAME=VALUE, but found 'vase'"
+  "nodes a\na: enter x t=y t=z"               => "2: t is given twice"
+  "nodes a\na: correct x t=y"                 => "2: expected NODE/LABEL, but found 'x'"
+  "nodes a\na: bulk replace '' with y in t"   => "2: expected some text to replace"
+  "nodes a\na: bulk set t=y where"            => "2: expected the line to end, or: where TEST"
+  "nodes a\na: bulk set t=y where t=x or t=z" => "2: expected the line to end, or: and TEST"
+  "nodes a\na: bulk set t=y where t"          => "2: expected FIELD=TEXT or FIELD~TEXT, but found 't'"
+  "nodes a\nfaults loss=100"                  => "2: expected a percentage from 0 to 99, but found '100'"
+  "nodes a\nfaults fire=1"                    => "2: expected loss, duplicate, delay or crash, but found 'fire'"
+  "nodes a\nwait -1"                          => "2: expected a number from 0 to 4294967295, but found '-1'"
+  "nodes a\ncrash a now"                      => "2: expected crash NODE [after WRITES]"
+}
