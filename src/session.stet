@@ -1,0 +1,100 @@
+// Carries out a script's commands on a simulated cluster.
+import ./catalog { Catalog }
+import ./cluster { Cluster, NodeDown }
+import ./node { PowerCut, Refusal }
+import ./operation { Action, Entry, NodeId, Version }
+import ./report
+import ./script { Command, ScriptError, Step }
+
+pub type Session { nodes: List<Text>, cluster: Cluster }
+
+pub fn Session.new(nodes: [Text], seed: u64) -> Session {
+  Session { nodes: copy nodes, cluster: Cluster(nodes.size, seed) }
+}
+
+// Returns what the step prints.
+pub fn Session.run(edit self, step: Step) -> Text {
+  @carry_out(step.command) catch e {
+    message = match e {
+      NodeDown(down) => "{@nodes[down.id]} is down"
+      Refusal(:label_taken(name)) => "{report.record_title(@nodes, name)} already exists"
+      Refusal(:unknown_record(name)) =>
+        "this node has no record {report.record_title(@nodes, name)}"
+    }
+
+    fail ScriptError { line_number: step.line_number, message }
+  }
+}
+
+fn Session.carry_out(edit self, command: Command) -> Text {
+  match command {
+    :perform(id, action) => return @perform(id, action) else ""
+    :enter_many(id, entry, count) => return @enter_many(id, entry, count) else ""
+    :faults(faults, crash_rate) => @cluster.set_faults(faults, crash_rate)
+    :offline(ids) => for id in ids { @cluster.network.split_off([id]) }
+    :partition(ids) => @cluster.network.split_off(ids)
+    :online(ids) => for id in ids { @cluster.network.rejoin(id) }
+    :crash(id) => @cluster.crash(id)
+    :crash_after(id, writes) => @cluster.crash_after(id, writes)
+    :restart(id) => @cluster.restart(id)
+    :wait(ticks) => for _ in 0..ticks { @cluster.tick() }
+    :settle => return @settle()
+    :show(some(id)) => return @show([id])
+    :show(none) => return @show(List.filled_by(@nodes.size, id => id))
+  }
+
+  ""
+}
+
+// Returns a notice if the power failed.
+fn Session.perform(edit self, id: NodeId, action: Action) -> Text? {
+  @cluster.perform(id, action) catch PowerCut(_) {
+    work = match action {
+      :enter(entry) => "the entry of {entry.label}"
+      :correct(correction) => "a correction to {report.record_title(@nodes, correction.record)}"
+      :bulk(bulk) => "a bulk edit of {bulk.field}"
+    }
+
+    return "{@nodes[id]} lost power during {work}, which may or may not be saved\n\n"
+  }
+
+  none
+}
+
+// Stops, and returns a notice, if the power fails.
+fn Session.enter_many(edit self, id: NodeId, entry: Entry, count: u32) -> Text? {
+  for number in 1..=count {
+    numbered = Entry { ..entry, label: "{entry.label}-{number}" }
+    if @perform(id, :enter(numbered)) is some(notice) { return notice }
+  }
+
+  none
+}
+
+fn Session.settle(edit self) -> Text {
+  @cluster.settle()
+  network = @cluster.network
+  sent = network.sent.with_noun("message", "messages")
+  crashes = @cluster.crash_count.with_noun("crash", "crashes")
+  "settled at tick {network.now} (so far {sent}, {network.lost} lost, {crashes})\n\n"
+}
+
+// Each node works out its own catalog. Those with the same operations and text share one table.
+fn Session.show(self, ids: [NodeId]) -> Text {
+  var holders = Map<(Version, Text), List<Text>>(), output = ""
+  for id in ids {
+    if @cluster.node(id) is some(node) {
+      text = report.catalog_table(@nodes, Catalog(node.log))
+      holders.get_or_insert((node.log.version(), text), []).push(@nodes[id])
+    } else {
+      output.add("{@nodes[id]} is down\n\n")
+    }
+  }
+
+  for (version, text), names in holders {
+    operations = version.sum(count => Int(count)).with_noun("operation", "operations")
+    output.add("catalog at {names.join(", ")} ({operations})\n{text}\n")
+  }
+
+  output
+}
