@@ -2,6 +2,7 @@ import random
 import ./model { Event }
 import ./operation { Action, NodeId, Operation }
 import ./samples { rows_of }
+import ./trace as tracing
 
 // Three nodes that act, and pass on what they hold, at random. `held` is the model's side of
 // `logs`.
@@ -60,5 +61,24 @@ test "whatever came before, a cataloger's action does just what it says to what 
     }
 
     expect rows_of(world.logs[node]) == rows
+  }
+}
+
+test "a trace stars just the operation that the model takes the text from" (seed: u64) {
+  var world = World { rng: random.new(seed) }
+  for _ in 0..40 { _ = world.step() }
+  nodes: List<Text> = ["a", "b", "c"]
+  catalog = Catalog(world.logs[0])
+  held = world.held[0]
+  for event in held {
+    :enter(entry) = event.action else continue
+    name = RecordName { author: event.author, label: entry.label }
+    record = catalog.record(name) else panic("an entered record exists")
+    for field, _ in record.fields {
+      source = model.source_of(event, entry, field, held)
+      number = held.count(other => other.author == source.author and other.id <= source.id)
+      printed = tracing.of_field(nodes, record, field, catalog.bulk_edits)
+      expect printed.count("*") == 1 and printed.contains("* {nodes[source.author]}#{number} ")
+    }
   }
 }

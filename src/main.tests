@@ -45,6 +45,70 @@ test "the spec's story ends the same way, whatever the faults" with scenarios {
   })
 }
 
+test "a trace says why each bulk edit did or didn't reach a field" with scenarios {
+  traces = "trace cy bo/coin-2\ntrace cy ann/jar\ntrace ann cy/map place"
+  with_tool(() => {
+    expect output_of("{museum}\n{traces}") == """
+      trace at cy
+      bo/coin-2 place = "Mumbai"
+          bo#2   entered "Bombay"
+        * ann#3  bulk set place="Mumbai" where place="Bombay"
+                   gave "Mumbai", though ann hadn't seen this record
+
+      trace at cy
+      ann/jar place = "Poona"
+          ann#2  entered "Bombay"
+          ann#3  bulk set place="Mumbai" where place="Bombay"
+                   skipped: the concurrent hand correction bo#3 wins
+        * bo#3   corrected by hand to "Poona"
+
+      trace at ann
+      cy/map place = "Bombay"
+        * cy#1   entered "Bombay"
+          ann#3  bulk set place="Mumbai" where place="Bombay"
+                   skipped: cy had seen it before entering this record
+      """
+  })
+}
+
+test "a trace covers every field, with rival corrections and edits that don't match"
+    with scenarios {
+  text = """
+    nodes a b
+    a: enter x t='say "hi"'
+    settle
+    a: correct a/x u=1
+    b: correct a/x u=2
+    a: bulk replace hi with bye in t
+    a: bulk replace hi with ho in t
+    a: bulk set v=3 where t~bye and u=1
+    settle
+    trace b
+    trace b a/x v
+    """
+  with_tool(() => {
+    expect output_of(text) == """
+      trace at b
+      a/x t = "say \\"bye\\""
+          a#1  entered "say \\"hi\\""
+        * a#3  bulk replace "hi" with "bye" in t
+                 gave "say \\"bye\\""
+          a#4  bulk replace "hi" with "ho" in t
+                 no match: t was "say \\"bye\\""
+      a/x u = "2"
+          a#1  entered ""
+          a#2  corrected by hand to "1"
+        * b#1  corrected by hand to "2", over the concurrent a#2
+
+      trace at b
+      a/x v = ""
+        * a#1  entered ""
+          a#5  bulk set v="3" where t~"bye" and u="1"
+                 no match: u was "2"
+      """
+  })
+}
+
 test "a seed repeats a run, and another gives other faults" with scenarios {
   with_tool(() => {
     first = run_command("museum --seed 7")
@@ -109,6 +173,9 @@ test "each way to fail has its exit code" with scenarios {
       == refused("line 3: a/x-2 already exists")
     expect run_command("", input: "nodes a b\na: enter x\nb: correct a/x t=1")
       == refused("line 3: this node has no record a/x")
+    expect run_command("", input: "nodes a\ntrace a a/x")
+      == refused("line 2: this node has no record a/x")
+    expect run_command("", input: "nodes a\ncrash a\ntrace a") == refused("line 3: a is down")
     expect run_command("x")
       == CommandResult { exit_code: 2, stderr: "bulk-edits: \"x\": no such file or folder\n" }
     expect run_command("--seed -1").exit_code == 2

@@ -1,7 +1,7 @@
 // A slow, plain model of the rules. It calls nothing in the program, and has no stamps: each event
 // lists every event that its author had seen.
 import ./bulk { BulkEdit }
-import ./operation { Action, RecordName }
+import ./operation { Action, Entry, RecordName }
 
 // `id` is the event's position among all that were made, and `past` holds such ids.
 pub data Event { id: Int, author: Size, time: Int, past: Set<Int>, action: Action }
@@ -48,13 +48,22 @@ pub fn catalog_of(held: [Event]) -> Map<RecordName, Row> {
   for event in held {
     :enter(entry) = event.action else continue
     name = RecordName { author: event.author, label: entry.label }
-    rows[name] = row_of(name, event, Map.of(entry.fields, each => (each.field, each.text)), held)
+    rows[name] = replay(entered_row(entry), writes_to(event, entry, held))
   }
 
   rows
 }
 
-fn row_of(name: RecordName, entry: Event, entered: Row, held: [Event]) -> Row {
+// Returns the last event to write to this field of the record that `entry_event` entered.
+pub fn source_of(entry_event: Event, entry: Entry, field: Str, held: [Event]) -> Event {
+  writes = writes_to(entry_event, entry, held).filter(write => write.field == field)
+  writes.max_by(write => (write.event.time, write.event.author))?.event else entry_event
+}
+
+fn entered_row(entry: Entry) -> Row { Map.of(entry.fields, each => (each.field, each.text)) }
+
+fn writes_to(entry_event: Event, entry: Entry, held: [Event]) -> List<ModelWrite> {
+  name = RecordName { author: entry_event.author, label: entry.label }
   var by_hand = List<ModelWrite>(), by_bulk = List<ModelWrite>()
   for event in held {
     if event.action is :correct(correction) and correction.record == name {
@@ -64,15 +73,15 @@ fn row_of(name: RecordName, entry: Event, entered: Row, held: [Event]) -> Row {
 
   for event in held.sorted_by(event => (event.time, event.author)) {
     :bulk(bulk) = event.action else continue
-    if entry.past.has(event.id) { continue }
+    if entry_event.past.has(event.id) { continue }
     unaware = by_hand.filter(write => not write.event.past.has(event.id))
     if unaware.any(write => write.field == bulk.field and not event.past.has(write.event.id)) {
       continue
     }
 
-    text = bulk_text(bulk, replay(entered, unaware + by_bulk)) else continue
+    text = bulk_text(bulk, replay(entered_row(entry), unaware + by_bulk)) else continue
     by_bulk.push(ModelWrite { event, field: bulk.field, text })
   }
 
-  replay(entered, by_hand + by_bulk)
+  by_hand + by_bulk
 }

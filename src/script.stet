@@ -20,6 +20,7 @@ pub type Command =
   | wait(ticks: u32)
   | settle
   | show(NodeId?)
+  | trace(NodeId, RecordName?, field: Text?)
 
 pub data ScriptError { line_number: Size, message: Text }
 
@@ -75,6 +76,9 @@ fn Script.parse_command(self, words: [Text]) -> Command {
     ["settle"] => :settle
     ["show"] => :show(none)
     ["show", node] => :show(@node(node))
+    ["trace", node] => :trace(@node(node), none, none)
+    ["trace", node, record] => :trace(@node(node), @record_name(record), none)
+    ["trace", node, record, field] => :trace(@node(node), @record_name(record), parse_name(field))
     else => fail expected(form_of_command(words[0]))
   }
 }
@@ -87,7 +91,8 @@ fn form_of_command(word: Str) -> Text {
     "wait" => "wait TICKS"
     "settle" => "settle alone"
     "show" => "show [NODE]"
-    else => "NODE: or one of faults, offline, partition, online, crash, restart, wait, settle, show"
+    "trace" => "trace NODE [NODE/LABEL [FIELD]]"
+    else => "NODE: or faults, offline, partition, online, crash, restart, wait, settle, show, trace"
   }
 }
 

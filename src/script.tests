@@ -44,6 +44,8 @@ test command {
   "wait 7"                         => :wait(7)
   "show"                           => :show(none)
   "show bo"                        => :show(1)
+  "trace bo"                       => :trace(1, none, none)
+  "trace bo ann/jar place"         => :trace(1, some(RecordName { author: 0, label: "jar" }), some("place"))
 }
 
 test mistake {

@@ -2,9 +2,10 @@
 import ./catalog { Catalog }
 import ./cluster { Cluster, NodeDown }
 import ./node { PowerCut, Refusal }
-import ./operation { Action, Entry, NodeId, Version }
+import ./operation { Action, Entry, NodeId, RecordName, Version }
 import ./report
 import ./script { Command, ScriptError, Step }
+import ./trace as tracing
 
 pub type Session { nodes: List<Text>, cluster: Cluster }
 
@@ -41,6 +42,7 @@ fn Session.carry_out(edit self, command: Command) -> Text {
     :settle => return @settle()
     :show(some(id)) => return @show([id])
     :show(none) => return @show(List.filled_by(@nodes.size, id => id))
+    :trace(id, record, field) => return @trace(id, record, field)
   }
 
   ""
@@ -97,4 +99,21 @@ fn Session.show(self, ids: [NodeId]) -> Text {
   }
 
   output
+}
+
+// Covers every record and every field, unless one is named.
+fn Session.trace(self, id: NodeId, only_record: RecordName?, only_field: Text?) -> Text {
+  node = @cluster.node(id) else fail NodeDown { id }
+  catalog = Catalog(node.log)
+  names: List<RecordName> = if only_record is some(name) { [name] } else { catalog.names() }
+  var output = "trace at {@nodes[id]}\n"
+  for name in names {
+    record = catalog.record(name) else fail Refusal.unknown_record(name)
+    fields: List<Text> = if only_field is some(field) { [field] } else { record.fields.keys() }
+    for field in fields {
+      output.add(tracing.of_field(@nodes, record, field, catalog.bulk_edits))
+    }
+  }
+
+  output + "\n"
 }

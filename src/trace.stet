@@ -1,0 +1,92 @@
+// Explains how each field of a record got its text. `nodes` always holds the nodes' names.
+import printf
+import unicode
+import ./bulk { BulkEdit }
+import ./field { Field }
+import ./operation { Stamp, Stamped }
+import ./record { Outcome, Record }
+import ./report
+
+// One operation that was aimed at the field. `effect` is only for a bulk edit.
+data Event { stamp: Stamp, action: Text, effect: Text? = none }
+
+// `bulk_edits` are those that the record was worked out from. A star marks the operation that the
+// text comes from.
+pub fn of_field(nodes: [Text], record: Record, name: Str, bulk_edits: [Stamped<BulkEdit>]) -> Text {
+  blank = Field("")
+  field = record.fields.get(name) else blank
+  var events = correction_events(nodes, field)
+  for index, bulk in bulk_edits {
+    if bulk.body.field != name { continue }
+    effect = describe_outcome(nodes, record, bulk, record.outcomes[index])
+    events.push(Event { stamp: bulk.stamp, action: describe_bulk_edit(bulk.body), effect })
+  }
+
+  events.sort_by(event => event.stamp.turn())
+  events.insert(0, Event { stamp: record.entered_at, action: "entered {quoted(field.entered)}" })
+
+  source = field.source()?.stamp else record.entered_at
+  var rows = List<List<Text>>()
+  for event in events {
+    marker = if event.stamp == source { "  *" } else { "   " }
+    rows.push(["{marker} {operation_title(nodes, event.stamp)}", event.action])
+    if event.effect is some(effect) { rows.push(["", "  {effect}"]) }
+  }
+
+  heading = "{report.record_title(nodes, record.name)} {name} = {quoted(field.text())}"
+  "{heading}\n{unicode.format_table(rows, [])}"
+}
+
+fn correction_events(nodes: [Text], field: Field) -> List<Event> {
+  var events = List<Event>()
+  for correction in field.corrections {
+    var action = "corrected by hand to {quoted(correction.text)}"
+    if events.last() is some(previous) and previous.stamp.is_concurrent_with(correction.stamp) {
+      action.add(", over the concurrent {operation_title(nodes, previous.stamp)}")
+    }
+
+    events.push(Event { stamp: correction.stamp, action })
+  }
+
+  events
+}
+
+fn describe_bulk_edit(bulk: BulkEdit) -> Text {
+  change = match bulk.change {
+    :set(text) => "bulk set {bulk.field}={quoted(text)}"
+    :replace(outdated, current) =>
+      "bulk replace {quoted(outdated)} with {quoted(current)} in {bulk.field}"
+  }
+
+  tests = bulk.condition.map(test => "{test.field}{test.comparison.symbol}{quoted(test.text)}")
+  if tests.is_empty() { change } else { "{change} where {tests.join(" and ")}" }
+}
+
+fn describe_outcome(
+  nodes: [Text],
+  record: Record,
+  bulk: Stamped<BulkEdit>,
+  outcome: Outcome,
+) -> Text {
+  match outcome {
+    :applied(text) if bulk.stamp.has_seen(record.entered_at) => "gave {quoted(text)}"
+    :applied(text) =>
+      "gave {quoted(text)}, though {nodes[bulk.stamp.author]} hadn't seen this record"
+    :seen_before_entry =>
+      "skipped: {nodes[record.name.author]} had seen it before entering this record"
+    :yielded_to(correction) =>
+      "skipped: the concurrent hand correction {operation_title(nodes, correction)} wins"
+    :failed_test(index, found) => "no match: {bulk.body.condition[index].field} was {quoted(found)}"
+    :nothing_to_replace(found) => "no match: {bulk.body.field} was {quoted(found)}"
+  }
+}
+
+// A node's first operation is #1.
+fn operation_title(nodes: [Text], stamp: Stamp) -> Text {
+  "{nodes[stamp.author]}#{stamp.index + 1}"
+}
+
+fn quoted(text: Str) -> Text {
+  escaped = text.replace("\\", "\\\\").replace("\"", "\\\"")
+  "\"{printf.replace_control_chars(escaped)}\""
+}
