@@ -35,7 +35,10 @@ pub fn Node.recover(id: NodeId, node_count: Size, journal: [Operation]) -> Node 
 
 // Carries out the action of this node's cataloger, which needs no network.
 pub fn Node.perform(edit self, take action: Action) {
-  claim before Node.remember(_, operation) { last Journal.append(operation) returned _ }
+  // The operation records just what this node held when its cataloger acted.
+  claim before Journal.append(operation) { operation.stamp == (old @log).next_stamp(old @id) }
+  claim if succeeds { Journal.append returned _ }
+  claim before OperationLog.add(_, operation) { last Journal.append(operation) returned _ }
 
   if @refusal(action) is some(reason) { fail reason }
   @save(Operation { stamp: @log.next_stamp(@id), action })
@@ -63,7 +66,7 @@ pub fn Node.request(self, tick: Size) -> Packet? {
 
 // Returns the reply, if there is one.
 pub fn Node.receive(edit self, packet: Packet) -> Packet? {
-  claim before Node.remember(_, operation) { last Journal.append(operation) returned _ }
+  claim before OperationLog.add(_, operation) { last Journal.append(operation) returned _ }
 
   match packet.message {
     :have(version) => {

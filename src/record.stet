@@ -147,12 +147,15 @@ spec fn Record.is_reached_by(self, bulk: Stamped<BulkEdit>) -> Bool {
 }
 
 fn Record.apply(edit self, bulk: Stamped<BulkEdit>) {
-  // A bulk edit writes its change to a record that it reaches, and writes nothing else.
+  // A bulk edit writes its change to a record that it reaches, and writes nothing else. The field
+  // then shows it, unless someone who had seen the bulk edit corrected it.
   claim if (old self).is_reached_by(bulk)
       and bulk.body.change.applied_to((old self).text_for(bulk.body.field, bulk.stamp))
         is some(text) {
     @fields.get(bulk.body.field) is some(field)
       and field.bulk_writes.last() == Write { stamp: bulk.stamp, text }
+      and (@text(bulk.body.field) == text
+        or any correction in field.corrections { correction.stamp.has_seen(bulk.stamp) })
   } else {
     identical(@fields, old @fields)
   }
