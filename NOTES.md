@@ -13,3 +13,18 @@
 5. What I do comes after everything that I had seen, on every node.
 6. Nothing that a node has accepted or shown is lost, whatever messages go missing and whenever it crashes. Once nodes can talk again, they all get it.
 7. A field's trace names the operation that really gave it its text.
+
+## Other rules
+- The agreed order is by Lamport time. In a tie, the node that's listed first in `nodes` goes first.
+- A bulk edit changes one field. It's judged again whenever a concurrent operation arrives, so its effect on a record can be withdrawn.
+- A correction by someone who had seen a bulk edit neither brings a record under that edit nor takes it out.
+- A correction protects its field even if it leaves the text as it was. Text that was only entered has no such protection.
+- A field that a record lacks counts as blank, so `where place=` matches it and `set` adds it.
+- Text is compared exactly, with no regard for words: replacing Siam also changes Siamese.
+- If a replacement contains what it replaces, text that already has it is left alone. So replacing York with New York never gives New New York.
+- A node refuses a label that it has used, a correction to a record that it doesn't hold, and any action or trace while it's down. That stops the script, after what it has already printed. A misspelled line stops it before anything runs.
+- Names of nodes, labels and fields can't be empty, or have spaces, control characters or any of `=~/:*`.
+- A `faults` line turns off the faults that it doesn't name. A percentage is at most 99, so that `settle` ends.
+- An action that a power cut interrupts is reported, and the seed decides whether it was saved. The script goes on.
+- `restart` calls off a `crash … after` that hasn't happened yet. Until then, that node has no random crashes.
+- Records are listed by node, and then in the order that they were entered. Control characters in text print as U+FFFD.
