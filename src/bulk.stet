@@ -24,7 +24,10 @@ pub fn Change.applied_to(self, text: Str) -> Text? {
   match self {
     :set(new_text) => new_text
     :replace(outdated, _) if not text.contains(outdated) => none
-    :replace(outdated, current) => replace_outdated(text, outdated, current)
+    :replace(outdated, current) => {
+      replaced = replace_outdated(text, outdated, current)
+      if replaced == text { none } else { replaced }
+    }
   }
 }
 

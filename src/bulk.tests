@@ -23,5 +23,5 @@ test "replace changes every occurrence, and needs one" {
 test "replace doesn't lengthen a name that's already current" {
   rename = Change.replace("York", "New York")
   expect rename.applied_to("York and New York") == "New York and New York"
-  expect rename.applied_to("New York") == "New York"
+  expect rename.applied_to("New York") is none
 }

@@ -160,6 +160,25 @@ test "concurrent replacements both take effect, and the same one doesn't repeat"
   })
 }
 
+test "a replacement that leaves the text alone doesn't get the star" with scenarios {
+  text = """
+    nodes a b
+    a: enter x place="New York"
+    b: bulk replace York with "New York" in place
+    settle
+    trace a
+    """
+  with_tool(() => {
+    expect output_of(text) == """
+      trace at a
+      a/x place = "New York"
+        * a#1  entered "New York"
+          b#1  bulk replace "York" with "New York" in place
+                 no match: place was "New York"
+      """
+  })
+}
+
 fn refused(message: Str) -> CommandResult {
   CommandResult { exit_code: 1, stderr: "bulk-edits: {message}\n" }
 }

@@ -28,7 +28,11 @@ pub fn bulk_text(bulk: BulkEdit, row: Row) -> Text? {
   text = text_in(row, bulk.field)
   match bulk.change {
     :set(new_text) => new_text
-    :replace(from, to) => if text.contains(from) { text.replace(from, to) } else { none }
+    :replace(from, to) => if text.contains(from) and from != to {
+      text.replace(from, to)
+    } else {
+      none
+    }
   }
 }
 
