@@ -1,3 +1,5 @@
+import ./model
+
 test "a test compares the exact text" {
   equals = Test { field: "place", comparison: :equals, text: "Bombay" }
   expect equals.accepts("Bombay")
@@ -24,4 +26,40 @@ test "replace doesn't lengthen a name that's already current" {
   rename = Change.replace("York", "New York")
   expect rename.applied_to("York and New York") == "New York and New York"
   expect rename.applied_to("New York") is none
+}
+
+// Returns every text of up to this many letters, each of which is a or b.
+fn texts_up_to(size: Size) -> List<Text> {
+  var texts: List<Text> = [""]
+  if size > 0 {
+    for shorter in texts_up_to(size - 1) { texts.append(["a{shorter}", "b{shorter}"]) }
+  }
+
+  texts
+}
+
+// With two letters, names overlap themselves and each other in every way.
+test "replace agrees with the model on every short text" {
+  texts = texts_up_to(6)
+  for outdated in texts_up_to(2)[1..] {
+    for current in texts_up_to(3) {
+      rename = Change.replace(outdated, current)
+      for text in texts {
+        expect rename.applied_to(text) == model.replaced(text, outdated, current)
+      }
+    }
+  }
+}
+
+type Piece = new | york | shire | space
+
+test "however a text is made up, replacing York with New York twice is the same as once" (
+  pieces: List<Piece>,
+) {
+  text = pieces.map(piece => ["New", "York", "shire", " "][Int(piece)]).join("")
+  rename = Change.replace("York", each("New York", "Yorkshire"))
+  once = rename.applied_to(text) else text
+  expect rename.applied_to(once) is none
+  expect once.count("York") == text.count("York")
+  expect once.count("New New York") == text.count("New New York")
 }

@@ -28,12 +28,31 @@ pub fn bulk_text(bulk: BulkEdit, row: Row) -> Text? {
   text = text_in(row, bulk.field)
   match bulk.change {
     :set(new_text) => new_text
-    :replace(from, to) => if text.contains(from) and from != to {
-      text.replace(from, to)
+    :replace(from, to) => replaced(text, from, to)
+  }
+}
+
+// Reads the text from left to right. Returns none if it would stay as it is.
+pub fn replaced(text: Str, from: Str, to: Str) -> Text? {
+  var result = List<u8>(), at = 0
+  while at < text.size {
+    rest = text.bytes[at..]
+
+    // This is where the next "New York" starts, if "York" is being replaced with it.
+    current_at = if to.contains(from) { rest.find_bytes(to) else rest.size } else { rest.size }
+    if current_at == 0 {
+      result.extend(to)
+      at += to.size
+    } else if rest[..current_at].starts_with(from) {
+      result.extend(to)
+      at += from.size
     } else {
-      none
+      result.push(rest[0])
+      at += 1
     }
   }
+
+  if result == text.bytes { none } else { result.into_text() }
 }
 
 data ModelWrite { event: Event, field: Text, text: Text }

@@ -6,35 +6,47 @@ import ./log { OperationLog }
 import ./model { Row }
 import ./operation { Action, Correction, Entry, FieldText, RecordName }
 
-// With so few fields and words, random actions often overlap.
-const field_names: List<Text> = ["place", "note"]
-const words: List<Text> = ["a", "b", "c"]
+// With so few fields and texts, random actions often overlap. Some names are part of another, and
+// some texts hold several names, so that `~` differs from `=` and a replacement has a choice.
+const field_names: List<Text> = ["place", "place", "note", "note", "title"]
+const place_names: List<Text> = ["York", "New York", "Goa"]
+const other_texts: List<Text> = ["", "york", "York, New York, York", `"São Tomé" \ Goa`]
 
 fn pick(edit rng: random.Rng, choices: [Text]) -> Text { choices[rng.below(choices.size)] }
 
-// An entry gets the given label, and a correction is to one of `records`.
-pub fn random_action(edit rng: random.Rng, label: Str, records: [RecordName]) -> Action {
-  field = pick(edit rng, field_names)
-  text = pick(edit rng, words)
-  kind = rng.below(5)
-  if kind < 2 { return :bulk(random_bulk_edit(edit rng, field, text)) }
-  if kind < 4 and rng.choice(records) is some(record) {
-    return :correct(Correction { record, field, text })
-  }
-
-  :enter(Entry { label, fields: [FieldText { field, text }] })
+fn random_text(edit rng: random.Rng) -> Text {
+  if rng.chance(0.7) { pick(edit rng, place_names) } else { pick(edit rng, other_texts) }
 }
 
-fn random_bulk_edit(edit rng: random.Rng, field: Str, text: Str) -> BulkEdit {
+// An entry gets the given label, and a correction is to one of `records`.
+pub fn random_action(edit rng: random.Rng, label: Str, records: [RecordName]) -> Action {
+  kind = rng.below(5)
+  if kind < 2 { return :bulk(random_bulk_edit(edit rng)) }
+  if kind < 4 and rng.choice(records) is some(record) {
+    field = pick(edit rng, field_names)
+    return :correct(Correction { record, field, text: random_text(edit rng) })
+  }
+
+  var names = Set<Text>()
+  for _ in 0..rng.below(5) { names.add(pick(edit rng, field_names)) }
+  :enter(Entry {
+    label,
+    fields: names.map(field => FieldText { field, text: random_text(edit rng) }),
+  })
+}
+
+fn random_bulk_edit(edit rng: random.Rng) -> BulkEdit {
   var condition = List<Test>()
   for _ in 0..rng.below(3) {
     comparison: Comparison = if rng.chance(0.5) { :equals } else { :contains }
     tested = pick(edit rng, field_names)
-    condition.push(Test { field: tested, comparison, text: pick(edit rng, words) })
+    condition.push(Test { field: tested, comparison, text: random_text(edit rng) })
   }
 
-  change: Change = if rng.chance(0.5) { :set(text) } else { :replace(pick(edit rng, words), text) }
-  BulkEdit { condition, field, change }
+  text = random_text(edit rng)
+  outdated = pick(edit rng, place_names)
+  change: Change = if rng.chance(0.4) { :set(text) } else { :replace(outdated, text) }
+  BulkEdit { condition, field: pick(edit rng, field_names), change }
 }
 
 // Returns the log's catalog in the model's form.
