@@ -1,6 +1,7 @@
 import random
 import ./model { Event }
 import ./operation { Action, NodeId, Operation }
+import ./printout
 import ./samples { rows_of }
 import ./trace as tracing
 
@@ -56,7 +57,7 @@ test "whatever came before, a cataloger's action does just what it says to what 
       }
       :correct(correction) => rows[correction.record][correction.field] = correction.text
       :bulk(bulk) => for name in rows.keys() {
-        if model.bulk_text(bulk, rows[name]) is some(text) { rows[name][bulk.field] = text }
+        if model.verdict_on(bulk, rows[name]) is :wrote(text) { rows[name][bulk.field] = text }
       }
     }
 
@@ -64,21 +65,40 @@ test "whatever came before, a cataloger's action does just what it says to what 
   }
 }
 
-test "a trace stars just the operation that the model takes the text from" (seed: u64) {
-  var world = World { rng: random.new(seed) }
+// Returns the traces of every field at the first node, after a random run. Each has to be the
+// model's, even for a field that the record lacks.
+fn checked_traces(seed: u64) -> Text {
+  var world = World { rng: random.new(seed) }, traces = ""
   for _ in 0..40 { _ = world.step() }
-  nodes: List<Text> = ["a", "b", "c"]
   catalog = Catalog(world.logs[0])
-  held = world.held[0]
-  for event in held {
-    :enter(entry) = event.action else continue
-    name = RecordName { author: event.author, label: entry.label }
-    record = catalog.record(name) else panic("an entered record exists")
-    for field, _ in record.fields {
-      source = model.source_of(event, entry, field, held)
-      number = held.count(other => other.author == source.author and other.id <= source.id)
-      printed = tracing.of_field(nodes, record, field, catalog.bulk_edits)
-      expect printed.count("*") == 1 and printed.contains("* {nodes[source.author]}#{number} ")
+  for story in model.stories_of(world.held[0]) {
+    record = catalog.record(story.name) else panic("an entered record exists")
+    for field in samples.field_names {
+      printed = tracing.of_field(printout.nodes, record, field, catalog.bulk_edits)
+      expect printed == printout.trace_of(story, field, world.held[0])
+      traces.add(printed)
     }
+  }
+
+  traces
+}
+
+test "a trace has the model's star, and its reason for each operation" (seed: u64) {
+  _ = checked_traces(seed)
+}
+
+test "the random runs meet every reason, and replace parts of a text" {
+  var traces = ""
+  for seed in 0..40 { traces.add(checked_traces(u64(seed))) }
+  for words in [
+    "hadn't seen this record",
+    "had seen it before entering",
+    " wins",
+    "over the concurrent",
+    "no match",
+    `gave "New York, New York, New York"`,
+    `gave "Goa, New Goa, Goa"`,
+  ] {
+    expect traces.contains(words)
   }
 }

@@ -16,19 +16,26 @@ pub fn new_event(id: Int, author: Size, held: [Event], action: Action) -> Event 
 
 pub fn text_in(row: Row, field: Str) -> Text { row.get(field) else "" }
 
-// Returns what the bulk edit would write to this row if there were only one cataloger.
-pub fn bulk_text(bulk: BulkEdit, row: Row) -> Text? {
+// What a bulk edit did to one record.
+pub type Verdict =
+  | wrote(Text)
+  | entered_after
+  | lost_to(correction: Event)
+  | mismatch(field: Text, found: Text)
+
+// Returns what the bulk edit would do to this row if there were only one cataloger.
+pub fn verdict_on(bulk: BulkEdit, row: Row) -> Verdict {
   for test in bulk.condition {
     found = text_in(row, test.field)
     if found != test.text and (test.comparison is :equals or not found.contains(test.text)) {
-      return none
+      return :mismatch(test.field, found)
     }
   }
 
   text = text_in(row, bulk.field)
   match bulk.change {
-    :set(new_text) => new_text
-    :replace(from, to) => replaced(text, from, to)
+    :set(new_text) => :wrote(new_text)
+    :replace(from, to) => :wrote(replaced(text, from, to) else return :mismatch(bulk.field, text))
   }
 }
 
@@ -55,7 +62,20 @@ pub fn replaced(text: Str, from: Str, to: Str) -> Text? {
   if result == text.bytes { none } else { result.into_text() }
 }
 
-data ModelWrite { event: Event, field: Text, text: Text }
+pub data ModelWrite { event: Event, field: Text, text: Text }
+
+// All that happened to one record. `writes` has the hand corrections, and then the bulk edits.
+pub data Story {
+  name: RecordName,
+  entry: Event,
+  entered: Row,
+  writes: List<ModelWrite> = [],
+  verdicts: Map<Int, Verdict> = Map(),  // By the bulk edit's id.
+}
+
+pub fn in_order(events: [Event]) -> List<Event> {
+  events.sorted_by(event => (event.time, event.author))
+}
 
 fn replay(entered: Row, writes: [ModelWrite]) -> Row {
   var row = copy entered
@@ -66,45 +86,60 @@ fn replay(entered: Row, writes: [ModelWrite]) -> Row {
   row
 }
 
+pub fn Story.row(self) -> Row { replay(@entered, @writes) }
+
+// Returns the last event to write to this field.
+pub fn Story.source_of(self, field: Str) -> Event {
+  writes = @writes.filter(write => write.field == field)
+  writes.max_by(write => (write.event.time, write.event.author))?.event else @entry
+}
+
 pub fn catalog_of(held: [Event]) -> Map<RecordName, Row> {
-  var rows = Map<RecordName, Row>()
-  for event in held {
-    :enter(entry) = event.action else continue
-    name = RecordName { author: event.author, label: entry.label }
-    rows[name] = replay(entered_row(entry), writes_to(event, entry, held))
+  Map.of(stories_of(held), story => (story.name, story.row()))
+}
+
+// Lists the records by node, and then in the order that they were entered.
+pub fn stories_of(held: [Event]) -> List<Story> {
+  held.sorted_by(event => (event.author, event.id)).filter_map(event => {
+    if event.action is :enter(entry) { story_of(event, entry, in_order(held)) } else { none }
+  })
+}
+
+fn story_of(entry_event: Event, entry: Entry, events: [Event]) -> Story {
+  var story = Story {
+    name: RecordName { author: entry_event.author, label: entry.label },
+    entry: entry_event,
+    entered: Map.of(entry.fields, each => (each.field, each.text)),
   }
 
-  rows
-}
-
-// Returns the last event to write to this field of the record that `entry_event` entered.
-pub fn source_of(entry_event: Event, entry: Entry, field: Str, held: [Event]) -> Event {
-  writes = writes_to(entry_event, entry, held).filter(write => write.field == field)
-  writes.max_by(write => (write.event.time, write.event.author))?.event else entry_event
-}
-
-fn entered_row(entry: Entry) -> Row { Map.of(entry.fields, each => (each.field, each.text)) }
-
-fn writes_to(entry_event: Event, entry: Entry, held: [Event]) -> List<ModelWrite> {
-  name = RecordName { author: entry_event.author, label: entry.label }
-  var by_hand = List<ModelWrite>(), by_bulk = List<ModelWrite>()
-  for event in held {
-    if event.action is :correct(correction) and correction.record == name {
-      by_hand.push(ModelWrite { event, field: correction.field, text: correction.text })
+  for event in events {
+    if event.action is :correct(correction) and correction.record == story.name {
+      story.writes.push(ModelWrite { event, field: correction.field, text: correction.text })
     }
   }
 
-  for event in held.sorted_by(event => (event.time, event.author)) {
+  for event in events {
     :bulk(bulk) = event.action else continue
-    if entry_event.past.has(event.id) { continue }
-    unaware = by_hand.filter(write => not write.event.past.has(event.id))
-    if unaware.any(write => write.field == bulk.field and not event.past.has(write.event.id)) {
-      continue
+    verdict = story.next_verdict(event, bulk)
+    if verdict is :wrote(text) {
+      story.writes.push(ModelWrite { event, field: bulk.field, text })
     }
 
-    text = bulk_text(bulk, replay(entered_row(entry), unaware + by_bulk)) else continue
-    by_bulk.push(ModelWrite { event, field: bulk.field, text })
+    story.verdicts[event.id] = verdict
   }
 
-  by_hand + by_bulk
+  story
+}
+
+fn Story.next_verdict(self, event: Event, bulk: BulkEdit) -> Verdict {
+  if @entry.past.has(event.id) { return :entered_after }
+  unaware = @writes.filter(write => not write.event.past.has(event.id))
+  rival = unaware.last_where(write => {
+    write.event.action is :correct(_)
+      and write.field == bulk.field
+      and not event.past.has(write.event.id)
+  })
+
+  if rival is some(correction) { return :lost_to(correction.event) }
+  verdict_on(bulk, replay(@entered, unaware))
 }

@@ -8,14 +8,23 @@ import ./operation { Action, Correction, Entry, FieldText, RecordName }
 
 // With so few fields and texts, random actions often overlap. Some names are part of another, and
 // some texts hold several names, so that `~` differs from `=` and a replacement has a choice.
-const field_names: List<Text> = ["place", "place", "note", "note", "title"]
-const place_names: List<Text> = ["York", "New York", "Goa"]
-const other_texts: List<Text> = ["", "york", "York, New York, York", `"São Tomé" \ Goa`]
+pub const field_names: List<Text> = ["place", "note", "title"]
+const common_texts: List<Text> = ["York", "New York", "Goa", "York, New York, York"]
+const odd_texts: List<Text> = ["", "york", `"São Tomé" \ Goa`]
+
+const renames: List<Change> = [
+  :replace("York", "New York"),
+  :replace("York", "Goa"),
+  :replace("New York", "York"),
+]
 
 fn pick(edit rng: random.Rng, choices: [Text]) -> Text { choices[rng.below(choices.size)] }
 
+// The title comes up less often, so records differ in which fields they have.
+pub fn random_field(edit rng: random.Rng) -> Text { field_names[rng.below(5) / 2] }
+
 fn random_text(edit rng: random.Rng) -> Text {
-  if rng.chance(0.7) { pick(edit rng, place_names) } else { pick(edit rng, other_texts) }
+  if rng.chance(0.8) { pick(edit rng, common_texts) } else { pick(edit rng, odd_texts) }
 }
 
 // An entry gets the given label, and a correction is to one of `records`.
@@ -23,12 +32,12 @@ pub fn random_action(edit rng: random.Rng, label: Str, records: [RecordName]) ->
   kind = rng.below(5)
   if kind < 2 { return :bulk(random_bulk_edit(edit rng)) }
   if kind < 4 and rng.choice(records) is some(record) {
-    field = pick(edit rng, field_names)
+    field = random_field(edit rng)
     return :correct(Correction { record, field, text: random_text(edit rng) })
   }
 
   var names = Set<Text>()
-  for _ in 0..rng.below(5) { names.add(pick(edit rng, field_names)) }
+  for _ in 0..rng.below(5) { names.add(random_field(edit rng)) }
   :enter(Entry {
     label,
     fields: names.map(field => FieldText { field, text: random_text(edit rng) }),
@@ -37,16 +46,19 @@ pub fn random_action(edit rng: random.Rng, label: Str, records: [RecordName]) ->
 
 fn random_bulk_edit(edit rng: random.Rng) -> BulkEdit {
   var condition = List<Test>()
-  for _ in 0..rng.below(3) {
+  for _ in 0..rng.below(5) / 2 {
     comparison: Comparison = if rng.chance(0.5) { :equals } else { :contains }
-    tested = pick(edit rng, field_names)
+    tested = random_field(edit rng)
     condition.push(Test { field: tested, comparison, text: random_text(edit rng) })
   }
 
-  text = random_text(edit rng)
-  outdated = pick(edit rng, place_names)
-  change: Change = if rng.chance(0.4) { :set(text) } else { :replace(outdated, text) }
-  BulkEdit { condition, field: pick(edit rng, field_names), change }
+  change: Change = match rng.below(5) {
+    0 | 1 => :set(random_text(edit rng))
+    2 => :replace(pick(edit rng, common_texts), random_text(edit rng))
+    else => renames[rng.below(renames.size)]
+  }
+
+  BulkEdit { condition, field: random_field(edit rng), change }
 }
 
 // Returns the log's catalog in the model's form.
