@@ -28,4 +28,4 @@
 - A `faults` line turns off the faults that it doesn't name. A percentage is at most 99, so that `settle` ends.
 - An action that a power cut interrupts is reported, and the seed decides whether it was saved. The script goes on.
 - `restart` calls off a `crash … after` that hasn't happened yet. Until then, that node has no random crashes.
-- Records are listed by node, and then in the order that they were entered. Control characters in text print as U+FFFD.
+- Records are listed by node, and then in the order that they were entered. Columns are in the order that fields first appear in those records: entered, then corrected, then bulk edited. Control characters in text print as U+FFFD.

@@ -1,5 +1,6 @@
 // These tests run the real main on a simulated machine.
 import server/scenarios { CommandResult, run_command }
+import ./rehearsal { Rehearsal }
 
 const museum = """
   nodes ann bo cy
@@ -42,6 +43,16 @@ test "the spec's story ends the same way, whatever the faults" with scenarios {
       bo/coin-2             Mumbai
       cy/map                Bombay  1909
       """
+  })
+}
+
+test "a random script prints just the tables and traces that the model does" (
+  script_seed: u64,
+  fault_seed: u32,
+) with scenarios {
+  rehearsal = Rehearsal(script_seed, 50)
+  with_tool(() => {
+    expect output_of(rehearsal.script, seed: fault_seed) == rehearsal.output.trim()
   })
 }
 

@@ -14,6 +14,21 @@ pub fn fields_of(story: Story) -> List<Text> {
   fields
 }
 
+pub fn table_of(held: [Event]) -> Text {
+  stories = model.stories_of(held)
+  if stories.is_empty() { return "no records\n" }
+  fields = Set.of(stories.flat_map(story => fields_of(story))).keys()
+  var rows: List<List<Text>> = [["record"]]
+  rows[0].extend(fields)
+  for story in stories {
+    var row: List<Text> = [record_title(story)]
+    for field in fields { row.push(model.text_in(story.row(), field)) }
+    rows.push(row)
+  }
+
+  aligned(rows)
+}
+
 pub fn trace_of(story: Story, field: Str, held: [Event]) -> Text {
   var rows: List<List<Text>> = [
     [
@@ -65,7 +80,8 @@ fn reason(story: Story, event: Event, held: [Event]) -> Text {
   }
 }
 
-fn bulk_words(bulk: BulkEdit) -> Text {
+// A script spells a bulk edit just as a trace does.
+pub fn bulk_words(bulk: BulkEdit) -> Text {
   var words = match bulk.change {
     :set(text) => "bulk set {bulk.field}={quoted(text)}"
     :replace(from, to) => "bulk replace {quoted(from)} with {quoted(to)} in {bulk.field}"
@@ -80,7 +96,7 @@ fn bulk_words(bulk: BulkEdit) -> Text {
   words
 }
 
-fn quoted(text: Str) -> Text {
+pub fn quoted(text: Str) -> Text {
   var inside = ""
   for c in text.chars {
     if c is '"' | '\\' { inside.add("\\") }
@@ -94,13 +110,18 @@ fn quoted(text: Str) -> Text {
 fn aligned(rows: [List<Text>]) -> Text {
   var text = ""
   for row in rows {
-    var line = ""
+    var padding = 0  // This is only written if some text follows it.
     for column, cell in row {
+      if not cell.is_empty() {
+        text.add(" ".repeat(padding) + cell)
+        padding = 0
+      }
+
       width = rows.map(each => each[column].char_count()).max() else 0
-      line.add(cell + " ".repeat(width - cell.char_count() + 2))
+      padding += width - cell.char_count() + 2
     }
 
-    text.add("{line.trim_end()}\n")
+    text.add("\n")
   }
 
   text
