@@ -9,10 +9,33 @@ pub type OperationLog { pub readonly by_author: List<List<Operation>>, latest_ti
       operation.stamp.author == author
         and operation.stamp.index == index
         and operation.stamp.time <= @latest_time
+        and operation.stamp.seen.size == @by_author.size
+        and operation.stamp.seen[author] == index
     }
   }
 
+  // All that an operation's author had seen is here, and has an earlier time.
+  claim every operations in @by_author {
+    every operation in operations { follows_its_past(operation.stamp, @by_author) }
+  }
+
+spec fn follows_its_past(stamp: Stamp, by_author: [List<Operation>]) -> Bool {
+  every author, count in stamp.seen {
+    author < by_author.size
+      and count <= by_author[author].size
+      and every index in 0..count { by_author[author][index].stamp.time < stamp.time }
+  }
+}
+
+pub spec fn OperationLog.holds(self, operation: Operation) -> Bool {
+  @by_author.get(operation.stamp.author) is some(operations)
+    and operations.get(operation.stamp.index) == operation
+}
+
 pub fn OperationLog.new(node_count: Size) -> OperationLog {
+  claim result.by_author.size == node_count
+  claim every operation: Operation { not result.holds(operation) }
+
   OperationLog { by_author: List.filled(node_count, List<Operation>()) }
 }
 
@@ -38,15 +61,25 @@ pub fn OperationLog.next_stamp(self, author: NodeId) -> Stamp {
 }
 
 // Returns false for a repeat, and for an operation whose author had seen something that's missing.
+// It also refuses a stamp that no node would make, such as one that's no later than what it saw.
 pub fn OperationLog.is_next(self, stamp: Stamp) -> Bool {
   stamp.author < @by_author.size
     and stamp.index == @by_author[stamp.author].size
     and stamp.seen.size == @by_author.size
-    and every author, count in stamp.seen { count <= @by_author[author].size }
+    and stamp.seen[stamp.author] == stamp.index
+    and every author, count in stamp.seen {
+      count <= @by_author[author].size
+        and (count == 0 or @by_author[author][count - 1].stamp.time < stamp.time)
+    }
 }
 
 pub fn OperationLog.add(edit self, take operation: Operation) {
   require @is_next(operation.stamp)
+
+  claim @by_author.size == old @by_author.size
+  claim every other: Operation {
+    @holds(other) == ((old self).holds(other) or other == operation)
+  }
 
   @latest_time = max(@latest_time, operation.stamp.time)
   @by_author[operation.stamp.author].push(operation)
@@ -71,10 +104,54 @@ pub fn OperationLog.missing_from(self, version: Version, limit: Size) -> List<Op
 
 // Returns every operation, in the agreed order.
 pub fn OperationLog.in_order(self) -> List<Operation> {
+  claim every operation: Operation { result.has(operation) == @holds(operation) }
+  claim is_agreed_order(result)
+
   var all = List<Operation>()
-  for operations in @by_author { all.extend(operations) }
+  for author, operations in @by_author {
+    invariant every operation in all { @holds(operation) and operation.stamp.author < author }
+    invariant every operation: Operation {
+      if @holds(operation) and operation.stamp.author < author { all.has(operation) }
+    }
+
+    invariant all.all_distinct(operation => operation.stamp.turn())
+
+    prove every i, first in operations {
+      every j, second in operations {
+        if i < j { first.stamp.time < second.stamp.time }
+      }
+    }
+
+    all.extend(operations)
+  }
+
+  spec unsorted = all
   all.sort_by(operation => operation.stamp.turn())
+  proof permutation_distinct(all, unsorted, operation => operation.stamp.turn())
+  prove every operation in all { @holds(operation) }
+  prove every i, first in all {
+    every j, second in all {
+      if i < j { first.stamp.turn() < second.stamp.turn() }
+    }
+  }
+
+  prove every first in all {
+    every second in all {
+      if second.stamp.has_seen(first.stamp) { first.stamp.time < second.stamp.time }
+    }
+  }
+
   all
+}
+
+// No operation is repeated, and each comes after all that its author had seen.
+pub spec fn is_agreed_order(operations: [Operation]) -> Bool {
+  every i, first in operations {
+    every j, second in operations {
+      (if i < j { first.stamp.turn() < second.stamp.turn() })
+        and (if second.stamp.has_seen(first.stamp) { i < j })
+    }
+  }
 }
 
 pub spec fn OperationLog.holds_all_of(self, other: OperationLog) -> Bool {

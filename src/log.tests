@@ -34,6 +34,15 @@ test "an operation waits for all that its author had seen, and is only added onc
   expect not cy.is_next(first.stamp)
 }
 
+test "a stamp that would sort before what its author had seen is refused" {
+  var ann = OperationLog(2)
+  first = ann.make(0)
+  next = ann.next_stamp(each(0, 1))
+  expect ann.is_next(next)
+  expect not ann.is_next(Stamp { ..next, time: first.stamp.time })
+  expect not ann.is_next(Stamp { ..ann.next_stamp(0), seen: [0, 0] })
+}
+
 type ThreeNodes = Int where 0 <= it < 3
 type BatchSize = Int where 1 <= it <= 3
 type Step = make(ThreeNodes) | pull(to: ThreeNodes, from: ThreeNodes, BatchSize)
