@@ -19,6 +19,8 @@ type SimulatedDisk { saved: List<Operation> = [], cut: PlannedCut? = none }
 
 SimulatedDisk is Journal {
   fn append(edit self, operation: Operation) fails PowerCut {
+    claim @saved == old @saved + [operation] or fails and @saved == old @saved
+
     if edit @cut is some(cut) {
       if cut.writes_left == 0 {
         if cut.saves_last_write { @saved.push(operation) }
@@ -44,6 +46,21 @@ pub type Cluster {
   machines: List<Machine>,
   rng: random.Rng,
 }
+  // All that a running node holds, and so all that it can show or send, is on its disk.
+  claim every machine in @machines {
+    if machine.node is some(node) {
+      every operation: Operation {
+        if node.log.holds(operation) { machine.disk.saved.has(operation) }
+      }
+    }
+  }
+
+  // Nothing ever leaves a disk.
+  claim every method {
+    @machines.size == old @machines.size and every id, machine in old @machines {
+      machine.disk.saved.is_prefix_of(@machines[id].disk.saved)
+    }
+  }
 
 pub fn Cluster.new(node_count: Size, seed: u64) -> Cluster {
   Cluster {
@@ -87,6 +104,10 @@ fn Cluster.plan_cut(edit self, id: NodeId, writes_left: Size, is_random: Bool) {
 
 // Starts the node again from its disk alone, and calls off any crash that was planned.
 pub fn Cluster.restart(edit self, id: NodeId) {
+  claim @machines[id].node is some(node) and every operation: Operation {
+    node.log.holds(operation) == @machines[id].disk.saved.has(operation)
+  }
+
   @machines[id].disk.cut = none
   @machines[id].node = Node.recover(id, @machines.size, @machines[id].disk.saved)
 }

@@ -1,6 +1,6 @@
 // The operations that one node holds. An operation is only added after all that its author had
 // seen, so a count for each author says exactly what's here.
-import ./operation { NodeId, Operation, Stamp, Version }
+import ./operation { NodeId, Operation, RecordName, Stamp, Version }
 
 // The layout keeps no trace of the order in which operations arrived.
 pub type OperationLog { pub readonly by_author: List<List<Operation>>, latest_time: Size = 0 }
@@ -30,6 +30,10 @@ spec fn follows_its_past(stamp: Stamp, by_author: [List<Operation>]) -> Bool {
 pub spec fn OperationLog.holds(self, operation: Operation) -> Bool {
   @by_author.get(operation.stamp.author) is some(operations)
     and operations.get(operation.stamp.index) == operation
+}
+
+pub spec fn OperationLog.has_record(self, name: RecordName) -> Bool {
+  any operation: Operation { @holds(operation) and operation.enters(name) }
 }
 
 pub fn OperationLog.new(node_count: Size) -> OperationLog {
@@ -90,16 +94,52 @@ pub fn OperationLog.add(edit self, take operation: Operation) {
 pub fn OperationLog.missing_from(self, version: Version, limit: Size) -> List<Operation> {
   require version.size == @by_author.size
 
+  claim every operation in result { @holds(operation) and is_beyond(operation.stamp, version) }
+
+  // If that node lacks anything, then it has all that it needs to add the first of these.
+  claim if limit > 0
+      and any author, operations in @by_author { version[author] < operations.size } {
+    result.first() is some(first)
+      and first.stamp.index == version[first.stamp.author]
+      and every author, count in first.stamp.seen { count <= version[author] }
+  }
+
   var missing = List<Operation>()
   for author, operations in @by_author {
+    invariant every operation in missing {
+      @holds(operation) and is_beyond(operation.stamp, version)
+    }
+
+    invariant every done in 0..author {
+      if limit > 0 and version[done] < @by_author[done].size {
+        missing.has(@by_author[done][version[done]])
+      }
+    }
+
     if version[author] < operations.size {
       missing.extend(operations[version[author]..].first_items(limit))
     }
   }
 
   missing.sort_by(operation => operation.stamp.turn())
+
+  // The first is no later than any node's earliest missing operation, so it hadn't seen one.
+  prove every author, operations in @by_author {
+    if limit > 0 and version[author] < operations.size {
+      missing.size > 0 and missing[0].stamp.time <= operations[version[author]].stamp.time
+    }
+  }
+
+  prove if missing.size > 0 {
+    @holds(missing[0]) and follows_its_past(missing[0].stamp, @by_author)
+  }
+
   missing.truncate(limit)
   missing
+}
+
+spec fn is_beyond(stamp: Stamp, version: Version) -> Bool {
+  version.get(stamp.author) is some(count) and stamp.index >= count
 }
 
 // Returns every operation, in the agreed order.

@@ -23,13 +23,24 @@ pub type Node {
   pub readonly log: OperationLog,
   records: Set<RecordName> = Set(),
 }
+  claim @id < @log.by_author.size
+  claim every name: RecordName { @records.has(name) == @log.has_record(name) }
 
 // Starts a node from all that its journal holds, which is nothing the first time.
 pub fn Node.recover(id: NodeId, node_count: Size, journal: [Operation]) -> Node {
   require id < node_count
 
+  claim result.id == id and result.log.by_author.size == node_count
+  claim every operation: Operation { result.log.holds(operation) == journal.has(operation) }
+
   var node = Node { id, log: OperationLog(node_count) }
-  for operation in journal { node.remember(operation) }
+  for done, operation in journal {
+    invariant node.id == id and node.log.by_author.size == node_count
+    invariant every other: Operation { node.log.holds(other) == journal[..done].has(other) }
+
+    node.remember(operation)
+  }
+
   node
 }
 
@@ -40,8 +51,29 @@ pub fn Node.perform(edit self, take action: Action) {
   claim if succeeds { Journal.append returned _ }
   claim before OperationLog.add(_, operation) { last Journal.append(operation) returned _ }
 
+  // It's refused just if the label is taken or the record is unknown. If it succeeds, the node
+  // holds that action and all that it held before, and otherwise nothing changes.
+  claim (fails Refusal) == not (old self).allows(action)
+  claim if succeeds {
+    every other: Operation {
+      @log.holds(other)
+        == ((old @log).holds(other)
+          or other.stamp == (old @log).next_stamp(@id) and other.action == action)
+    }
+  } else {
+    identical(self, old self)
+  }
+
   if @refusal(action) is some(reason) { fail reason }
   @save(Operation { stamp: @log.next_stamp(@id), action })
+}
+
+spec fn Node.allows(self, action: Action) -> Bool {
+  match action {
+    :enter(entry) => not @log.has_record(RecordName { author: @id, label: entry.label })
+    :correct(correction) => @log.has_record(correction.record)
+    :bulk(_) => true
+  }
 }
 
 fn Node.refusal(self, action: Action) -> Refusal? {
@@ -68,6 +100,20 @@ pub fn Node.request(self, tick: Size) -> Packet? {
 pub fn Node.receive(edit self, packet: Packet) -> Packet? {
   claim before OperationLog.add(_, operation) { last Journal.append(operation) returned _ }
 
+  // Even if the power fails partway, it keeps all that it held, and gains just what it saved.
+  claim every operation: Operation {
+    @log.holds(operation) == ((old @log).holds(operation) or Journal.append(operation) returned _)
+  }
+
+  // It only sends what it holds, and it takes a batch's first operation if that can be added.
+  claim if succeeds and result is some(reply) {
+    reply.message is :operations(sent) and every operation in sent { @log.holds(operation) }
+  }
+
+  claim if succeeds and packet.message is :operations(batch) and batch.first() is some(first) {
+    if (old @log).is_next(first.stamp) { @log.holds(first) }
+  }
+
   match packet.message {
     :have(version) => {
       missing = @log.missing_from(version, max_operations_per_message)
@@ -76,7 +122,13 @@ pub fn Node.receive(edit self, packet: Packet) -> Packet? {
     }
     :operations(operations) => {
       // One that's too early can be dropped, because a later request will bring it again.
-      for operation in operations {
+      for done, operation in operations {
+        invariant if done == 0 {
+          identical(@log, old @log)
+        } else if (old @log).is_next(operations[0].stamp) {
+          @log.holds(operations[0])
+        }
+
         if @log.is_next(operation.stamp) { @save(operation) }
       }
 

@@ -29,6 +29,10 @@ pub data Operation { stamp: Stamp, action: Action }
 // An operation whose kind is known.
 pub data Stamped<T> { stamp: Stamp, body: T }
 
+pub spec fn Operation.enters(self, name: RecordName) -> Bool {
+  @action is :enter(entry) and @stamp.author == name.author and entry.label == name.label
+}
+
 pub fn Stamp.has_seen(self, other: Stamp) -> Bool {
   @seen.get(other.author) is some(count) and other.index < count
 }
