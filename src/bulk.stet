@@ -1,4 +1,5 @@
 // What a bulk edit says: which records it's for, and what it does to one of their fields.
+import ./rules
 
 // A bulk edit is for the records that pass every test in `condition`.
 pub data BulkEdit { condition: List<Test>, field: Text, change: Change }
@@ -13,6 +14,8 @@ pub table Comparison | symbol: Str {
 pub type Change = set(Text) | replace(outdated: Text, current: Text)
 
 pub fn Test.accepts(self, text: Str) -> Bool {
+  claim result == rules.passes(self, text)
+
   match @comparison {
     :equals => text == @text
     :contains => text.contains(@text)
@@ -21,6 +24,8 @@ pub fn Test.accepts(self, text: Str) -> Bool {
 
 // Returns the field's new text, or none if there's nothing in it to replace.
 pub fn Change.applied_to(self, text: Str) -> Text? {
+  claim result == rules.changed(self, text)
+
   match self {
     :set(new_text) => new_text
     :replace(outdated, _) if not text.contains(outdated) => none
@@ -34,6 +39,8 @@ pub fn Change.applied_to(self, text: Str) -> Text? {
 // If the current name contains the outdated one, text that already has it is left alone. Otherwise
 // two catalogers who each replaced "York" with "New York" would get "New New York" between them.
 fn replace_outdated(text: Str, outdated: Str, current: Str) -> Text {
+  claim result == rules.replaced(text, outdated, current)
+
   if not current.contains(outdated) { return text.replace(outdated, current) }
   text.split_text(current).map(part => part.replace(outdated, current)).join(current)
 }

@@ -1,5 +1,6 @@
 // One field of one record, with everything that has been written to it.
 import ./operation { Stamp }
+import ./rules { Written }
 
 pub data Write { stamp: Stamp, text: Text }
 
@@ -33,13 +34,27 @@ pub fn Field.concurrent_correction(self, bulk: Stamp) -> read Write? {
 }
 
 // Returns the write that gave the field its text, or none if it's still as it was entered.
-pub fn Field.source(self) -> read Write? { @standing_write(@corrections.size) }
+pub fn Field.source(self) -> read Write? {
+  claim if @is_in_turn() { written(result) == @latest(@corrections.last()) }
 
-pub fn Field.text(self) -> Str { @text_after(@corrections.size) }
+  @standing_write(@corrections.size)
+}
+
+pub fn Field.text(self) -> Str {
+  claim result == (@source()?.text else @entered)
+
+  @text_after(@corrections.size)
+}
 
 // Returns the text that a bulk edit is judged on. That counts corrections made at the same time,
 // wherever they fall in the agreed order, but not those made by someone who had seen the bulk edit.
 pub fn Field.text_for(self, bulk: Stamp) -> Str {
+  claim if @is_in_turn() {
+    result
+      == (@latest(@corrections.last_where(each => not each.stamp.has_seen(bulk)))?.text
+        else @entered)
+  }
+
   last = @corrections.find_last_where(correction => not correction.stamp.has_seen(bulk))
   @text_after(if last is some(index) { index + 1 } else { 0 })
 }
@@ -58,4 +73,18 @@ fn Field.standing_write(self, correction_count: Size) -> read Write? {
   correction = @corrections[correction_count - 1]
   if @bulk_writes.last() is some(write) and write.stamp.has_seen(correction.stamp) { return write }
   correction
+}
+
+pub spec fn written(write: Write?) -> Written? {
+  if write is some(each) { Written { stamp: each.stamp, text: each.text } } else { none }
+}
+
+pub spec fn Field.latest(self, correction: Write?) -> Written? {
+  rules.later(written(correction), written(@bulk_writes.last()))
+}
+
+pub spec fn Field.is_in_turn(self) -> Bool {
+  every correction in @corrections {
+    every write in @bulk_writes { rules.are_in_turn(correction.stamp, write.stamp) }
+  }
 }
