@@ -1,7 +1,10 @@
 // Works out one record's text from its entry, its hand corrections and all the bulk edits.
+part proofs/record
+
 import ./bulk { BulkEdit }
-import ./field { Field, Write }
+import ./field { Field, Write, written }
 import ./operation { Correction, Entry, RecordName, Stamp, Stamped }
+import ./rules { Written }
 
 // What a bulk edit did to a record, or why it did nothing.
 pub type Outcome =
@@ -31,6 +34,15 @@ pub fn Record.new(
 ) -> Record {
   claim result.entered_at == entry.stamp and result.outcomes.size == bulk_edits.size
 
+  claim result.name == RecordName { author: entry.stamp.author, label: entry.body.label }
+
+  // Each field has the text that the rules give it, from the operation that they name.
+  claim if rules.are_all_in_turn(corrections, bulk_edits) {
+    every field: Text {
+      result.shows(field, rules.final_write(entry, corrections, bulk_edits, field))
+    }
+  }
+
   // A field's last correction stands, unless someone saw it and then bulk edited that field.
   claim every index, correction in corrections {
     if is_last_to_its_field(corrections, index) and not is_revised(correction, bulk_edits) {
@@ -49,14 +61,40 @@ pub fn Record.new(
     fields: corrected_fields(entry.body, corrections),
   }
 
-  for bulk in bulk_edits {
+  for done, bulk in bulk_edits {
+    invariant record.entered_at == entry.stamp and record.outcomes.size == done
     invariant ends_with_last_corrections(record.fields, corrections)
     invariant is_written_only_by(record.fields, bulk_edits)
+    invariant has_hand_writes(record.fields, entry.body, corrections)
+    invariant if rules.are_all_in_turn(corrections, bulk_edits) {
+      has_bulk_writes(record.fields, rules.bulk_writes(entry, corrections, bulk_edits[..done]))
+    }
 
+    spec before = record
     record.apply(bulk)
+    proof hand_writes_are_kept(before, record, bulk, entry, corrections)
+    prove if rules.are_all_in_turn(corrections, bulk_edits) {
+      has_bulk_writes(record.fields, rules.bulk_writes(entry, corrections, bulk_edits[..done + 1]))
+    } by {
+      fields_are_in_turn(before, entry, corrections, bulk_edits)
+      turn_follows_rules(before, record, entry, corrections, bulk_edits[..done + 1])
+    }
+  }
+
+  prove if rules.are_all_in_turn(corrections, bulk_edits) {
+    every field: Text {
+      record.shows(field, rules.final_write(entry, corrections, bulk_edits, field))
+    }
+  } by {
+    fields_are_in_turn(record, entry, corrections, bulk_edits)
+    shows_final_writes(record, entry, corrections, bulk_edits)
   }
 
   record
+}
+
+pub spec fn Record.shows(self, field: Text, write: Written) -> Bool {
+  @text(field) == write.text and @source(field) == write.stamp
 }
 
 spec fn is_last_to_its_field(corrections: [Stamped<Correction>], index: Int) -> Bool {
@@ -96,12 +134,26 @@ spec fn is_written_only_by(fields: Map<Text, Field>, bulk_edits: [Stamped<BulkEd
 fn corrected_fields(entry: Entry, corrections: [Stamped<Correction>]) -> Map<Text, Field> {
   claim every _, field in result { field.bulk_writes.is_empty() }
   claim ends_with_last_corrections(result, corrections)
+  claim has_hand_writes(result, entry, corrections)
 
   var fields = Map<Text, Field>()
-  for entered in entry.fields { fields[entered.field] = Field(entered.text) }
+  for done, entered in entry.fields {
+    invariant every _, field in fields {
+      field.bulk_writes.is_empty() and field.corrections.is_empty()
+    }
+
+    invariant every name: Text {
+      field_in(fields, name).entered
+        == (entry.fields[..done].last_where(each => each.field == name)?.text else "")
+    }
+
+    fields[entered.field] = Field(entered.text)
+  }
+
   for done, correction in corrections {
     invariant every _, field in fields { field.bulk_writes.is_empty() }
     invariant ends_with_last_corrections(fields, corrections[..done])
+    invariant has_hand_writes(fields, entry, corrections[..done])
 
     edit field = fields.get_or_insert(correction.body.field, Field(""))
     field.add_correction(Write { stamp: correction.stamp, text: correction.body.text })
@@ -112,6 +164,11 @@ fn corrected_fields(entry: Entry, corrections: [Stamped<Correction>]) -> Map<Tex
 
 pub fn Record.text(self, name: Str) -> Str {
   if @fields.get(name) is some(field) { field.text() } else { "" }
+}
+
+// Returns the stamp of the operation that gave the field its text.
+pub fn Record.source(self, name: Str) -> Stamp {
+  @fields.get(name)?.source()?.stamp else @entered_at
 }
 
 fn Record.text_for(self, name: Str, bulk: Stamp) -> Str {
@@ -163,6 +220,8 @@ fn Record.apply(edit self, bulk: Stamped<BulkEdit>) {
   claim every other: Text {
     other == bulk.body.field or @fields.get(other) == (old @fields).get(other)
   }
+
+  claim @is_after(old self, bulk)
 
   outcome = @outcome_of(bulk)
   if outcome is :applied(text) {

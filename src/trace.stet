@@ -25,7 +25,7 @@ pub fn of_field(nodes: [Text], record: Record, name: Str, bulk_edits: [Stamped<B
   events.sort_by(event => event.stamp.turn())
   events.insert(0, Event { stamp: record.entered_at, action: "entered {quoted(field.entered)}" })
 
-  source = field.source()?.stamp else record.entered_at
+  source = record.source(name)
   var rows = List<List<Text>>()
   for event in events {
     marker = if event.stamp == source { "  *" } else { "   " }

@@ -1,0 +1,145 @@
+// Why a record follows rules.stet: its fields hold what the rules have worked out after each turn.
+part of record
+
+spec fn field_in(fields: Map<Text, Field>, name: Text) -> Field { fields.get(name) else Field("") }
+
+spec fn has_hand_writes(
+  fields: Map<Text, Field>,
+  entry: Entry,
+  corrections: [Stamped<Correction>],
+) -> Bool {
+  every name: Text {
+    field_in(fields, name).entered == rules.entered_text(entry, name)
+      and are_same(field_in(fields, name).corrections, rules.corrections_to(name, corrections))
+  }
+}
+
+spec fn are_same(writes: [Write], expected: [Written]) -> Bool {
+  writes.size == expected.size
+    and every index, write in writes { written(write) == expected[index] }
+}
+
+spec fn has_bulk_writes(fields: Map<Text, Field>, expected: SpecMap<Text, Written>) -> Bool {
+  every name: Text {
+    written(field_in(fields, name).bulk_writes.last()) == expected.get(name)
+  }
+}
+
+spec fn is_in_turn(fields: Map<Text, Field>) -> Bool {
+  every name: Text { field_in(fields, name).is_in_turn() }
+}
+
+spec fn Record.text_from(self, bulk: Stamped<BulkEdit>) -> List<u8>? {
+  if not @is_reached_by(bulk) { return none }
+  rules.changed(bulk.body.change, @text_for(bulk.body.field, bulk.stamp))
+}
+
+spec fn Record.is_after(self, before: Record, bulk: Stamped<BulkEdit>) -> Bool {
+  every name: Text {
+    field_in(@fields, name).entered == field_in(before.fields, name).entered
+      and field_in(@fields, name).corrections == field_in(before.fields, name).corrections
+      and written(field_in(@fields, name).bulk_writes.last())
+        == if name == bulk.body.field and before.text_from(bulk) is some(text) {
+          Written { stamp: bulk.stamp, text }
+        } else {
+          written(field_in(before.fields, name).bulk_writes.last())
+        }
+  }
+}
+
+proof fn hand_writes_are_kept(
+  before: Record,
+  after: Record,
+  bulk: Stamped<BulkEdit>,
+  entry: Stamped<Entry>,
+  corrections: [Stamped<Correction>],
+) {
+  require after.is_after(before, bulk), has_hand_writes(before.fields, entry.body, corrections)
+
+  claim has_hand_writes(after.fields, entry.body, corrections)
+}
+
+proof fn fields_are_in_turn(
+  record: Record,
+  entry: Stamped<Entry>,
+  corrections: [Stamped<Correction>],
+  bulk_edits: [Stamped<BulkEdit>],
+) {
+  require rules.are_all_in_turn(corrections, bulk_edits)
+  require has_hand_writes(record.fields, entry.body, corrections)
+  require is_written_only_by(record.fields, bulk_edits)
+
+  claim is_in_turn(record.fields)
+}
+
+proof fn judges_by_rules(
+  record: Record,
+  entry: Entry,
+  corrections: [Stamped<Correction>],
+  earlier: SpecMap<Text, Written>,
+  bulk: Stamp,
+  name: Text,
+) {
+  require is_in_turn(record.fields), has_hand_writes(record.fields, entry, corrections)
+  require has_bulk_writes(record.fields, earlier)
+
+  claim record.text_for(name, bulk) == rules.judged_text(entry, corrections, earlier, bulk, name)
+}
+
+proof fn writes_by_rules(
+  record: Record,
+  entry: Stamped<Entry>,
+  corrections: [Stamped<Correction>],
+  earlier: SpecMap<Text, Written>,
+  bulk: Stamped<BulkEdit>,
+) {
+  require record.entered_at == entry.stamp, is_in_turn(record.fields)
+  require has_hand_writes(record.fields, entry.body, corrections)
+  require has_bulk_writes(record.fields, earlier)
+
+  claim record.text_from(bulk) == rules.bulk_text(entry, corrections, earlier, bulk)
+
+  prove every name: Text {
+    record.text_for(name, bulk.stamp)
+      == rules.judged_text(entry.body, corrections, earlier, bulk.stamp, name)
+  } by {
+    judges_by_rules(record, entry.body, corrections, earlier, bulk.stamp, name)
+  }
+}
+
+// The last of `so_far` is the bulk edit whose turn it was.
+proof fn turn_follows_rules(
+  before: Record,
+  after: Record,
+  entry: Stamped<Entry>,
+  corrections: [Stamped<Correction>],
+  so_far: [Stamped<BulkEdit>],
+) {
+  require so_far.last() is some(bulk) and after.is_after(before, bulk)
+  require before.entered_at == entry.stamp, is_in_turn(before.fields)
+  require has_hand_writes(before.fields, entry.body, corrections)
+  require has_bulk_writes(
+    before.fields,
+    rules.bulk_writes(entry, corrections, so_far[..so_far.size - 1]),
+  )
+
+  claim has_bulk_writes(after.fields, rules.bulk_writes(entry, corrections, so_far))
+
+  earlier = rules.bulk_writes(entry, corrections, so_far[..so_far.size - 1])
+  writes_by_rules(before, entry, corrections, earlier, so_far[so_far.size - 1])
+}
+
+proof fn shows_final_writes(
+  record: Record,
+  entry: Stamped<Entry>,
+  corrections: [Stamped<Correction>],
+  bulk_edits: [Stamped<BulkEdit>],
+) {
+  require record.entered_at == entry.stamp, is_in_turn(record.fields)
+  require has_hand_writes(record.fields, entry.body, corrections)
+  require has_bulk_writes(record.fields, rules.bulk_writes(entry, corrections, bulk_edits))
+
+  claim every field: Text {
+    record.shows(field, rules.final_write(entry, corrections, bulk_edits, field))
+  }
+}
