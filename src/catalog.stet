@@ -2,8 +2,9 @@
 // that arrives late has the same effect as if it had come first.
 import ./bulk { BulkEdit }
 import ./log { OperationLog }
-import ./operation { Correction, Entry, RecordName, Stamped }
+import ./operation { Correction, Entry, Operation, RecordName, Stamped }
 import ./record { Record }
+import ./rules
 
 // Each list is in the agreed order.
 pub type Catalog {
@@ -13,8 +14,14 @@ pub type Catalog {
 }
 
 pub fn Catalog.new(log: OperationLog) -> Catalog {
+  claim result.has_gathered(log.in_order())
+  claim every name: RecordName { result.entries.has(name) == log.has_record(name) }
+
   var catalog = Catalog {}
-  for operation in log.in_order() {
+  operations = log.in_order()
+  for done, operation in operations {
+    invariant catalog.has_gathered(operations[..done])
+
     stamp = operation.stamp
     match operation.action {
       :enter(body) => {
@@ -30,6 +37,13 @@ pub fn Catalog.new(log: OperationLog) -> Catalog {
   catalog
 }
 
+spec fn Catalog.has_gathered(self, operations: [Operation]) -> Bool {
+  @bulk_edits == rules.bulk_edits_of(operations) and every name: RecordName {
+    @entries.get(name) == rules.entry_of(name, operations)
+      and (@corrections.get(name) else []) == rules.corrections_of(name, operations)
+  }
+}
+
 // Lists each node's records together, in the order that it entered them.
 pub fn Catalog.names(self) -> List<RecordName> { @entries.keys().sorted_by(name => name.author) }
 
@@ -37,6 +51,26 @@ pub fn Catalog.record(self, name: RecordName) -> Record? {
   entry = try @entries.get(name)
   corrections = @corrections.get(name) else return Record(entry, [], @bulk_edits)
   Record(entry, corrections, @bulk_edits)
+}
+
+// The catalog lists each record that was entered, once, and no others.
+pub proof fn lists_every_record(log: OperationLog, name: RecordName) {
+  claim Catalog(log).names().has(name) == log.has_record(name)
+  claim (Catalog(log).record(name) is not none) == log.has_record(name)
+  claim Catalog(log).names().all_distinct(each => each)
+}
+
+// Each field has the text that the rules give it, from the operation that they name.
+pub proof fn follows_rules(log: OperationLog, name: RecordName, field: Text) {
+  claim if Catalog(log).record(name) is some(record) {
+    rules.field_of(log.in_order(), name, field) is some(write) and record.shows(field, write)
+  }
+
+  operations = log.in_order()
+  prove rules.are_all_in_turn(
+    rules.corrections_of(name, operations),
+    rules.bulk_edits_of(operations),
+  )
 }
 
 // Nodes with the same operations hold the same records, with identical text in every field.

@@ -1,12 +1,43 @@
 // The rules in NOTES.md, as definitions for claims. None of this is built. Keep it apart from the
 // code that it judges, so that one slip can't change both.
 import ./bulk { BulkEdit, Change, Test }
-import ./operation { Correction, Entry, Stamp, Stamped }
+import ./operation { Correction, Entry, Operation, RecordName, Stamp, Stamped }
 
 // Some text, and the operation that put it in a field.
 pub spec data Written { stamp: Stamp, text: List<u8> }
 
-// Returns a field's text, and the operation that gave it. Both lists are in the agreed order.
+// Returns a field's text, and the operation that gave it, or none if there's no such record.
+pub spec fn field_of(operations: [Operation], record: RecordName, field: Text) -> Written? {
+  entry = entry_of(record, operations) else return none
+  final_write(entry, corrections_of(record, operations), bulk_edits_of(operations), field)
+}
+
+pub spec fn entry_of(record: RecordName, operations: [Operation]) -> Stamped<Entry>? {
+  operation = operations.last_where(each => each.enters(record)) else return none
+  if operation.action is :enter(body) { Stamped { stamp: operation.stamp, body } } else { none }
+}
+
+pub spec fn corrections_of(
+  record: RecordName,
+  operations: [Operation],
+) -> List<Stamped<Correction>> {
+  operations.filter_map(each => as_correction_to(record, each))
+}
+
+pub spec fn bulk_edits_of(operations: [Operation]) -> List<Stamped<BulkEdit>> {
+  operations.filter_map(each => as_bulk_edit(each))
+}
+
+pub spec fn as_correction_to(record: RecordName, operation: Operation) -> Stamped<Correction>? {
+  :correct(body) = operation.action else return none
+  if body.record == record { Stamped { stamp: operation.stamp, body } } else { none }
+}
+
+pub spec fn as_bulk_edit(operation: Operation) -> Stamped<BulkEdit>? {
+  if operation.action is :bulk(body) { Stamped { stamp: operation.stamp, body } } else { none }
+}
+
+// Both lists are in the agreed order.
 pub spec fn final_write(
   entry: Stamped<Entry>,
   corrections: [Stamped<Correction>],
