@@ -1,8 +1,10 @@
 // The catalog that a log describes. It's worked out afresh from the operations, so an operation
 // that arrives late has the same effect as if it had come first.
+part promises, proofs/promises
+
 import ./bulk { BulkEdit }
 import ./log { OperationLog }
-import ./operation { Correction, Entry, Operation, RecordName, Stamped }
+import ./operation { Correction, Entry, Operation, RecordName, Stamp, Stamped }
 import ./record { Record }
 import ./rules
 
