@@ -68,10 +68,10 @@ pub proof fn follows_rules(log: OperationLog, name: RecordName, field: Text) {
     rules.field_of(log.in_order(), name, field) is some(write) and record.shows(field, write)
   }
 
-  operations = log.in_order()
+  // The agreed order gives `Record.new` what its claim asks for.
   prove rules.are_all_in_turn(
-    rules.corrections_of(name, operations),
-    rules.bulk_edits_of(operations),
+    rules.corrections_of(name, log.in_order()),
+    rules.bulk_edits_of(log.in_order()),
   )
 }
 

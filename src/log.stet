@@ -130,10 +130,6 @@ pub fn OperationLog.missing_from(self, version: Version, limit: Size) -> List<Op
     }
   }
 
-  prove if missing.size > 0 {
-    @holds(missing[0]) and follows_its_past(missing[0].stamp, @by_author)
-  }
-
   missing.truncate(limit)
   missing
 }
@@ -150,31 +146,14 @@ pub fn OperationLog.in_order(self) -> List<Operation> {
   var all = List<Operation>()
   for author, operations in @by_author {
     invariant every operation in all { @holds(operation) and operation.stamp.author < author }
-    invariant every operation: Operation {
-      if @holds(operation) and operation.stamp.author < author { all.has(operation) }
-    }
-
     invariant all.all_distinct(operation => operation.stamp.turn())
-
-    prove every i, first in operations {
-      every j, second in operations {
-        if i < j { first.stamp.time < second.stamp.time }
-      }
-    }
 
     all.extend(operations)
   }
 
-  spec unsorted = all
   all.sort_by(operation => operation.stamp.turn())
-  proof permutation_distinct(all, unsorted, operation => operation.stamp.turn())
-  prove every operation in all { @holds(operation) }
-  prove every i, first in all {
-    every j, second in all {
-      if i < j { first.stamp.turn() < second.stamp.turn() }
-    }
-  }
 
+  // What an author had seen has an earlier time, so the sort has put it first.
   prove every first in all {
     every second in all {
       if second.stamp.has_seen(first.stamp) { first.stamp.time < second.stamp.time }

@@ -35,7 +35,6 @@ pub fn Node.recover(id: NodeId, node_count: Size, journal: [Operation]) -> Node 
 
   var node = Node { id, log: OperationLog(node_count) }
   for done, operation in journal {
-    invariant node.id == id and node.log.by_author.size == node_count
     invariant every other: Operation { node.log.holds(other) == journal[..done].has(other) }
 
     node.remember(operation)

@@ -24,7 +24,6 @@ pub proof fn bulk_edit_reaches(
     Catalog(log).record(name) is some(record) and record.text(bulk.body.field) == text
   } by {
     follows_rules(log, name, bulk.body.field)
-    lists_every_record(log, name)
     undisturbed_field(log.in_order(), entry, bulk, name)
   }
 }

@@ -33,7 +33,6 @@ pub fn Record.new(
   bulk_edits: [Stamped<BulkEdit>],
 ) -> Record {
   claim result.entered_at == entry.stamp and result.outcomes.size == bulk_edits.size
-
   claim result.name == RecordName { author: entry.stamp.author, label: entry.body.label }
 
   // Each field has the text that the rules give it, from the operation that they name.
@@ -65,31 +64,14 @@ pub fn Record.new(
     invariant record.entered_at == entry.stamp and record.outcomes.size == done
     invariant ends_with_last_corrections(record.fields, corrections)
     invariant is_written_only_by(record.fields, bulk_edits)
-    invariant has_hand_writes(record.fields, entry.body, corrections)
-    invariant if rules.are_all_in_turn(corrections, bulk_edits) {
-      has_bulk_writes(record.fields, rules.bulk_writes(entry, corrections, bulk_edits[..done]))
-    }
+    invariant record.follows_rules(entry, corrections, bulk_edits, done)
 
     spec before = record
     record.apply(bulk)
-    proof hand_writes_are_kept(before, record, bulk, entry, corrections)
-    prove if rules.are_all_in_turn(corrections, bulk_edits) {
-      has_bulk_writes(record.fields, rules.bulk_writes(entry, corrections, bulk_edits[..done + 1]))
-    } by {
-      fields_are_in_turn(before, entry, corrections, bulk_edits)
-      turn_follows_rules(before, record, entry, corrections, bulk_edits[..done + 1])
-    }
+    proof turn_follows_rules(before, record, entry, corrections, bulk_edits, done)
   }
 
-  prove if rules.are_all_in_turn(corrections, bulk_edits) {
-    every field: Text {
-      record.shows(field, rules.final_write(entry, corrections, bulk_edits, field))
-    }
-  } by {
-    fields_are_in_turn(record, entry, corrections, bulk_edits)
-    shows_final_writes(record, entry, corrections, bulk_edits)
-  }
-
+  proof shows_final_writes(record, entry, corrections, bulk_edits)
   record
 }
 

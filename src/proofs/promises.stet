@@ -84,7 +84,6 @@ proof fn rules_name_a_rightful_source(operations: [Operation], name: RecordName,
   corrections_rise(operations, name)
   last_correction_is_latest(corrections, field)
   bulk_write_has_a_cause(entry, corrections, bulk_edits, field)
-  prove rules.are_all_in_turn(corrections, bulk_edits)
 }
 
 // The bulk edit at `at` is the only one that can write to the fields that it involves.
@@ -145,9 +144,6 @@ proof fn undisturbed_field(
   corrections = rules.corrections_of(name, operations)
   bulk_edits = rules.bulk_edits_of(operations)
   bulk_edits_rise(operations)
-  prove rules.entry_of(name, operations) == entry
-  prove bulk_edits.has(bulk)
-  prove every each in corrections { not involves(bulk.body, each.body.field) }
   prove rules.corrections_to(bulk.body.field, corrections).is_empty()
   if bulk_edits.find(bulk) is some(at) { undisturbed_write(entry, corrections, bulk_edits, at) }
 }

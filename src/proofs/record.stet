@@ -34,7 +34,10 @@ spec fn Record.text_from(self, bulk: Stamped<BulkEdit>) -> List<u8>? {
   rules.changed(bulk.body.change, @text_for(bulk.body.field, bulk.stamp))
 }
 
+// All that `apply` does to the fields, in the terms that the rules use.
 spec fn Record.is_after(self, before: Record, bulk: Stamped<BulkEdit>) -> Bool {
+  opaque
+
   every name: Text {
     field_in(@fields, name).entered == field_in(before.fields, name).entered
       and field_in(@fields, name).corrections == field_in(before.fields, name).corrections
@@ -47,16 +50,20 @@ spec fn Record.is_after(self, before: Record, bulk: Stamped<BulkEdit>) -> Bool {
   }
 }
 
-proof fn hand_writes_are_kept(
-  before: Record,
-  after: Record,
-  bulk: Stamped<BulkEdit>,
+// The fields hold what the rules say once the first `done` bulk edits have had their turns.
+spec fn Record.follows_rules(
+  self,
   entry: Stamped<Entry>,
   corrections: [Stamped<Correction>],
-) {
-  require after.is_after(before, bulk), has_hand_writes(before.fields, entry.body, corrections)
-
-  claim has_hand_writes(after.fields, entry.body, corrections)
+  bulk_edits: [Stamped<BulkEdit>],
+  done: Int,
+) -> Bool {
+  @entered_at == entry.stamp
+    and 0 <= done <= bulk_edits.size
+    and has_hand_writes(@fields, entry.body, corrections)
+    and if rules.are_all_in_turn(corrections, bulk_edits) {
+      has_bulk_writes(@fields, rules.bulk_writes(entry, corrections, bulk_edits[..done]))
+    }
 }
 
 proof fn fields_are_in_turn(
@@ -70,20 +77,6 @@ proof fn fields_are_in_turn(
   require is_written_only_by(record.fields, bulk_edits)
 
   claim is_in_turn(record.fields)
-}
-
-proof fn judges_by_rules(
-  record: Record,
-  entry: Entry,
-  corrections: [Stamped<Correction>],
-  earlier: SpecMap<Text, Written>,
-  bulk: Stamp,
-  name: Text,
-) {
-  require is_in_turn(record.fields), has_hand_writes(record.fields, entry, corrections)
-  require has_bulk_writes(record.fields, earlier)
-
-  claim record.text_for(name, bulk) == rules.judged_text(entry, corrections, earlier, bulk, name)
 }
 
 proof fn writes_by_rules(
@@ -102,31 +95,28 @@ proof fn writes_by_rules(
   prove every name: Text {
     record.text_for(name, bulk.stamp)
       == rules.judged_text(entry.body, corrections, earlier, bulk.stamp, name)
-  } by {
-    judges_by_rules(record, entry.body, corrections, earlier, bulk.stamp, name)
   }
 }
 
-// The last of `so_far` is the bulk edit whose turn it was.
 proof fn turn_follows_rules(
   before: Record,
   after: Record,
   entry: Stamped<Entry>,
   corrections: [Stamped<Correction>],
-  so_far: [Stamped<BulkEdit>],
+  bulk_edits: [Stamped<BulkEdit>],
+  done: Int,
 ) {
-  require so_far.last() is some(bulk) and after.is_after(before, bulk)
-  require before.entered_at == entry.stamp, is_in_turn(before.fields)
-  require has_hand_writes(before.fields, entry.body, corrections)
-  require has_bulk_writes(
-    before.fields,
-    rules.bulk_writes(entry, corrections, so_far[..so_far.size - 1]),
-  )
+  require before.follows_rules(entry, corrections, bulk_edits, done), done < bulk_edits.size
+  require is_written_only_by(before.fields, bulk_edits)
+  require after.is_after(before, bulk_edits[done]), after.entered_at == entry.stamp
 
-  claim has_bulk_writes(after.fields, rules.bulk_writes(entry, corrections, so_far))
+  claim after.follows_rules(entry, corrections, bulk_edits, done + 1)
 
-  earlier = rules.bulk_writes(entry, corrections, so_far[..so_far.size - 1])
-  writes_by_rules(before, entry, corrections, earlier, so_far[so_far.size - 1])
+  if rules.are_all_in_turn(corrections, bulk_edits) {
+    fields_are_in_turn(before, entry, corrections, bulk_edits)
+    earlier = rules.bulk_writes(entry, corrections, bulk_edits[..done])
+    writes_by_rules(before, entry, corrections, earlier, bulk_edits[done])
+  }
 }
 
 proof fn shows_final_writes(
@@ -135,11 +125,16 @@ proof fn shows_final_writes(
   corrections: [Stamped<Correction>],
   bulk_edits: [Stamped<BulkEdit>],
 ) {
-  require record.entered_at == entry.stamp, is_in_turn(record.fields)
-  require has_hand_writes(record.fields, entry.body, corrections)
-  require has_bulk_writes(record.fields, rules.bulk_writes(entry, corrections, bulk_edits))
+  require record.follows_rules(entry, corrections, bulk_edits, bulk_edits.size)
+  require is_written_only_by(record.fields, bulk_edits)
 
-  claim every field: Text {
-    record.shows(field, rules.final_write(entry, corrections, bulk_edits, field))
+  claim if rules.are_all_in_turn(corrections, bulk_edits) {
+    every field: Text {
+      record.shows(field, rules.final_write(entry, corrections, bulk_edits, field))
+    }
+  }
+
+  if rules.are_all_in_turn(corrections, bulk_edits) {
+    fields_are_in_turn(record, entry, corrections, bulk_edits)
   }
 }
