@@ -156,6 +156,52 @@ test "a power cut stops a run of entries, and the seed decides if the last is sa
   })
 }
 
+test "a power cut names the correction or bulk edit that it interrupts" with scenarios {
+  start = "nodes a\na: enter x\ncrash a after 0"
+  with_tool(() => {
+    expect output_of("{start}\na: correct a/x t=1")
+      == "a lost power during a correction to a/x, which may or may not be saved"
+    expect output_of("{start}\na: bulk set t=1")
+      == "a lost power during a bulk edit of t, which may or may not be saved"
+  })
+}
+
+test "a restarted node still refuses a used label, and still knows what it had seen"
+    with scenarios {
+  text = """
+    nodes a b
+    b: enter x place=Bombay
+    a: bulk set place=Mumbai where place=Bombay
+    settle
+    offline b
+    crash b
+    restart b
+    b: enter y place=Bombay
+    online b
+    settle
+    show a
+    """
+  with_tool(() => {
+    expect output_of(text).ends_with("b/x     Mumbai\nb/y     Bombay")
+    expect run_command("", input: "{text}\nb: enter x").stderr
+      == "bulk-edits: line 12: b/x already exists\n"
+  })
+}
+
+test "text can't forge a row of the table or a line of a trace" with scenarios {
+  with_tool(() => {
+    expect output_of("nodes a\na: enter x t='1\r2\t3'\nshow\ntrace a") == """
+      catalog at a (1 operation)
+      record  t
+      a/x     1\u{FFFD}2\u{FFFD}3
+
+      trace at a
+      a/x t = "1\u{FFFD}2\u{FFFD}3"
+        * a#1  entered "1\u{FFFD}2\u{FFFD}3"
+      """
+  })
+}
+
 test "concurrent replacements both take effect, and the same one doesn't repeat" with scenarios {
   text = """
     nodes a b c

@@ -32,6 +32,11 @@ expect_exit 0 "$PROGRAM" script
 expect_text out 'catalog at ann, bo (51 operations)'
 [ "$(grep -c '^bo/coin-[0-9]* *Mumbai$' out)" = 50 ]
 
+if [ -w /dev/full ]; then
+  expect_exit 3 sh -c '"$PROGRAM" script > /dev/full'
+  expect_text err 'the output is incomplete'
+fi
+
 echo 'nodes ann ann' > script
 expect_exit 1 "$PROGRAM" script
 expect_text err 'line 1: two nodes are called ann'
