@@ -96,13 +96,7 @@ pub fn OperationLog.missing_from(self, version: Version, limit: Size) -> List<Op
 
   claim every operation in result { @holds(operation) and is_beyond(operation.stamp, version) }
 
-  // If that node lacks anything, then it has all that it needs to add the first of these.
-  claim if limit > 0
-      and any author, operations in @by_author { version[author] < operations.size } {
-    result.first() is some(first)
-      and first.stamp.index == version[first.stamp.author]
-      and every author, count in first.stamp.seen { count <= version[author] }
-  }
+  claim if limit > 0 and @is_ahead_of(version) { makes_progress(result, version) }
 
   var missing = List<Operation>()
   for author, operations in @by_author {
@@ -132,6 +126,21 @@ pub fn OperationLog.missing_from(self, version: Version, limit: Size) -> List<Op
 
   missing.truncate(limit)
   missing
+}
+
+pub spec fn OperationLog.is_ahead_of(self, version: Version) -> Bool {
+  any author, operations in @by_author {
+    version.get(author) is some(count) and count < operations.size
+  }
+}
+
+// A node at `version` lacks the batch's first operation, and has all that its author had seen.
+pub spec fn makes_progress(batch: [Operation], version: Version) -> Bool {
+  batch.first() is some(first)
+    and version.get(first.stamp.author) == first.stamp.index
+    and every author, count in first.stamp.seen {
+      version.get(author) is some(held) and count <= held
+    }
 }
 
 spec fn is_beyond(stamp: Stamp, version: Version) -> Bool {

@@ -53,6 +53,7 @@ pub fn Node.perform(edit self, take action: Action) {
   // It's refused just if the label is taken or the record is unknown. If it succeeds, the node
   // holds that action and all that it held before, and otherwise nothing changes.
   claim (fails Refusal) == not (old self).allows(action)
+  claim if fails PowerCut { Journal.append failed _ }
   claim if succeeds {
     every other: Operation {
       @log.holds(other)
@@ -103,6 +104,17 @@ pub fn Node.receive(edit self, packet: Packet) -> Packet? {
   claim every operation: Operation {
     @log.holds(operation) == ((old @log).holds(operation) or Journal.append(operation) returned _)
   }
+
+  // A peer that's behind always gets a reply that it can use.
+  claim if packet.message is :have(version) and (old @log).is_ahead_of(version) {
+    succeeds
+      and result is some(reply)
+      and reply.to == packet.from
+      and reply.message is :operations(batch)
+      and log.makes_progress(batch, version)
+  }
+
+  claim if fails { Journal.append failed _ }
 
   // It only sends what it holds, and it takes a batch's first operation if that can be added.
   claim if succeeds and result is some(reply) {
