@@ -55,18 +55,31 @@ Each operation has a version vector, which says what its author had seen, and a 
 100,000 records and 100 bulk edits take about 5 seconds. Each crash replays the node's whole journal, so the same run with `crash=5` takes minutes.
 
 ## What's proved
+These hold for the catalog of any node, whatever operations it has:
+- It lists each record that was entered, once, and no others.
+- Every bulk edit gets its turn at every record, in the agreed order. It writes its change just if the record matches at that turn, whoever entered it hadn't seen the edit, and the field has no concurrent hand correction. src/rules.stet says this exactly, with which text a condition is judged on and what `=`, `~`, `set` and `replace` mean, and each field is proved to have the text that it gives.
 - Nodes with the same operations list the same records, with identical text in every field.
-- An operation's stamp says just what its node held, and it comes after all of that in the agreed order.
-- A node only takes an operation once it has saved it.
+- The agreed order has each operation once, after all that its author had seen. That rests on a check at run time (below).
 
-These are proved of a record, given its entry, its corrections and the bulk edits:
-- A bulk edit never writes to it if whoever entered it had seen that edit.
-- A bulk edit never writes to a field that has a concurrent hand correction. A field's last correction stands, unless someone saw it and then bulk edited that field.
-- Otherwise, a bulk edit that matches at its turn writes its change, whether or not its author had seen the record. It writes nothing else.
+A mistake in src/rules.stet could be shared by the code, so src/promises.stet also proves, in other terms:
+- A bulk edit changes a record that matched as it was entered, if its cataloger hadn't seen the edit and nothing else was aimed at the fields that the edit reads or writes.
+- A field's text never comes from a bulk edit that the record's cataloger had seen before entering it.
+- A hand correction only gives way to a later one, or to a bulk edit whose author had seen it.
+- The operation that's chosen for a trace's star is that record's entry, or a correction or bulk edit of that field. Unless it's a replacement, it spells out the very text that the field has.
+
+These hold for a node:
+- It refuses an action just if the label is taken or it doesn't hold the record. Otherwise it takes the action unless its disk fails, with a stamp that says just what it held.
+- It only takes an operation once it has saved it, drops none, and only sends what it holds.
+- All that a running node holds is on its simulated disk, and no step of the simulation takes anything off a disk. A restarted node holds just what its disk does.
+- Asked by a peer that's behind, it replies, and starts with an operation that the peer lacks and has the whole past of.
+
+The proofs start at an action and stop at a record's text. They say nothing of a run that panics or runs out of memory.
+
+## What's checked at run time
+- Each time that a node adds an operation, it checks that it holds all that the author had seen, and that the operation's time is later. It drops a peer's operation that fails this, and panics at one from its own disk.
 
 ## What's only tested
-- Finding each record's corrections and bulk edits and giving each its turn, which text a condition is judged on, and what tests and changes do to text. Random histories are compared with a plain model (src/model.tests), and there are examples.
-- That nothing a node has shown is lost, and that all nodes catch up, under random losses, repeats, delays, splits and power cuts.
-- Reading scripts, and printing tables and traces.
-
-That an operation is only added after all that its author had seen is checked at run time.
+- That all nodes catch up in the end, under random losses, repeats, delays, splits and power cuts, and that a restart passes the check above.
+- That no two entries in a log have the same name. Only the refusal at the node that enters one is proved.
+- Reading scripts, and printing tables and traces, with the reason that a trace gives for each operation. Random scripts are run through `main`, and what they print, apart from `settle`'s line, is compared with a plain model's (src/model.tests, src/printout.tests, src/rehearsal.tests).
+- That the rule for `replace` really avoids New New York, which node goes first in a tie, and the order of rows and columns.
