@@ -113,6 +113,8 @@ proof fn turn_follows_rules(
   claim after.follows_rules(entry, corrections, bulk_edits, done + 1)
 
   if rules.are_all_in_turn(corrections, bulk_edits) {
+    // The code goes by who had seen what, and the rules by the agreed order. This is why they
+    // agree.
     fields_are_in_turn(before, entry, corrections, bulk_edits)
     earlier = rules.bulk_writes(entry, corrections, bulk_edits[..done])
     writes_by_rules(before, entry, corrections, earlier, bulk_edits[done])
