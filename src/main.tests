@@ -217,6 +217,21 @@ test "concurrent replacements both take effect, and the same one doesn't repeat"
   })
 }
 
+test "a current name is left alone where it overlaps itself" with scenarios {
+  text = """
+    nodes a b
+    a: enter x title="George I and George III" code=baab
+    a: bulk replace I with II in title
+    a: bulk replace ab with bab in code
+    b: bulk replace ab with bab in code
+    settle
+    show
+    """
+  with_tool(() => {
+    expect output_of(text).ends_with("a/x     George II and George III  babab")
+  })
+}
+
 test "a replacement that leaves the text alone doesn't get the star" with scenarios {
   text = """
     nodes a b
