@@ -51,6 +51,28 @@ test "replace agrees with the model on every short text" {
   }
 }
 
+test "lengthening any name leaves the current one alone, and twice is the same as once" {
+  texts = texts_up_to(7)
+  for outdated in texts_up_to(3)[1..] {
+    for current in texts_up_to(4).filter(name => name.contains(outdated)) {
+      rename = Change.replace(outdated, current)
+      for text in texts {
+        once = rename.applied_to(text) else text
+        expect rename.applied_to(once) is none
+        expect once.contains(current) == text.contains(outdated)
+        if is_made_of(current, text) { expect once == text }
+      }
+    }
+  }
+}
+
+// Returns whether each letter of the text is part of some occurrence of the name.
+fn is_made_of(name: Str, text: Str) -> Bool {
+  every at in 0..text.size {
+    any start in 0..=at { at < start + name.size and text[start..].starts_with(name) }
+  }
+}
+
 type Piece = new | york | shire | space
 
 test "however a text is made up, replacing York with New York twice is the same as once" (

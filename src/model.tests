@@ -41,16 +41,18 @@ pub fn verdict_on(bulk: BulkEdit, row: Row) -> Verdict {
 
 // Reads the text from left to right. Returns none if it would stay as it is.
 pub fn replaced(text: Str, from: Str, to: Str) -> Text? {
+  // Marks every letter of every "New York", if "York" is being replaced with it.
+  var is_current = List.filled(text.size, false)
+  for start in 0..text.size {
+    if to.contains(from) and text.bytes[start..].starts_with(to) {
+      for at in start..start + to.size { is_current[at] = true }
+    }
+  }
+
   var result = List<u8>(), at = 0
   while at < text.size {
     rest = text.bytes[at..]
-
-    // This is where the next "New York" starts, if "York" is being replaced with it.
-    current_at = if to.contains(from) { rest.find_bytes(to) else rest.size } else { rest.size }
-    if current_at == 0 {
-      result.extend(to)
-      at += to.size
-    } else if rest[..current_at].starts_with(from) {
+    if rest.starts_with(from) and not is_current[at..at + from.size].has(true) {
       result.extend(to)
       at += from.size
     } else {

@@ -123,8 +123,31 @@ pub spec fn changed(change: Change, text: [u8]) -> List<u8>? {
 }
 
 pub spec fn replaced(text: [u8], outdated: [u8], current: [u8]) -> List<u8> {
-  if not current.contains(outdated) { return text.replace(outdated, current) }
-  text.text_parts(current).map(part => part.replace(outdated, current)).join(current)
+  if outdated.is_empty() or not current.contains(outdated) {
+    return text.replace(outdated, current)
+  }
+
+  lengthened_from(text, 0, outdated, current)
+}
+
+// Returns the text from `at` on, for a current name that contains the outdated one. An outdated
+// name is left alone if it shares a letter with any occurrence of the current one.
+pub spec fn lengthened_from(text: [u8], at: Int, outdated: [u8], current: [u8]) -> List<u8> {
+  if outdated.is_empty() or not (0 <= at < text.size) { return [] }
+  end = at + outdated.size
+  if occurs_at(text, at, outdated) and not overlaps(text, at, end, current) {
+    current + lengthened_from(text, end, outdated, current)
+  } else {
+    [text[at]] + lengthened_from(text, at + 1, outdated, current)
+  }
+}
+
+pub spec fn overlaps(text: [u8], start: Int, end: Int, name: [u8]) -> Bool {
+  any at in 0..end { occurs_at(text, at, name) and start < at + name.size }
+}
+
+spec fn occurs_at(text: [u8], at: Int, name: [u8]) -> Bool {
+  0 <= at <= text.size - name.size and text[at..at + name.size] == name
 }
 
 // Of a hand correction and a bulk edit's write, the later in the agreed order stands.
