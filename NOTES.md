@@ -21,7 +21,7 @@
 - A correction protects its field even if it leaves the text as it was. Text that was only entered has no such protection.
 - A field that a record lacks counts as blank, so `where place=` matches it and `set` adds it.
 - Text is compared exactly, with no regard for words: replacing Siam also changes Siamese.
-- If a replacement contains what it replaces, text that already has it is left alone. So replacing York with New York never gives New New York.
+- If a replacement contains what it replaces, any text that already reads that way is left alone, even where it overlaps itself. So replacing York with New York never gives New New York, replacing I with II leaves III, and making such a replacement twice is the same as once.
 - A replacement that would change nothing traces as "no match", and never gets the star. A `set` or a correction gets it even if the text was already so.
 - A node refuses a label that it has used, a correction to a record that it doesn't hold, and any action or trace while it's down. That stops the script, after what it has already printed. A misspelled line stops it before anything runs.
 - Names of nodes, labels and fields can't be empty, or have spaces, control characters or any of `=~/:*`.

@@ -41,6 +41,35 @@ pub fn Change.applied_to(self, text: Str) -> Text? {
 fn replace_outdated(text: Str, outdated: Str, current: Str) -> Text {
   claim result == rules.replaced(text, outdated, current)
 
-  if not current.contains(outdated) { return text.replace(outdated, current) }
-  text.split_text(current).map(part => part.replace(outdated, current)).join(current)
+  if outdated.is_empty() or not current.contains(outdated) {
+    return text.replace(outdated, current)
+  }
+
+  var replaced = "", done = 0
+  for at in 0..text.size {
+    invariant 0 <= done <= text.size and text.is_boundary(done)
+    invariant replaced.bytes
+        + text.bytes[done..max(at, done)]
+        + rules.lengthened_from(text, max(at, done), outdated, current)
+      == rules.lengthened_from(text, 0, outdated, current)
+
+    if at < done or not text.bytes[at..].starts_with(outdated) { continue }
+    end = at + outdated.size
+    if overlaps(text, at, end, current) { continue }
+    replaced.add(text[done..at])
+    replaced.add(current)
+    done = end
+  }
+
+  replaced + text[done..]
+}
+
+// Returns whether an occurrence of `name` includes any of the bytes from `start` to `end`.
+fn overlaps(text: [u8], start: Size, end: Size, name: [u8]) -> Bool {
+  require end <= text.size
+
+  claim result == rules.overlaps(text, start, end, name)
+
+  earliest = max(start - name.size + 1, 0)
+  any at in earliest..end { text[at..].starts_with(name) }
 }

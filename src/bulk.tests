@@ -26,6 +26,7 @@ test "replace doesn't lengthen a name that's already current" {
   rename = Change.replace("York", "New York")
   expect rename.applied_to("York and New York") == "New York and New York"
   expect rename.applied_to("New York") is none
+  expect Change.replace("京", "東京").applied_to("京都, 東京, 京") == "東京都, 東京, 東京"
 }
 
 // Returns every text of up to this many letters, each of which is a or b.
