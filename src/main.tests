@@ -128,6 +128,62 @@ test "a seed repeats a run, and another gives other faults" with scenarios {
   })
 }
 
+data Tally { ticks: Int, messages: Int, lost: Int, crashes: Int }
+
+// Runs these lines on two nodes, settles them, and returns the numbers that `settle` prints.
+fn tally_after(lines: Str) -> Tally {
+  printed = run_command("", input: "nodes a b\n{lines}\nsettle").stdout
+  numbers = printed.replace(",", "").words().filter_map(word => word.to_int())
+  [ticks, messages, lost, crashes] = numbers else panic("settle prints four numbers")
+  Tally { ticks, messages, lost, crashes }
+}
+
+// The other tests want the same catalog whatever fails, so they would pass if nothing ever did.
+test "losses and crashes really happen, at the script's rates, until they're turned off"
+    with scenarios {
+  faulty = "faults loss=30 crash=5\nwait 2000"
+  with_tool(() => {
+    tally = tally_after(faulty)
+    expect tally.ticks == 2000 and tally.messages == 4000
+    expect 1100 < tally.lost < 1300 and 160 < tally.crashes < 240
+    expect tally_after("{faulty}\nfaults\nwait 500")
+      == Tally { ..tally, ticks: 2500, messages: 5000 }
+  })
+}
+
+test "repeats and delays really happen" with scenarios {
+  with_tool(() => {
+    expect tally_after("a: enter x") == Tally { ticks: 2, messages: 6, lost: 0, crashes: 0 }
+
+    // Each of b's two requests arrives twice, and so gets two replies.
+    expect tally_after("faults duplicate=99\na: enter x").messages == 8
+    expect tally_after("faults delay=1000\na: enter x").ticks > 20
+  })
+}
+
+test "wait moves messages by one step in each tick" with scenarios {
+  start = "nodes a b\na: enter x"
+  with_tool(() => {
+    expect output_of("{start}\nwait 1\nshow b") == "catalog at b (0 operations)\nno records"
+    expect output_of("{start}\nwait 2\nshow b") == "catalog at b (1 operation)\nrecord\na/x"
+  })
+}
+
+test "a random crash can interrupt a batch that's being saved" with scenarios {
+  start = "nodes a b\na: enter x*20"
+  with_tool(() => {
+    expect output_of("{start}\nwait 2\nshow b").count("a/x-") == 20
+    expect output_of("{start}\nfaults crash=99\nwait 2\nshow b").count("a/x-") <= 8
+  })
+}
+
+test "random crashes don't displace a planned one" with scenarios {
+  with_tool(() => {
+    expect output_of("nodes a\nfaults crash=99\ncrash a after 1\nwait 50\na: enter x*3")
+      == "a lost power during the entry of x-2, which may or may not be saved"
+  })
+}
+
 test "show keeps apart the nodes that hold different operations" with scenarios {
   with_tool(() => {
     expect output_of("nodes a b c d\npartition a c\ncrash d\na: enter x t=1\nsettle\nshow") == """
