@@ -68,8 +68,8 @@ A mistake in src/rules.stet could be shared by the code, so src/promises.stet al
 - The operation that's chosen for a trace's star is that record's entry, or a correction or bulk edit of that field. Unless it's a replacement, it spells out the very text that the field has.
 
 These hold for a node:
-- It refuses an action just if the label is taken or it doesn't hold the record. Otherwise it takes the action unless its disk fails, with a stamp that says just what it held.
-- It only takes an operation once it has saved it, drops none, and only sends what it holds.
+- It refuses an action just if it's down, the label is taken or it doesn't hold the record. Otherwise, unless its disk fails, it saves the action under its own name, with a stamp that says just what it held.
+- It only takes an operation once it has saved it, and then never forgets it. It only sends what it holds, and from a peer it saves only what was sent, unaltered.
 - All that a running node holds is on its simulated disk, and no step of the simulation takes anything off a disk. A restarted node holds just what its disk does.
 - Asked by a peer that's behind, it replies, and starts with an operation that the peer lacks and has the whole past of.
 

@@ -55,6 +55,11 @@ pub type Cluster {
     }
   }
 
+  // A node never acts under another's name, even after a restart.
+  claim every id, machine in @machines {
+    if machine.node is some(node) { node.id == id }
+  }
+
   // Nothing ever leaves a disk.
   claim every method {
     @machines.size == old @machines.size and every id, machine in old @machines {
@@ -81,6 +86,14 @@ pub fn Cluster.node(self, id: NodeId) -> read Node? {
 
 // If this fails with PowerCut, the action may still turn out to have been saved.
 pub fn Cluster.perform(edit self, id: NodeId, take action: Action) {
+  claim (fails NodeDown) == ((old @machines)[id].node is none)
+
+  // An action that's accepted is on that node's disk, stamped with what the node held.
+  claim if succeeds {
+    (old @machines)[id].node is some(node)
+      and @machines[id].disk.saved.has(Operation { stamp: node.log.next_stamp(id), action })
+  }
+
   edit machine = @machines[id]
   edit node = machine.node else fail NodeDown { id }
   with Journal = edit machine.disk { node.perform(action) } catch PowerCut(cut) {

@@ -100,6 +100,11 @@ pub fn Node.request(self, tick: Size) -> Packet? {
 pub fn Node.receive(edit self, packet: Packet) -> Packet? {
   claim before OperationLog.add(_, operation) { last Journal.append(operation) returned _ }
 
+  // It saves nothing but what the peer sent, just as it was sent.
+  claim before Journal.append(operation) {
+    packet.message is :operations(batch) and batch.has(operation)
+  }
+
   // Even if the power fails partway, it keeps all that it held, and gains just what it saved.
   claim every operation: Operation {
     @log.holds(operation) == ((old @log).holds(operation) or Journal.append(operation) returned _)
