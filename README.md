@@ -79,7 +79,7 @@ The proofs start at an action and stop at a record's text. They say nothing of a
 - Each time that a node adds an operation, it checks that it holds all that the author had seen, and that the operation's time is later. It drops a peer's operation that fails this, and panics at one from its own disk.
 
 ## What's only tested
-- That all nodes catch up in the end, under random losses, repeats, delays, splits and power cuts, and that a restart passes the check above.
+- That all nodes catch up in the end, under random losses, repeats, delays, splits and power cuts, that those faults really happen, and that a restart passes the check above.
 - That no two entries in a log have the same name. Only the refusal at the node that enters one is proved.
 - Reading scripts, and printing tables and traces, with the reason that a trace gives for each operation. Random scripts are run through `main`, and what they print, apart from `settle`'s line, is compared with a plain model's (src/model.tests, src/printout.tests, src/rehearsal.tests).
-- That the rule for `replace` really avoids New New York, which node goes first in a tie, and the order of rows and columns.
+- That the rule for `replace` really avoids New New York, even when the replacement is made twice, which node goes first in a tie, and the order of rows and columns.

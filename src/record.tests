@@ -92,6 +92,16 @@ test "each bulk edit is judged on what the earlier ones left" {
   expect record.outcomes == [:applied("Mumbai"), :failed_test(0, "Mumbai"), :applied("west")]
 }
 
+test "a later correction can take a record out of a bulk edit by stopping an earlier one" {
+  bulk_edits = [
+    rename(stamp(ann, [1, 0, 0])),
+    set_where(stamp(bo, [1, 0, 0]), "Mumbai", "coast", "west"),
+  ]
+  later = correction(stamp(bo, [1, 1, 0]), "place", "Poona")
+  expect Record(anns_vase("Bombay"), [], bulk_edits).text("coast") == "west"
+  expect Record(anns_vase("Bombay"), [later], bulk_edits).text("coast") == ""
+}
+
 test "a bulk edit yields to a concurrent correction that itself lost to another" {
   loser = correction(stamp(bo, [1, 0, 0]), "place", "Poona")
   winner = correction(stamp(cy, [1, 0, 0]), "place", "Bombay")
