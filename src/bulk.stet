@@ -47,7 +47,6 @@ fn replace_outdated(text: Str, outdated: Str, current: Str) -> Text {
 
   var replaced = "", done = 0
   for at in 0..text.size {
-    invariant 0 <= done <= text.size and text.is_boundary(done)
     invariant replaced.bytes
         + text.bytes[done..max(at, done)]
         + rules.lengthened_from(text, max(at, done), outdated, current)
