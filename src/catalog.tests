@@ -94,6 +94,7 @@ test "the random runs meet every reason, and replace parts of a text" {
     "hadn't seen this record",
     "had seen it before entering",
     " wins",
+    " stopped it",
     "over the concurrent",
     "no match",
     `gave "New York, New York, New York"`,

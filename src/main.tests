@@ -120,6 +120,53 @@ test "a trace covers every field, with rival corrections and edits that don't ma
   })
 }
 
+test "a trace only says that a correction wins if it has the star" with scenarios {
+  text = """
+    nodes ann bo
+    ann: enter vase place=Goa
+    ann: enter jar place=Bombay
+    wait 20
+    ann: correct ann/vase place=Poona
+    ann: correct ann/jar place=Surat
+    bo: correct ann/vase place=Bombay
+    bo: bulk set place=Mumbai where place=Bombay
+    wait 20
+    trace ann
+    """
+  with_tool(() => {
+    expect output_of(text) == """
+      trace at ann
+      ann/vase place = "Bombay"
+          ann#1  entered "Goa"
+          ann#3  corrected by hand to "Poona"
+        * bo#1   corrected by hand to "Bombay", over the concurrent ann#3
+          bo#2   bulk set place="Mumbai" where place="Bombay"
+                   skipped: the concurrent hand correction ann#3 stopped it
+      ann/jar place = "Surat"
+          ann#2  entered "Bombay"
+        * ann#4  corrected by hand to "Surat"
+          bo#2   bulk set place="Mumbai" where place="Bombay"
+                   skipped: the concurrent hand correction ann#4 wins
+      """
+  })
+}
+
+test "a correction no longer wins once someone has seen it and changed the field" with scenarios {
+  text = """
+    nodes a b
+    a: enter x t=1
+    settle
+    a: correct a/x t=2
+    b: bulk set t=3
+    settle
+    """
+  later = each("correct a/x t=2", "bulk set t=4")
+  with_tool(() => {
+    expect output_of("{text}\ntrace a").contains("correction a#2 wins")
+    expect output_of("{text}\na: {later}\ntrace a").contains("correction a#2 stopped it")
+  })
+}
+
 test "a seed repeats a run, and another gives other faults" with scenarios {
   with_tool(() => {
     first = run_command("museum --seed 7")

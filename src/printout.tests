@@ -51,7 +51,7 @@ pub fn trace_of(story: Story, field: Str, held: [Event]) -> Text {
       }
       :bulk(bulk) if bulk.field == field => {
         rows.push([marked(story, field, event, held), bulk_words(bulk)])
-        rows.push(["", "  {reason(story, event, held)}"])
+        rows.push(["", "  {reason(story, field, event, held)}"])
       }
       else => {}
     }
@@ -70,13 +70,16 @@ fn event_title(event: Event, held: [Event]) -> Text {
   "{nodes[event.author]}#{number}"
 }
 
-fn reason(story: Story, event: Event, held: [Event]) -> Text {
+fn reason(story: Story, field: Str, event: Event, held: [Event]) -> Text {
   match story.verdicts[event.id] {
     :wrote(text) if event.past.has(story.entry.id) => "gave {quoted(text)}"
     :wrote(text) => "gave {quoted(text)}, though {nodes[event.author]} hadn't seen this record"
     :entered_after => "skipped: {nodes[story.entry.author]} had seen it before entering this record"
-    :lost_to(rival) => "skipped: the concurrent hand correction {event_title(rival, held)} wins"
-    :mismatch(field, found) => "no match: {field} was {quoted(found)}"
+    :lost_to(rival) if story.source_of(field).id == rival.id =>
+      "skipped: the concurrent hand correction {event_title(rival, held)} wins"
+    :lost_to(rival) =>
+      "skipped: the concurrent hand correction {event_title(rival, held)} stopped it"
+    :mismatch(tested, found) => "no match: {tested} was {quoted(found)}"
   }
 }
 

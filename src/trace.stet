@@ -74,8 +74,10 @@ fn describe_outcome(
       "gave {quoted(text)}, though {nodes[bulk.stamp.author]} hadn't seen this record"
     :seen_before_entry =>
       "skipped: {nodes[record.name.author]} had seen it before entering this record"
-    :yielded_to(correction) =>
-      "skipped: the concurrent hand correction {operation_title(nodes, correction)} wins"
+    :yielded_to(correction) => {
+      verdict = if record.source(bulk.body.field) == correction { "wins" } else { "stopped it" }
+      "skipped: the concurrent hand correction {operation_title(nodes, correction)} {verdict}"
+    }
     :failed_test(index, found) => "no match: {bulk.body.condition[index].field} was {quoted(found)}"
     :nothing_to_replace(found) => "no match: {bulk.body.field} was {quoted(found)}"
   }
