@@ -358,6 +358,20 @@ fn refused(message: Str) -> CommandResult {
   CommandResult { exit_code: 1, stderr: "bulk-edits: {message}\n" }
 }
 
+test "a condition with != stops the script before anything runs" with scenarios {
+  text = """
+    nodes ann
+    ann: enter vase place=Goa status=ok
+    show
+    ann: bulk set status=placed where place!=
+    show
+    """
+  with_tool(() => {
+    expect run_command("", input: text)
+      == refused("line 4: expected a name with no !, < or >, but found 'place!='")
+  })
+}
+
 test "each way to fail has its exit code" with scenarios {
   with_tool(() => {
     expect run_command("", input: "nodes a\nshow\nshow b")

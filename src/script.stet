@@ -78,7 +78,8 @@ fn Script.parse_command(self, words: [Text]) -> Command {
     ["show", node] => :show(@node(node))
     ["trace", node] => :trace(@node(node), none, none)
     ["trace", node, record] => :trace(@node(node), @record_name(record), none)
-    ["trace", node, record, field] => :trace(@node(node), @record_name(record), parse_name(field))
+    ["trace", node, record, field] =>
+      :trace(@node(node), @record_name(record), parse_field_name(field, field))
     else => fail expected(form_of_command(words[0]))
   }
 }
@@ -122,7 +123,8 @@ fn parse_bulk_edit(words: [Text]) -> BulkEdit {
     ["replace", outdated, "with", current, "in", field, ..] => {
       if outdated.is_empty() { fail expected("some text to replace") }
       change = Change.replace(outdated, current)
-      BulkEdit { condition: parse_condition(words[6..]), field: parse_name(field), change }
+      condition = parse_condition(words[6..])
+      BulkEdit { condition, field: parse_field_name(field, field), change }
     }
     else => fail expected("bulk set FIELD=TEXT, or bulk replace TEXT with TEXT in FIELD")
   }
@@ -143,7 +145,7 @@ fn parse_condition(words: [Text]) -> List<Test> {
 fn parse_test(word: Str) -> Test {
   for comparison in Comparison.all {
     if word.cut_text(comparison.symbol) is (field, some(text)) and is_name(field) {
-      return Test { field, comparison, text }
+      return Test { field: parse_field_name(field, word), comparison, text }
     }
   }
 
@@ -162,7 +164,7 @@ fn parse_fields(words: [Text]) -> List<FieldText> {
 
 fn parse_assignment(word: Str) -> FieldText {
   (field, some(text)) = word.cut('=') else fail expected("NAME=VALUE, but found '{word}'")
-  FieldText { field: parse_name(field), text }
+  FieldText { field: parse_field_name(field, word), text }
 }
 
 // A fault that isn't named is turned off.
@@ -202,6 +204,16 @@ fn Script.node(self, name: Str) -> NodeId {
 fn Script.record_name(self, word: Str) -> RecordName {
   (author, some(label)) = word.cut('/') else fail expected("NODE/LABEL, but found '{word}'")
   RecordName { author: @node(author), label: parse_name(label) }
+}
+
+// Without this rule, `place!=` and `year<=1950` would test fields called `place!` and `year<`.
+// `word` is the whole word that the name is part of.
+fn parse_field_name(name: Str, word: Str) -> Text {
+  if name.bytes.any(byte => byte is '!' | '<' | '>') {
+    fail expected("a name with no !, < or >, but found '{word}'")
+  }
+
+  parse_name(name)
 }
 
 fn parse_name(word: Str) -> Text {

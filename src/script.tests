@@ -66,3 +66,31 @@ test mistake {
   "nodes a\nwait -1"                          => "2: expected a number from 0 to 4294967295, but found '-1'"
   "nodes a\ncrash a now"                      => "2: expected crash NODE [after WRITES]"
 }
+
+test "a field's name can't have !, < or >, on any line" {
+  symbol = each("!", "<", ">")
+  name = each("{symbol}t", "t{symbol}u", "t{symbol}")
+  (start, word) = each(
+    ("a: enter x s=1", "{name}=1"),
+    ("a: enter x*0", "{name}="),
+    ("a: correct a/x", "{name}=1"),
+    ("a: bulk set", "{name}=1"),
+    ("a: bulk replace x with y in", "{name}"),
+    ("a: bulk set s=1 where", "{name}=1950"),
+    ("a: bulk replace x with y in s where s=1 and", "{name}~1"),
+    ("trace a a/x", "{name}"),
+  )
+  expect mistake("nodes a\n{start} {word}")
+    == "2: expected a name with no !, < or >, but found '{word}'"
+}
+
+test "texts, labels and nodes' names can have !, < and >" {
+  line = each(
+    "<a>!: enter <x>! t=<1>!",
+    "<a>!: correct <a>!/<x>! t=!=",
+    "<a>!: bulk set t=<1>! where t=<=1 and t~!=",
+    "<a>!: bulk replace < with >! in t",
+    "trace <a>! <a>!/<x>! t",
+  )
+  expect mistake("nodes <a>!\n{line}") == "none"
+}
