@@ -2,7 +2,7 @@
 // every fault, so a run can be repeated exactly.
 import random
 import ./network { Network, NetworkFaults, Percent }
-import ./node { Journal, Node, Packet, PowerCut }
+import ./node { Journal, Node, Packet, PowerCut, Refusal }
 import ./operation { Action, NodeId, Operation }
 
 // A random crash comes after fewer than this many writes, or else at the end of its tick.
@@ -93,6 +93,9 @@ pub fn Cluster.perform(edit self, id: NodeId, take action: Action) {
     (old @machines)[id].node is some(node)
       and @machines[id].disk.saved.has(Operation { stamp: node.log.next_stamp(id), action })
   }
+
+  // One that's refused leaves every node, every disk and the network as they were.
+  claim if fails Refusal(_) { identical(self, old self) }
 
   edit machine = @machines[id]
   edit node = machine.node else fail NodeDown { id }

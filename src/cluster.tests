@@ -60,6 +60,13 @@ fn Trial.act(edit self, id: NodeId) {
   node = copy (@cluster.node(id) else return)
   @attempts += 1
   action = samples.random_action(edit @rng, "r{@attempts}", Catalog(node.log).names())
+  if model.unknown_field(@held_by(node), action) is some(field) {
+    before = copy @cluster.machines
+    expect @cluster.perform(id, action) fails Refusal.unknown_field(field)
+    expect @cluster.machines == before
+    return
+  }
+
   index = node.log.version()[id]
   @events[(id, index)] = model.new_event(@attempts, id, @held_by(node), action)
   @cluster.perform(id, action) catch PowerCut(_) { return }

@@ -36,6 +36,10 @@ pub spec fn OperationLog.has_record(self, name: RecordName) -> Bool {
   any operation: Operation { @holds(operation) and operation.enters(name) }
 }
 
+pub spec fn OperationLog.knows_field(self, field: Text) -> Bool {
+  any operation: Operation { @holds(operation) and operation.is_aimed_at(field) }
+}
+
 pub fn OperationLog.new(node_count: Size) -> OperationLog {
   claim result.by_author.size == node_count
   claim every operation: Operation { not result.holds(operation) }

@@ -26,10 +26,11 @@ fn with_tool(scene: fn()) {
 fn output_of(text: Str, seed: Int = 1) -> Text {
   outcome = run_command("--seed {seed}", input: text)
   expect outcome.exit_code == 0 and outcome.stderr == ""
-  outcome.stdout.split_text("\n\n")
-    .filter(part => not part.starts_with("settled"))
-    .join("\n\n")
-    .trim()
+  without_settling(outcome.stdout)
+}
+
+fn without_settling(output: Str) -> Text {
+  output.split_text("\n\n").filter(part => not part.starts_with("settled")).join("\n\n").trim()
 }
 
 test "the spec's story ends the same way, whatever the faults" with scenarios {
@@ -53,7 +54,16 @@ test "a random script prints just the tables and traces that the model does" (
   rehearsal = Rehearsal(script_seed, 50)
   with_tool(() => {
     expect output_of(rehearsal.script, seed: fault_seed) == rehearsal.output.trim()
+    for refusal in rehearsal.refusals {
+      outcome = run_command("--seed {fault_seed}", input: refusal.script)
+      expect outcome.exit_code == 1 and outcome.stderr.contains("no field {refusal.field},")
+      expect without_settling(outcome.stdout) == refusal.output.trim()
+    }
   })
+}
+
+test "some random scripts meet a refusal" {
+  expect any seed in 0..40 { not Rehearsal(u64(seed), 50).refusals.is_empty() }
 }
 
 test "a trace says why each bulk edit did or didn't reach a field" with scenarios {
@@ -369,6 +379,68 @@ test "a condition with != stops the script before anything runs" with scenarios 
   with_tool(() => {
     expect run_command("", input: text)
       == refused("line 4: expected a name with no !, < or >, but found 'place!='")
+  })
+}
+
+test "a blank test of an unknown field stops the script after what it has printed" with scenarios {
+  text = """
+    nodes ann
+    ann: enter vase place=Goa status=ok
+    show
+    ann: bulk set status=unplaced where {each("plce=", "plce~", "place=Goa and plce=")}
+    show
+    """
+  with_tool(() => {
+    expect run_command("", input: text) == CommandResult {
+      ..refused("line 4: this node knows no field plce, so it won't test it against blank text"),
+      stdout: "catalog at ann (1 operation)\nrecord    place  status\nann/vase  Goa    ok\n\n",
+    }
+  })
+}
+
+test "a blank test can name a known field or the edit's own, and other tests can name any"
+    with scenarios {
+  text = """
+    nodes ann bo
+    ann: enter vase title="<Vase>!" maker=
+    ann: bulk set status=anonymous where maker=
+    ann: bulk set room=store where room=
+    ann: bulk set room=vault where metal=gold
+    bo: enter coin metal=gold
+    wait 20
+    show
+    """
+  with_tool(() => {
+    expect output_of(text) == """
+      catalog at ann, bo (5 operations)
+      record    title    maker  status     room   metal
+      ann/vase  <Vase>!         anonymous  store
+      bo/coin                   anonymous  vault  gold
+      """
+  })
+}
+
+test "a field is known once the node holds an operation that's aimed at it, even after a restart"
+    with scenarios {
+  aimed = each(
+    "enter y t=",
+    "correct b/x t=",
+    "bulk set t=1 where u=nothing",
+    "bulk replace nothing with 1 in t",
+  )
+  start = "nodes a b\nb: enter x\nb: {aimed}"
+  tested = "a: bulk set v=1 where t="
+  with_tool(() => {
+    expect run_command("", input: "{start}\n{tested}").stderr.contains("no field t,")
+    expect output_of("{start}\nsettle\n{tested}") == ""
+    expect output_of("{start}\nsettle\ncrash a\nrestart a\n{tested}") == ""
+  })
+}
+
+test "testing a field doesn't make it known" with scenarios {
+  with_tool(() => {
+    expect run_command("", input: "nodes a\na: bulk set v=1 where t=1\na: bulk set v=1 where t=")
+      == refused("line 3: this node knows no field t, so it won't test it against blank text")
   })
 }
 

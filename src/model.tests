@@ -16,6 +16,21 @@ pub fn new_event(id: Int, author: Size, held: [Event], action: Action) -> Event 
 
 pub fn text_in(row: Row, field: Str) -> Text { row.get(field) else "" }
 
+// Returns the field for which a node that holds these events refuses the action, if there is one.
+pub fn unknown_field(held: [Event], action: Action) -> Text? {
+  :bulk(bulk) = action else return none
+  var known: List<Text> = [bulk.field]
+  for event in held {
+    match event.action {
+      :enter(entry) => known.append(entry.fields.map(each => each.field))
+      :correct(correction) => known.push(correction.field)
+      :bulk(earlier) => known.push(earlier.field)
+    }
+  }
+
+  bulk.condition.first_where(test => test.text == "" and not known.has(test.field))?.field
+}
+
 // What a bulk edit did to one record.
 pub type Verdict =
   | wrote(Text)

@@ -16,15 +16,17 @@ pub port Journal {
 pub type Message = have(Version) | operations(List<Operation>)
 pub data Packet { from: NodeId, to: NodeId, message: Message }
 
-pub type Refusal = label_taken(RecordName) | unknown_record(RecordName)
+pub type Refusal = label_taken(RecordName) | unknown_record(RecordName) | unknown_field(Text)
 
 pub type Node {
   pub readonly id: NodeId,
   pub readonly log: OperationLog,
   records: Set<RecordName> = Set(),
+  fields: Set<Text> = Set(),
 }
   claim @id < @log.by_author.size
   claim every name: RecordName { @records.has(name) == @log.has_record(name) }
+  claim every field: Text { @fields.has(field) == @log.knows_field(field) }
 
 // Starts a node from all that its journal holds, which is nothing the first time.
 pub fn Node.recover(id: NodeId, node_count: Size, journal: [Operation]) -> Node {
@@ -50,9 +52,11 @@ pub fn Node.perform(edit self, take action: Action) {
   claim if succeeds { Journal.append returned _ }
   claim before OperationLog.add(_, operation) { last Journal.append(operation) returned _ }
 
-  // It's refused just if the label is taken or the record is unknown. If it succeeds, the node
-  // holds that action and all that it held before, and otherwise nothing changes.
+  // It's refused just if the label is taken, the record is unknown, or it tests an unknown field
+  // against blank text. If it succeeds, the node holds that action and all that it held before, and
+  // otherwise nothing changes.
   claim (fails Refusal) == not (old self).allows(action)
+  claim if fails Refusal(_) { Journal.append never called }
   claim if fails PowerCut { Journal.append failed _ }
   claim if succeeds {
     every other: Operation {
@@ -72,7 +76,9 @@ spec fn Node.allows(self, action: Action) -> Bool {
   match action {
     :enter(entry) => not @log.has_record(RecordName { author: @id, label: entry.label })
     :correct(correction) => @log.has_record(correction.record)
-    :bulk(_) => true
+    :bulk(bulk) => every test in bulk.condition {
+      test.text != "" or test.field == bulk.field or @log.knows_field(test.field)
+    }
   }
 }
 
@@ -84,7 +90,15 @@ fn Node.refusal(self, action: Action) -> Refusal? {
     }
     :correct(correction) if not @records.has(correction.record) =>
       :unknown_record(correction.record)
-    :correct(_) | :bulk(_) => none
+    :correct(_) => none
+    // A misspelled field is blank in every record, so such a test would pass them all.
+    :bulk(bulk) => {
+      slip = try bulk.condition.first_where(test => {
+        test.text.is_empty() and test.field != bulk.field and not @fields.has(test.field)
+      })
+
+      :unknown_field(slip.field)
+    }
   }
 }
 
@@ -161,8 +175,13 @@ fn Node.save(edit self, take operation: Operation) {
 }
 
 fn Node.remember(edit self, take operation: Operation) {
-  if operation.action is :enter(entry) {
-    @records.add(RecordName { author: operation.stamp.author, label: entry.label })
+  match operation.action {
+    :enter(entry) => {
+      @records.add(RecordName { author: operation.stamp.author, label: entry.label })
+      for each in entry.fields { @fields.add(each.field) }
+    }
+    :correct(correction) => @fields.add(correction.field)
+    :bulk(bulk) => @fields.add(bulk.field)
   }
 
   // allow(slow-guard): it has one step for each node, and stops a journal that's out of order.

@@ -1,3 +1,4 @@
+import ./bulk { BulkEdit, Test }
 import ./operation { Correction, Entry }
 
 type FakeJournal { saved: List<Operation> = [], room: Size = 1000 }
@@ -32,6 +33,18 @@ test "a node refuses a label that it has used, and a record that it doesn't hold
   expect ann.perform(correct(1, "coin-0")) fails Refusal.unknown_record(_)
   expect Journal.saved.size == 1 and ann.log.version() == [1, 0]
   expect ann.perform(correct(0, "coin-0")) succeeds
+}
+
+test "a node refuses a blank test of an unknown field from its cataloger, but not from a peer" {
+  condition: List<Test> = [Test { field: "plce", comparison: each(:equals, :contains), text: "" }]
+  action = Action.bulk(BulkEdit { condition, field: "status", change: :set("unplaced") })
+  var ann = Node.recover(0, 2, [])
+  expect ann.perform(action) fails Refusal.unknown_field("plce")
+  expect Journal.saved.is_empty() and ann == Node.recover(0, 2, [])
+
+  operation = Operation { stamp: ann.log.next_stamp(1), action }
+  _ = ann.receive(Packet { from: 1, to: 0, message: :operations([operation]) })
+  expect ann.log.in_order() == [operation] and Node.recover(0, 2, Journal.saved) == ann
 }
 
 test "a node asks each of its peers in turn" {

@@ -33,6 +33,14 @@ pub spec fn Operation.enters(self, name: RecordName) -> Bool {
   @action is :enter(entry) and @stamp.author == name.author and entry.label == name.label
 }
 
+pub spec fn Operation.is_aimed_at(self, field: Text) -> Bool {
+  match @action {
+    :enter(entry) => any each in entry.fields { each.field == field }
+    :correct(correction) => correction.field == field
+    :bulk(bulk) => bulk.field == field
+  }
+}
+
 pub fn Stamp.has_seen(self, other: Stamp) -> Bool {
   @seen.get(other.author) is some(count) and other.index < count
 }

@@ -9,9 +9,14 @@ import ./samples
 // Nodes can talk if they're in the same group.
 data Peer { held: List<Event> = [], group: Int = 0, is_down: Bool = false }
 
+// A refusal ends a script, so it's tried in a script of its own, and the main one goes on without
+// it.
+pub data RefusedScript { script: Text, output: Text, field: Text }
+
 pub type Rehearsal {
   pub readonly script: Text,
   pub readonly output: Text = "",  // This leaves out what `settle` prints.
+  pub readonly refusals: List<RefusedScript> = [],
   rng: random.Rng,
   peers: List<Peer>,
   step_count: Int = 0,
@@ -83,8 +88,13 @@ fn Rehearsal.settle(edit self) {
 fn Rehearsal.act(edit self, id: NodeId) {
   edit held = @peers[id].held
   action = samples.random_action(edit @rng, "r{@step_count}", model.catalog_of(held).keys())
-  held.push(model.new_event(@step_count, id, held, action))
-  @script.add("{nodes[id]}: {action_words(action)}\n")
+  line = "{nodes[id]}: {action_words(action)}\n"
+  if model.unknown_field(held, action) is some(field) {
+    @refusals.push(RefusedScript { script: "{@script}{line}show\n", output: @output, field })
+  } else {
+    held.push(model.new_event(@step_count, id, held, action))
+    @script.add(line)
+  }
 }
 
 fn action_words(action: Action) -> Text {

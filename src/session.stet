@@ -21,6 +21,8 @@ pub fn Session.run(edit self, step: Step) -> Text {
       Refusal(:label_taken(name)) => "{report.record_title(@nodes, name)} already exists"
       Refusal(:unknown_record(name)) =>
         "this node has no record {report.record_title(@nodes, name)}"
+      Refusal(:unknown_field(field)) =>
+        "this node knows no field {field}, so it won't test it against blank text"
     }
 
     fail ScriptError { line_number: step.line_number, message }
