@@ -57,7 +57,8 @@ test "whatever came before, a cataloger's action does just what it says to what 
       }
       :correct(correction) => rows[correction.record][correction.field] = correction.text
       :bulk(bulk) => for name in rows.keys() {
-        if model.verdict_on(bulk, rows[name]) is :wrote(text) { rows[name][bulk.field] = text }
+        verdict = model.verdict_on(bulk, rows[name], rows[name])
+        if verdict is :wrote(text) { rows[name][bulk.field] = text }
       }
     }
 

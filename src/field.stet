@@ -1,6 +1,6 @@
 // One field of one record, with everything that has been written to it.
 import ./operation { Stamp }
-import ./rules { Written }
+import ./rules { ByHand, Written }
 
 pub data Write { stamp: Stamp, text: Text }
 
@@ -37,42 +37,34 @@ pub fn Field.concurrent_correction(self, bulk: Stamp) -> read Write? {
 pub fn Field.source(self) -> read Write? {
   claim if @is_in_turn() { written(result) == @latest(@corrections.last()) }
 
-  @standing_write(@corrections.size)
+  correction = @corrections.last() else return @bulk_writes.last()
+  if @bulk_writes.last() is some(write) and write.stamp.has_seen(correction.stamp) { return write }
+  correction
 }
 
 pub fn Field.text(self) -> Str {
   claim result == (@source()?.text else @entered)
 
-  @text_after(@corrections.size)
+  if @source() is some(write) { write.text } else { @entered }
 }
 
-// Returns the text that a bulk edit is judged on. That counts corrections made at the same time,
-// wherever they fall in the agreed order, but not those made by someone who had seen the bulk edit.
-pub fn Field.text_for(self, bulk: Stamp) -> Str {
-  claim if @is_in_turn() {
-    result
-      == (@latest(@corrections.last_where(each => not each.stamp.has_seen(bulk)))?.text
-        else @entered)
+// Returns the text that a bulk edit finds if `last` is the last bulk write before it. That counts
+// corrections made at the same time, wherever they fall in the agreed order, but not those made by
+// someone who had seen the bulk edit.
+pub fn Field.text_for(self, bulk: Stamp, last: read Write?) -> Str {
+  claim result == rules.text_for(@by_hand(), bulk, written(last))
+
+  correction = @corrections.last_where(each => not each.stamp.has_seen(bulk))
+    else return if last is some(write) { write.text } else { @entered }
+  if last is some(write) and correction.stamp.turn() < write.stamp.turn() { return write.text }
+  correction.text
+}
+
+pub spec fn Field.by_hand(self) -> ByHand {
+  ByHand {
+    entered: @entered,
+    corrections: @corrections.map(each => Written { stamp: each.stamp, text: each.text }),
   }
-
-  last = @corrections.find_last_where(correction => not correction.stamp.has_seen(bulk))
-  @text_after(if last is some(index) { index + 1 } else { 0 })
-}
-
-fn Field.text_after(self, correction_count: Size) -> Str {
-  require correction_count <= @corrections.size
-
-  if @standing_write(correction_count) is some(write) { write.text } else { @entered }
-}
-
-// Counts only the first `correction_count` corrections.
-fn Field.standing_write(self, correction_count: Size) -> read Write? {
-  require correction_count <= @corrections.size
-
-  if correction_count == 0 { return @bulk_writes.last() }
-  correction = @corrections[correction_count - 1]
-  if @bulk_writes.last() is some(write) and write.stamp.has_seen(correction.stamp) { return write }
-  correction
 }
 
 pub spec fn written(write: Write?) -> Written? {

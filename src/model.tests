@@ -38,10 +38,10 @@ pub type Verdict =
   | lost_to(correction: Event)
   | mismatch(field: Text, found: Text)
 
-// Returns what the bulk edit would do to this row if there were only one cataloger.
-pub fn verdict_on(bulk: BulkEdit, row: Row) -> Verdict {
+// Returns what the bulk edit does to this row, if its condition is judged on `judged`.
+pub fn verdict_on(bulk: BulkEdit, judged: Row, row: Row) -> Verdict {
   for test in bulk.condition {
-    found = text_in(row, test.field)
+    found = text_in(judged, test.field)
     if found != test.text and (test.comparison is :equals or not found.contains(test.text)) {
       return :mismatch(test.field, found)
     }
@@ -118,11 +118,17 @@ pub fn catalog_of(held: [Event]) -> Map<RecordName, Row> {
 // Lists the records by node, and then in the order that they were entered.
 pub fn stories_of(held: [Event]) -> List<Story> {
   held.sorted_by(event => (event.author, event.id)).filter_map(event => {
-    if event.action is :enter(entry) { story_of(event, entry, in_order(held)) } else { none }
+    :enter(entry) = event.action else return none
+    var known = KnownRows()
+    story_of(event, entry, in_order(held), edit known)
   })
 }
 
-fn story_of(entry_event: Event, entry: Entry, events: [Event]) -> Story {
+// One record's row, by the ids of the events that it was worked out from. Without these, each bulk
+// edit would double the time.
+type KnownRows = Map<List<Int>, Row>
+
+fn story_of(entry_event: Event, entry: Entry, events: [Event], edit known: KnownRows) -> Story {
   var story = Story {
     name: RecordName { author: entry_event.author, label: entry.label },
     entry: entry_event,
@@ -137,7 +143,14 @@ fn story_of(entry_event: Event, entry: Entry, events: [Event]) -> Story {
 
   for event in events {
     :bulk(bulk) = event.action else continue
-    verdict = story.next_verdict(event, bulk)
+    counted = events.filter(other => counts_for(event, other))
+    ids = counted.map(other => other.id)
+    if not known.has(ids) {
+      row = story_of(entry_event, entry, counted, edit known).row()
+      known[ids] = row
+    }
+
+    verdict = story.next_verdict(event, bulk, known[ids])
     if verdict is :wrote(text) {
       story.writes.push(ModelWrite { event, field: bulk.field, text })
     }
@@ -148,7 +161,16 @@ fn story_of(entry_event: Event, entry: Entry, events: [Event]) -> Story {
   story
 }
 
-fn Story.next_verdict(self, event: Event, bulk: BulkEdit) -> Verdict {
+// A bulk edit is judged on the record as it would stand with only its entry and these events.
+fn counts_for(bulk: Event, other: Event) -> Bool {
+  match other.action {
+    :enter(_) => false
+    :correct(_) => not other.past.has(bulk.id)
+    :bulk(_) => bulk.past.has(other.id)
+  }
+}
+
+fn Story.next_verdict(self, event: Event, bulk: BulkEdit, judged: Row) -> Verdict {
   if @entry.past.has(event.id) { return :entered_after }
   unaware = @writes.filter(write => not write.event.past.has(event.id))
   rival = unaware.last_where(write => {
@@ -158,5 +180,5 @@ fn Story.next_verdict(self, event: Event, bulk: BulkEdit) -> Verdict {
   })
 
   if rival is some(correction) { return :lost_to(correction.event) }
-  verdict_on(bulk, replay(@entered, unaware))
+  verdict_on(bulk, judged, replay(@entered, unaware))
 }

@@ -3,6 +3,7 @@ part proofs/record
 
 import ./bulk { BulkEdit }
 import ./field { Field, Write, written }
+import ./history { History }
 import ./operation { Correction, Entry, RecordName, Stamp, Stamped }
 import ./rules { Written }
 
@@ -60,18 +61,22 @@ pub fn Record.new(
     fields: corrected_fields(entry.body, corrections),
   }
 
+  var histories = Map<Text, History>()
   for done, bulk in bulk_edits {
     invariant record.entered_at == entry.stamp and record.outcomes.size == done
     invariant ends_with_last_corrections(record.fields, corrections)
     invariant is_written_only_by(record.fields, bulk_edits)
-    invariant record.follows_rules(entry, corrections, bulk_edits, done)
+    invariant record.follows_rules(histories, entry, corrections, bulk_edits[..done])
 
-    spec before = record
-    record.apply(bulk)
-    proof turn_follows_rules(before, record, entry, corrections, bulk_edits, done)
+    if record.obstacle_to(bulk, histories) is some(outcome) {
+      record.outcomes.push(outcome)
+    } else {
+      histories.get_or_insert(bulk.body.field, History()).add(bulk)
+      record.apply(bulk)
+    }
   }
 
-  proof shows_final_writes(record, entry, corrections, bulk_edits)
+  proof shows_final_writes(record, histories, entry, corrections, bulk_edits)
   record
 }
 
@@ -153,44 +158,65 @@ pub fn Record.source(self, name: Str) -> Stamp {
   @fields.get(name)?.source()?.stamp else @entered_at
 }
 
-fn Record.text_for(self, name: Str, bulk: Stamp) -> Str {
-  if @fields.get(name) is some(field) { field.text_for(bulk) } else { "" }
-}
+// Returns why the bulk edit doesn't reach this record, or none if it does.
+fn Record.obstacle_to(self, bulk: Stamped<BulkEdit>, histories: Map<Text, History>) -> Outcome? {
+  claim (result is none) == @is_reached_by(bulk, histories)
 
-fn Record.outcome_of(self, bulk: Stamped<BulkEdit>) -> Outcome {
   if @entered_at.has_seen(bulk.stamp) { return :seen_before_entry }
   if @fields.get(bulk.body.field) is some(field)
       and field.concurrent_correction(bulk.stamp) is some(correction) {
     return :yielded_to(correction.stamp)
   }
 
+  blank = Field("")
   for index, test in bulk.body.condition {
-    found = @text_for(test.field, bulk.stamp)
+    field = @fields.get(test.field) else blank
+    found = if histories.get(test.field) is some(history) {
+      history.judged_text(field, bulk.stamp)
+    } else {
+      field.text_for(bulk.stamp, none)
+    }
+
     if not test.accepts(found) { return :failed_test(index, found) }
   }
 
-  text = @text_for(bulk.body.field, bulk.stamp)
-  changed = bulk.body.change.applied_to(text) else return :nothing_to_replace(text)
-  :applied(changed)
+  none
 }
 
 // The spec's rule for whom a bulk edit reaches. It doesn't ask whether its author saw the record.
-spec fn Record.is_reached_by(self, bulk: Stamped<BulkEdit>) -> Bool {
+spec fn Record.is_reached_by(self, bulk: Stamped<BulkEdit>, histories: Map<Text, History>) -> Bool {
+  @is_open_to(bulk) and every test in bulk.body.condition {
+    rules.passes(
+      test,
+      rules.judged_text(
+        field_in(@fields, test.field).by_hand(),
+        history_in(histories, test.field).edits,
+        bulk.stamp,
+      ),
+    )
+  }
+}
+
+spec fn Record.is_open_to(self, bulk: Stamped<BulkEdit>) -> Bool {
   not @entered_at.has_seen(bulk.stamp)
-    and (every test in bulk.body.condition { test.accepts(@text_for(test.field, bulk.stamp)) })
-    and (if @fields.get(bulk.body.field) is some(field) {
+    and if @fields.get(bulk.body.field) is some(field) {
       every correction in field.corrections {
         correction.stamp.has_seen(bulk.stamp) or bulk.stamp.has_seen(correction.stamp)
       }
-    })
+    }
+}
+
+fn Record.text_at_turn(self, bulk: Stamped<BulkEdit>) -> Str {
+  field = @fields.get(bulk.body.field) else return ""
+  field.text_for(bulk.stamp, field.bulk_writes.last())
 }
 
 fn Record.apply(edit self, bulk: Stamped<BulkEdit>) {
+  proved require @is_open_to(bulk)
+
   // A bulk edit writes its change to a record that it reaches, and writes nothing else. The field
   // then shows it, unless someone who had seen the bulk edit corrected it.
-  claim if (old self).is_reached_by(bulk)
-      and bulk.body.change.applied_to((old self).text_for(bulk.body.field, bulk.stamp))
-        is some(text) {
+  claim if bulk.body.change.applied_to((old self).text_at_turn(bulk)) is some(text) {
     @fields.get(bulk.body.field) is some(field)
       and field.bulk_writes.last() == Write { stamp: bulk.stamp, text }
       and (@text(bulk.body.field) == text
@@ -203,13 +229,9 @@ fn Record.apply(edit self, bulk: Stamped<BulkEdit>) {
     other == bulk.body.field or @fields.get(other) == (old @fields).get(other)
   }
 
-  claim @is_after(old self, bulk)
-
-  outcome = @outcome_of(bulk)
-  if outcome is :applied(text) {
-    edit field = @fields.get_or_insert(bulk.body.field, Field(""))
-    field.add_bulk_write(Write { stamp: bulk.stamp, text })
-  }
-
-  @outcomes.push(outcome)
+  found = @text_at_turn(bulk)
+  text = bulk.body.change.applied_to(found) else return @outcomes.push(:nothing_to_replace(found))
+  edit field = @fields.get_or_insert(bulk.body.field, Field(""))
+  field.add_bulk_write(Write { stamp: bulk.stamp, text })
+  @outcomes.push(:applied(text))
 }

@@ -84,22 +84,30 @@ test "a condition is judged on a concurrent correction, but not on a later one" 
     == ""
 }
 
-test "each bulk edit is judged on what the earlier ones left" {
+test "each bulk edit is judged on what the edits that its author had seen left" {
   first = rename(stamp(bo, [0, 0, 0]))
   rival = set_where(stamp(cy, [0, 0, 0]), "Bombay", "place", "Bombay City")
   follow_up = set_where(stamp(bo, [0, 1, 0]), "Mumbai", "coast", "west")
-  record = Record(anns_vase("Bombay"), [], [first, rival, follow_up])
-  expect record.outcomes == [:applied("Mumbai"), :failed_test(0, "Mumbai"), :applied("west")]
+  saw_both = set_where(stamp(bo, [0, 2, 1]), "Mumbai", "coast", "east")
+  record = Record(anns_vase("Bombay"), [], [first, rival, follow_up, saw_both])
+  expect record.outcomes == [
+    :applied("Mumbai"),
+    :applied("Bombay City"),
+    :applied("west"),
+    :failed_test(0, "Bombay City"),
+  ]
 }
 
-test "a later correction can take a record out of a bulk edit by stopping an earlier one" {
+test "a later correction doesn't move a record into or out of a bulk edit by stopping another" {
+  tested = each("Bombay", "Mumbai")
   bulk_edits = [
     rename(stamp(ann, [1, 0, 0])),
-    set_where(stamp(bo, [1, 0, 0]), "Mumbai", "coast", "west"),
+    set_where(stamp(bo, [1, 0, 0]), tested, "coast", "west"),
   ]
   later = correction(stamp(bo, [1, 1, 0]), "place", "Poona")
-  expect Record(anns_vase("Bombay"), [], bulk_edits).text("coast") == "west"
-  expect Record(anns_vase("Bombay"), [later], bulk_edits).text("coast") == ""
+  expected = if tested == "Bombay" { "west" } else { "" }
+  expect Record(anns_vase("Bombay"), [], bulk_edits).text("coast") == expected
+  expect Record(anns_vase("Bombay"), [later], bulk_edits).text("coast") == expected
 }
 
 test "a bulk edit yields to a concurrent correction that itself lost to another" {

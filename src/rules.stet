@@ -6,6 +6,9 @@ import ./operation { Correction, Entry, Operation, RecordName, Stamp, Stamped }
 // Some text, and the operation that put it in a field.
 pub spec data Written { stamp: Stamp, text: List<u8> }
 
+// What was typed into one field of a record. The corrections are in the agreed order.
+pub spec data ByHand { entered: List<u8>, corrections: List<Written> }
+
 // Returns a field's text, and the operation that gave it, or none if there's no such record.
 pub spec fn field_of(operations: [Operation], record: RecordName, field: Text) -> Written? {
   entry = entry_of(record, operations) else return none
@@ -44,57 +47,76 @@ pub spec fn final_write(
   bulk_edits: [Stamped<BulkEdit>],
   field: Text,
 ) -> Written {
-  by_hand = corrections_to(field, corrections).last()
-  by_bulk = bulk_writes(entry, corrections, bulk_edits).get(field)
-  later(by_hand, by_bulk) else Written { stamp: entry.stamp, text: entered_text(entry.body, field) }
+  hand = by_hand(entry.body, corrections, field)
+  by_bulk = last_write(hand, edits_of(field, reaching(entry, corrections, bulk_edits)))
+  later(hand.corrections.last(), by_bulk) else Written { stamp: entry.stamp, text: hand.entered }
 }
 
-// Every bulk edit takes its turn, and is judged on what the earlier ones left. Returns the last
-// to write to each field.
-pub spec fn bulk_writes(
+// Returns the bulk edits that reach a record.
+pub spec fn reaching(
   entry: Stamped<Entry>,
   corrections: [Stamped<Correction>],
   bulk_edits: [Stamped<BulkEdit>],
-) -> SpecMap<Text, Written> {
-  bulk = bulk_edits.last() else return SpecMap<Text, Written>()
-  earlier = bulk_writes(entry, corrections, bulk_edits[..bulk_edits.size - 1])
-  text = bulk_text(entry, corrections, earlier, bulk) else return earlier
-  earlier.with_entry(bulk.body.field, Written { stamp: bulk.stamp, text })
+) -> List<Stamped<BulkEdit>> {
+  bulk = bulk_edits.last() else return []
+  earlier = reaching(entry, corrections, bulk_edits[..bulk_edits.size - 1])
+  if reaches(entry, corrections, earlier, bulk) { earlier + [bulk] } else { earlier }
 }
 
-// Returns what a bulk edit writes to a record, if anything. Nothing here asks whether its author
-// had seen the record.
-pub spec fn bulk_text(
+// `earlier` has the bulk edits that reached the record before this one's turn. Nothing here asks
+// whether its author had seen the record.
+pub spec fn reaches(
   entry: Stamped<Entry>,
   corrections: [Stamped<Correction>],
-  earlier: SpecMap<Text, Written>,
+  earlier: [Stamped<BulkEdit>],
   bulk: Stamped<BulkEdit>,
-) -> List<u8>? {
-  if entry.stamp.has_seen(bulk.stamp) { return none }
-  if any rival in corrections_to(bulk.body.field, corrections) {
-    not rival.stamp.has_seen(bulk.stamp) and not bulk.stamp.has_seen(rival.stamp)
-  } {
-    return none
-  }
-
-  matches = every test in bulk.body.condition {
-    passes(test, judged_text(entry.body, corrections, earlier, bulk.stamp, test.field))
-  }
-
-  text = judged_text(entry.body, corrections, earlier, bulk.stamp, bulk.body.field)
-  if matches { changed(bulk.body.change, text) } else { none }
+) -> Bool {
+  not entry.stamp.has_seen(bulk.stamp)
+    and (every rival in corrections_to(bulk.body.field, corrections) {
+      rival.stamp.has_seen(bulk.stamp) or bulk.stamp.has_seen(rival.stamp)
+    })
+    and every test in bulk.body.condition {
+      passes(
+        test,
+        judged_text(
+          by_hand(entry.body, corrections, test.field),
+          edits_of(test.field, earlier),
+          bulk.stamp,
+        ),
+      )
+    }
 }
 
-// A bulk edit is judged without the corrections of those who had already seen it.
-pub spec fn judged_text(
-  entry: Entry,
-  corrections: [Stamped<Correction>],
-  earlier: SpecMap<Text, Written>,
-  bulk: Stamp,
-  field: Text,
-) -> List<u8> {
-  by_hand = corrections_to(field, corrections).last_where(each => not each.stamp.has_seen(bulk))
-  later(by_hand, earlier.get(field))?.text else entered_text(entry, field)
+// A condition is judged without the bulk edits that its author hadn't seen.
+pub spec fn judged_text(hand: ByHand, earlier: [Stamped<BulkEdit>], bulk: Stamp) -> List<u8> {
+  text_for(hand, bulk, last_write(hand, seen_by(bulk, earlier)))
+}
+
+// Each of a field's bulk edits changes the text that it finds at its turn. Returns the last to
+// write.
+pub spec fn last_write(hand: ByHand, edits: [Stamped<BulkEdit>]) -> Written? {
+  bulk = edits.last() else return none
+  earlier = last_write(hand, edits[..edits.size - 1])
+  text = changed(bulk.body.change, text_for(hand, bulk.stamp, earlier)) else return earlier
+  Written { stamp: bulk.stamp, text }
+}
+
+// A bulk edit finds a field without the corrections of those who had already seen that edit.
+pub spec fn text_for(hand: ByHand, bulk: Stamp, by_bulk: Written?) -> List<u8> {
+  correction = hand.corrections.last_where(each => not each.stamp.has_seen(bulk))
+  later(correction, by_bulk)?.text else hand.entered
+}
+
+pub spec fn edits_of(field: Text, edits: [Stamped<BulkEdit>]) -> List<Stamped<BulkEdit>> {
+  edits.filter(each => each.body.field == field)
+}
+
+pub spec fn seen_by(viewer: Stamp, edits: [Stamped<BulkEdit>]) -> List<Stamped<BulkEdit>> {
+  edits.filter(each => viewer.has_seen(each.stamp))
+}
+
+pub spec fn by_hand(entry: Entry, corrections: [Stamped<Correction>], field: Text) -> ByHand {
+  ByHand { entered: entered_text(entry, field), corrections: corrections_to(field, corrections) }
 }
 
 pub spec fn entered_text(entry: Entry, field: Text) -> List<u8> {
@@ -151,10 +173,10 @@ spec fn occurs_at(text: [u8], at: Int, name: [u8]) -> Bool {
 }
 
 // Of a hand correction and a bulk edit's write, the later in the agreed order stands.
-pub spec fn later(by_hand: Written?, by_bulk: Written?) -> Written? {
-  correction = by_hand else return by_bulk
-  write = by_bulk else return by_hand
-  if correction.stamp.turn() < write.stamp.turn() { by_bulk } else { by_hand }
+pub spec fn later(corrected: Written?, by_bulk: Written?) -> Written? {
+  correction = corrected else return by_bulk
+  write = by_bulk else return corrected
+  if correction.stamp.turn() < write.stamp.turn() { by_bulk } else { corrected }
 }
 
 // If either had seen the other, it comes later in the agreed order.

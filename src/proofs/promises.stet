@@ -44,13 +44,23 @@ proof fn last_correction_is_latest(corrections: [Stamped<Correction>], field: Te
   }
 }
 
+spec fn bulk_write(
+  entry: Stamped<Entry>,
+  corrections: [Stamped<Correction>],
+  bulk_edits: [Stamped<BulkEdit>],
+  field: Text,
+) -> rules.Written? {
+  edits = rules.edits_of(field, rules.reaching(entry, corrections, bulk_edits))
+  rules.last_write(rules.by_hand(entry.body, corrections, field), edits)
+}
+
 proof fn bulk_write_has_a_cause(
   entry: Stamped<Entry>,
   corrections: [Stamped<Correction>],
   bulk_edits: [Stamped<BulkEdit>],
   field: Text,
 ) {
-  claim if rules.bulk_writes(entry, corrections, bulk_edits).get(field) is some(write) {
+  claim if bulk_write(entry, corrections, bulk_edits, field) is some(write) {
     not entry.stamp.has_seen(write.stamp)
       and (any bulk in bulk_edits {
         bulk.stamp == write.stamp
@@ -102,7 +112,7 @@ proof fn undisturbed_write(
       or not involves(bulk_edits[at].body, rival.body.field)
   }
 
-  claim rules.bulk_writes(entry, corrections, bulk_edits).get(bulk_edits[at].body.field)?.text
+  claim bulk_write(entry, corrections, bulk_edits, bulk_edits[at].body.field)?.text
     == rules.changed(
       bulk_edits[at].body.change,
       rules.entered_text(entry.body, bulk_edits[at].body.field),
@@ -114,7 +124,7 @@ proof fn undisturbed_write(
   } else {
     prove every field: Text {
       if involves(bulk_edits[at].body, field) {
-        rules.bulk_writes(entry, corrections, before).get(field) is none
+        rules.edits_of(field, rules.reaching(entry, corrections, before)).is_empty()
           and rules.corrections_to(field, corrections).is_empty()
       }
     } by {
