@@ -22,6 +22,11 @@ pub fn Test.accepts(self, text: Str) -> Bool {
   }
 }
 
+// Returns a copy of the text if it fails the test.
+pub fn Test.mismatch(self, text: Str) -> Text? {
+  if @accepts(text) { none } else { text }
+}
+
 // Returns the field's new text, or none if there's nothing in it to replace.
 pub fn Change.applied_to(self, text: Str) -> Text? {
   claim result == rules.changed(self, text)

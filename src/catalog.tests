@@ -1,6 +1,7 @@
 import random
+import ./bulk { Change, Test }
 import ./model { Event }
-import ./operation { Action, NodeId, Operation }
+import ./operation { Action, FieldText, NodeId, Operation }
 import ./printout
 import ./samples { rows_of }
 import ./trace as tracing
@@ -17,10 +18,14 @@ type World {
 fn World.act(edit self, node: NodeId) -> Action {
   records = Catalog(@logs[node]).names()
   action = samples.random_action(edit @rng, "r{@event_count}", records)
+  @perform(node, action)
+  action
+}
+
+fn World.perform(edit self, node: NodeId, action: Action) {
   @logs[node].add(Operation { stamp: @logs[node].next_stamp(node), action })
   @held[node].push(model.new_event(@event_count, node, @held[node], action))
   @event_count += 1
-  action
 }
 
 fn World.pull(edit self, to: NodeId, from: NodeId) {
@@ -66,11 +71,16 @@ test "whatever came before, a cataloger's action does just what it says to what 
   }
 }
 
-// Returns the traces of every field at the first node, after a random run. Each has to be the
-// model's, even for a field that the record lacks.
 fn checked_traces(seed: u64) -> Text {
-  var world = World { rng: random.new(seed) }, traces = ""
+  var world = World { rng: random.new(seed) }
   for _ in 0..40 { _ = world.step() }
+  checked_traces_of(world)
+}
+
+// Returns the traces of every field at the first node. Each has to be the model's, even for a field
+// that the record lacks.
+fn checked_traces_of(world: World) -> Text {
+  var traces = ""
   catalog = Catalog(world.logs[0])
   for story in model.stories_of(world.held[0]) {
     record = catalog.record(story.name) else panic("an entered record exists")
@@ -102,5 +112,70 @@ test "the random runs meet every reason, and replace parts of a text" {
     `gave "Goa, New Goa, Goa"`,
   ] {
     expect traces.contains(words)
+  }
+}
+
+// Nearly all of these edits reach one field, and each leaves its mark there. Some tests always
+// fail, so that the trace quotes the whole text that they were judged on.
+fn World.crowded_action(edit self) -> Action {
+  letter = "abcd"[@rng.below(4)..][..1]
+  marked = "{@event_count}{letter}"
+  if @rng.below(12) == 0 {
+    record = RecordName { author: 0, label: "vase" }
+    return :correct(Correction { record, field: "note", text: "abcd{marked}" })
+  }
+
+  tested = match @rng.below(4) {
+    0 => "never"
+    1 => "{@rng.below(10)}"
+    else => "a"
+  }
+
+  change: Change = match @rng.below(8) {
+    0 => :set("abcd{marked}")
+    1 => :replace(letter, "")
+    else => :replace(letter, marked)
+  }
+
+  condition: List<Test> = [Test { field: "note", comparison: :contains, text: tested }]
+  :bulk(BulkEdit { condition, field: "note", change })
+}
+
+test "many overlapping edits of one field are each judged on what the model says" (seed: u64) {
+  var world = World { rng: random.new(seed) }
+  fields: List<FieldText> = [FieldText { field: "note", text: "abcd" }]
+  world.perform(0, :enter(Entry { label: "vase", fields }))
+  for node in 1..3 { world.pull(node, 0) }
+  for _ in 0..50 {
+    node = world.rng.below(3)
+    if world.rng.chance(0.6) {
+      world.perform(node, world.crowded_action())
+    } else {
+      world.pull(node, world.rng.below(3))
+    }
+  }
+
+  for node in 1..3 { world.pull(0, node) }
+  _ = checked_traces_of(world)
+}
+
+test "whether an edit reaches a record doesn't depend on the bulk edits that its author hadn't seen" (
+  seed: u64,
+) {
+  var world = World { rng: random.new(seed) }
+  for _ in 0..40 { _ = world.step() }
+  catalog = Catalog(world.logs[0])
+  for name, entry in catalog.entries {
+    corrections = catalog.corrections.get(name) else []
+    record = Record(entry, corrections, catalog.bulk_edits)
+    for index, bulk in catalog.bulk_edits {
+      seen = catalog.bulk_edits.filter(other => bulk.stamp.has_seen(other.stamp))
+      alone = Record(entry, corrections, seen + [bulk]).outcomes[seen.size]
+      if alone is :applied(_) | :nothing_to_replace(_) {
+        expect record.outcomes[index] is :applied(_) | :nothing_to_replace(_)
+      } else {
+        expect record.outcomes[index] == alone
+      }
+    }
   }
 }

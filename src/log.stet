@@ -65,7 +65,12 @@ pub fn OperationLog.next_stamp(self, author: NodeId) -> Stamp {
 
   claim @is_next(result)
 
-  Stamp { author, index: @by_author[author].size, time: @latest_time + 1, seen: @version() }
+  Stamp {
+    author,
+    index: @by_author[author].size,
+    time: @latest_time + 1,
+    seen: Frozen.of(@version()),
+  }
 }
 
 // Returns false for a repeat, and for an operation whose author had seen something that's missing.

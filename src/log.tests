@@ -40,7 +40,7 @@ test "a stamp that would sort before what its author had seen is refused" {
   next = ann.next_stamp(each(0, 1))
   expect ann.is_next(next)
   expect not ann.is_next(Stamp { ..next, time: first.stamp.time })
-  expect not ann.is_next(Stamp { ..ann.next_stamp(0), seen: [0, 0] })
+  expect not ann.is_next(Stamp { ..ann.next_stamp(0), seen: Frozen.of([0, 0]) })
 }
 
 type ThreeNodes = Int where 0 <= it < 3

@@ -10,9 +10,9 @@ pub type Version = List<Size>
 // Who made an operation, and what they had seen.
 pub data Stamp {
   author: NodeId,
-  index: Size,  // How many operations the author had made before this one.
-  time: Size,   // A Lamport clock, which is later than that of everything in `seen`.
-  seen: Version,
+  index: Size,            // How many operations the author had made before this one.
+  time: Size,             // A Lamport clock, which is later than that of everything in `seen`.
+  seen: Frozen<Version>,  // Shared, since every write to every record has a copy of its stamp.
 }
 
 // A label only has to be unique among one node's records, so offline nodes can't clash.
@@ -43,6 +43,14 @@ pub spec fn Operation.is_aimed_at(self, field: Text) -> Bool {
 
 pub fn Stamp.has_seen(self, other: Stamp) -> Bool {
   @seen.get(other.author) is some(count) and other.index < count
+}
+
+pub fn Stamp.has_seen_as_much_as(self, other: Stamp) -> Bool {
+  every author, count in other.seen { @seen.get(author) is some(ours) and count <= ours }
+}
+
+pub fn Stamp.is_later_by_same_author(self, other: Stamp) -> Bool {
+  @author == other.author and other.index < @index
 }
 
 pub fn Stamp.is_concurrent_with(self, other: Stamp) -> Bool {

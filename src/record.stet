@@ -61,6 +61,7 @@ pub fn Record.new(
     fields: corrected_fields(entry.body, corrections),
   }
 
+  blank = Field("")
   var histories = Map<Text, History>()
   for done, bulk in bulk_edits {
     invariant record.entered_at == entry.stamp and record.outcomes.size == done
@@ -68,10 +69,11 @@ pub fn Record.new(
     invariant is_written_only_by(record.fields, bulk_edits)
     invariant record.follows_rules(histories, entry, corrections, bulk_edits[..done])
 
-    if record.obstacle_to(bulk, histories) is some(outcome) {
+    if record.obstacle_to(bulk, edit histories) is some(outcome) {
       record.outcomes.push(outcome)
     } else {
-      histories.get_or_insert(bulk.body.field, History()).add(bulk)
+      field = record.fields.get(bulk.body.field) else blank
+      histories.get_or_insert(bulk.body.field, History()).add(field, bulk)
       record.apply(bulk)
     }
   }
@@ -159,8 +161,14 @@ pub fn Record.source(self, name: Str) -> Stamp {
 }
 
 // Returns why the bulk edit doesn't reach this record, or none if it does.
-fn Record.obstacle_to(self, bulk: Stamped<BulkEdit>, histories: Map<Text, History>) -> Outcome? {
-  claim (result is none) == @is_reached_by(bulk, histories)
+fn Record.obstacle_to(
+  self,
+  bulk: read Stamped<BulkEdit>,
+  edit histories: Map<Text, History>,
+) -> Outcome? {
+  from bulk
+
+  claim (result is none) == @is_reached_by(bulk, old histories)
 
   if @entered_at.has_seen(bulk.stamp) { return :seen_before_entry }
   if @fields.get(bulk.body.field) is some(field)
@@ -171,13 +179,13 @@ fn Record.obstacle_to(self, bulk: Stamped<BulkEdit>, histories: Map<Text, Histor
   blank = Field("")
   for index, test in bulk.body.condition {
     field = @fields.get(test.field) else blank
-    found = if histories.get(test.field) is some(history) {
-      history.judged_text(field, bulk.stamp)
+    mismatch = if edit histories.get(test.field) is some(history) {
+      history.mismatch(field, bulk.stamp, test)
     } else {
-      field.text_for(bulk.stamp, none)
+      test.mismatch(field.text_for(bulk.stamp, none))
     }
 
-    if not test.accepts(found) { return :failed_test(index, found) }
+    if mismatch is some(found) { return :failed_test(index, found) }
   }
 
   none

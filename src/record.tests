@@ -7,7 +7,7 @@ const cy = 2
 
 // `seen` counts the operations of ann, bo and cy.
 fn stamp(author: NodeId, seen: Version) -> Stamp {
-  Stamp { author, index: seen[author], time: seen.sum() + 1, seen }
+  Stamp { author, index: seen[author], time: seen.sum() + 1, seen: Frozen.of(seen) }
 }
 
 fn vase(stamp: Stamp, place: Str) -> Stamped<Entry> {
