@@ -1,5 +1,6 @@
 // One field of one record, with everything that has been written to it.
-import ./operation { Stamp }
+import ./bulk { BulkEdit }
+import ./operation { Stamp, Stamped }
 import ./rules { ByHand, Written }
 
 pub data Write { stamp: Stamp, text: Text }
@@ -60,11 +61,22 @@ pub fn Field.text_for(self, bulk: Stamp, last: read Write?) -> Str {
   correction.text
 }
 
+pub fn Field.text_at_turn(self, bulk: Stamp) -> Str { @text_for(bulk, @bulk_writes.last()) }
+
 pub spec fn Field.by_hand(self) -> ByHand {
   ByHand {
     entered: @entered,
     corrections: @corrections.map(each => Written { stamp: each.stamp, text: each.text }),
   }
+}
+
+// This is `before`, once a bulk edit that reached it has had its turn.
+pub spec fn Field.is_after(self, before: Field, bulk: Stamped<BulkEdit>) -> Bool {
+  @entered == before.entered
+    and @corrections == before.corrections
+    and before.bulk_writes.is_prefix_of(@bulk_writes)
+    and written(@bulk_writes.last())
+      == rules.write_after(before.by_hand(), written(before.bulk_writes.last()), bulk)
 }
 
 pub spec fn written(write: Write?) -> Written? {

@@ -1,7 +1,7 @@
 // The rules that each node follows. It saves an operation before it shows or sends it, and keeps
 // asking its peers for whatever it lacks, so no single message matters.
 import ./log { OperationLog }
-import ./operation { Action, NodeId, Operation, RecordName, Version }
+import ./operation { Action, Entry, NodeId, Operation, RecordName, Version }
 
 const max_operations_per_message = 32
 
@@ -178,7 +178,7 @@ fn Node.remember(edit self, take operation: Operation) {
   match operation.action {
     :enter(entry) => {
       @records.add(RecordName { author: operation.stamp.author, label: entry.label })
-      for each in entry.fields { @fields.add(each.field) }
+      add_fields(edit @fields, entry)
     }
     :correct(correction) => @fields.add(correction.field)
     :bulk(bulk) => @fields.add(bulk.field)
@@ -186,4 +186,13 @@ fn Node.remember(edit self, take operation: Operation) {
 
   // allow(slow-guard): it has one step for each node, and stops a journal that's out of order.
   @log.add(operation)
+}
+
+fn add_fields(edit fields: Set<Text>, entry: Entry) {
+  claim every field: Text {
+    fields.has(field)
+      == ((old fields).has(field) or any each in entry.fields { each.field == field })
+  }
+
+  for each in entry.fields { fields.add(each.field) }
 }

@@ -1,5 +1,5 @@
 import ./bulk { BulkEdit, Test }
-import ./operation { Correction, Entry }
+import ./operation { Correction }
 
 type FakeJournal { saved: List<Operation> = [], room: Size = 1000 }
 

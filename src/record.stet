@@ -1,7 +1,7 @@
 // Works out one record's text from its entry, its hand corrections and all the bulk edits.
 part proofs/record
 
-import ./bulk { BulkEdit }
+import ./bulk { BulkEdit, Test }
 import ./field { Field, Write, written }
 import ./history { History }
 import ./operation { Correction, Entry, RecordName, Stamp, Stamped }
@@ -14,6 +14,8 @@ pub type Outcome =
   | yielded_to(correction: Stamp)
   | failed_test(index: Size, found: Text)
   | nothing_to_replace(found: Text)
+
+pub spec fn Outcome.is_reached(self) -> Bool { self is :applied(_) | :nothing_to_replace(_) }
 
 pub type Record {
   pub readonly name: RecordName,
@@ -43,6 +45,9 @@ pub fn Record.new(
     }
   }
 
+  // The outcomes say which bulk edits the rules let reach the record.
+  claim result.reports_reach(entry, corrections, bulk_edits)
+
   // A field's last correction stands, unless someone saw it and then bulk edited that field.
   claim every index, correction in corrections {
     if is_last_to_its_field(corrections, index) and not is_revised(correction, bulk_edits) {
@@ -61,21 +66,19 @@ pub fn Record.new(
     fields: corrected_fields(entry.body, corrections),
   }
 
-  blank = Field("")
   var histories = Map<Text, History>()
   for done, bulk in bulk_edits {
     invariant record.entered_at == entry.stamp and record.outcomes.size == done
     invariant ends_with_last_corrections(record.fields, corrections)
     invariant is_written_only_by(record.fields, bulk_edits)
-    invariant record.follows_rules(histories, entry, corrections, bulk_edits[..done])
+    invariant record.follows_rules(histories, entry, corrections, bulk_edits, done)
 
-    if record.obstacle_to(bulk, edit histories) is some(outcome) {
-      record.outcomes.push(outcome)
-    } else {
-      field = record.fields.get(bulk.body.field) else blank
-      histories.get_or_insert(bulk.body.field, History()).add(field, bulk)
-      record.apply(bulk)
-    }
+    spec before = record
+    spec earlier = histories
+    record.apply(bulk, edit histories)
+    proof turn_follows_rules(
+      before, earlier, record, histories, entry, corrections, bulk_edits, done,
+    )
   }
 
   proof shows_final_writes(record, histories, entry, corrections, bulk_edits)
@@ -84,6 +87,22 @@ pub fn Record.new(
 
 pub spec fn Record.shows(self, field: Text, write: Written) -> Bool {
   @text(field) == write.text and @source(field) == write.stamp
+}
+
+pub spec fn Record.reports_reach(
+  self,
+  entry: Stamped<Entry>,
+  corrections: [Stamped<Correction>],
+  bulk_edits: [Stamped<BulkEdit>],
+) -> Bool {
+  @outcomes.size <= bulk_edits.size and every at, outcome in @outcomes {
+    outcome.is_reached() == rules.reaches(
+      entry,
+      corrections,
+      rules.reaching(entry, corrections, bulk_edits[..at]),
+      bulk_edits[at],
+    )
+  }
 }
 
 spec fn is_last_to_its_field(corrections: [Stamped<Correction>], index: Int) -> Bool {
@@ -168,7 +187,11 @@ fn Record.obstacle_to(
 ) -> Outcome? {
   from bulk
 
+  proved require are_histories_of(histories, @fields)
+
   claim (result is none) == @is_reached_by(bulk, old histories)
+  claim if result is some(outcome) { not outcome.is_reached() }
+  claim are_histories_of(histories, @fields) and have_same_edits(histories, old histories)
 
   if @entered_at.has_seen(bulk.stamp) { return :seen_before_entry }
   if @fields.get(bulk.body.field) is some(field)
@@ -178,6 +201,11 @@ fn Record.obstacle_to(
 
   blank = Field("")
   for index, test in bulk.body.condition {
+    invariant are_histories_of(histories, @fields) and have_same_edits(histories, old histories)
+    invariant every passed in bulk.body.condition[..index] {
+      @passes(passed, bulk.stamp, old histories)
+    }
+
     field = @fields.get(test.field) else blank
     mismatch = if edit histories.get(test.field) is some(history) {
       history.mismatch(field, bulk.stamp, test)
@@ -193,38 +221,31 @@ fn Record.obstacle_to(
 
 // The spec's rule for whom a bulk edit reaches. It doesn't ask whether its author saw the record.
 spec fn Record.is_reached_by(self, bulk: Stamped<BulkEdit>, histories: Map<Text, History>) -> Bool {
-  @is_open_to(bulk) and every test in bulk.body.condition {
-    rules.passes(
-      test,
-      rules.judged_text(
-        field_in(@fields, test.field).by_hand(),
-        history_in(histories, test.field).edits,
-        bulk.stamp,
-      ),
-    )
-  }
-}
-
-spec fn Record.is_open_to(self, bulk: Stamped<BulkEdit>) -> Bool {
   not @entered_at.has_seen(bulk.stamp)
-    and if @fields.get(bulk.body.field) is some(field) {
+    and (every test in bulk.body.condition { @passes(test, bulk.stamp, histories) })
+    and (if @fields.get(bulk.body.field) is some(field) {
       every correction in field.corrections {
         correction.stamp.has_seen(bulk.stamp) or bulk.stamp.has_seen(correction.stamp)
       }
-    }
+    })
 }
 
-fn Record.text_at_turn(self, bulk: Stamped<BulkEdit>) -> Str {
-  field = @fields.get(bulk.body.field) else return ""
-  field.text_for(bulk.stamp, field.bulk_writes.last())
+spec fn Record.passes(self, test: Test, bulk: Stamp, histories: Map<Text, History>) -> Bool {
+  hand = field_in(@fields, test.field).by_hand()
+  rules.passes(test, rules.judged_text(hand, history_in(histories, test.field).edits, bulk))
 }
 
-fn Record.apply(edit self, bulk: Stamped<BulkEdit>) {
-  proved require @is_open_to(bulk)
+fn Record.apply(edit self, bulk: read Stamped<BulkEdit>, edit histories: Map<Text, History>) {
+  from bulk
+
+  proved require are_histories_of(histories, @fields)
 
   // A bulk edit writes its change to a record that it reaches, and writes nothing else. The field
   // then shows it, unless someone who had seen the bulk edit corrected it.
-  claim if bulk.body.change.applied_to((old self).text_at_turn(bulk)) is some(text) {
+  claim if (old self).is_reached_by(bulk, old histories)
+      and bulk.body.change.applied_to(
+        field_in(old @fields, bulk.body.field).text_at_turn(bulk.stamp)
+      ) is some(text) {
     @fields.get(bulk.body.field) is some(field)
       and field.bulk_writes.last() == Write { stamp: bulk.stamp, text }
       and (@text(bulk.body.field) == text
@@ -237,7 +258,13 @@ fn Record.apply(edit self, bulk: Stamped<BulkEdit>) {
     other == bulk.body.field or @fields.get(other) == (old @fields).get(other)
   }
 
-  found = @text_at_turn(bulk)
+  claim @is_after(histories, old self, old histories, bulk)
+
+  if @obstacle_to(bulk, edit histories) is some(outcome) { return @outcomes.push(outcome) }
+  blank = Field("")
+  before = @fields.get(bulk.body.field) else blank
+  histories.get_or_insert(bulk.body.field, History()).add(before, bulk)
+  found = before.text_at_turn(bulk.stamp)
   text = bulk.body.change.applied_to(found) else return @outcomes.push(:nothing_to_replace(found))
   edit field = @fields.get_or_insert(bulk.body.field, Field(""))
   field.add_bulk_write(Write { stamp: bulk.stamp, text })

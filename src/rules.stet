@@ -96,7 +96,10 @@ pub spec fn judged_text(hand: ByHand, earlier: [Stamped<BulkEdit>], bulk: Stamp)
 // write.
 pub spec fn last_write(hand: ByHand, edits: [Stamped<BulkEdit>]) -> Written? {
   bulk = edits.last() else return none
-  earlier = last_write(hand, edits[..edits.size - 1])
+  write_after(hand, last_write(hand, edits[..edits.size - 1]), bulk)
+}
+
+pub spec fn write_after(hand: ByHand, earlier: Written?, bulk: Stamped<BulkEdit>) -> Written? {
   text = changed(bulk.body.change, text_for(hand, bulk.stamp, earlier)) else return earlier
   Written { stamp: bulk.stamp, text }
 }
@@ -131,6 +134,10 @@ pub spec fn corrections_to(field: Text, corrections: [Stamped<Correction>]) -> L
 
 pub spec fn passes(test: Test, text: [u8]) -> Bool {
   text == test.text or (test.comparison is :contains and text.contains(test.text))
+}
+
+pub spec fn mismatch(test: Test, text: List<u8>) -> List<u8>? {
+  if passes(test, text) { none } else { text }
 }
 
 // A replacement that would change nothing writes nothing.

@@ -54,6 +54,20 @@ spec fn bulk_write(
   rules.last_write(rules.by_hand(entry.body, corrections, field), edits)
 }
 
+proof fn reaching_edits_were_unseen(
+  entry: Stamped<Entry>,
+  corrections: [Stamped<Correction>],
+  bulk_edits: [Stamped<BulkEdit>],
+) {
+  claim every bulk in rules.reaching(entry, corrections, bulk_edits) {
+    bulk_edits.has(bulk) and not entry.stamp.has_seen(bulk.stamp)
+  }
+
+  if bulk_edits.size > 0 {
+    reaching_edits_were_unseen(entry, corrections, bulk_edits[..bulk_edits.size - 1])
+  }
+}
+
 proof fn bulk_write_has_a_cause(
   entry: Stamped<Entry>,
   corrections: [Stamped<Correction>],
@@ -128,7 +142,7 @@ proof fn undisturbed_write(
           and rules.corrections_to(field, corrections).is_empty()
       }
     } by {
-      bulk_write_has_a_cause(entry, corrections, before, field)
+      reaching_edits_were_unseen(entry, corrections, before)
     }
   }
 }

@@ -27,22 +27,63 @@ spec fn is_in_turn(fields: Map<Text, Field>) -> Bool {
   every name: Text { field_in(fields, name).is_in_turn() }
 }
 
-// The fields hold what the rules say once these bulk edits have had their turns.
+// All that `apply` does, in the terms that the rules use.
+spec fn Record.is_after(
+  self,
+  histories: Map<Text, History>,
+  before: Record,
+  earlier: Map<Text, History>,
+  bulk: Stamped<BulkEdit>,
+) -> Bool {
+  opaque
+
+  is_reached = before.is_reached_by(bulk, earlier)
+  are_histories_of(histories, @fields)
+    and @outcomes.last() is some(outcome)
+    and @outcomes == before.outcomes + [outcome]
+    and outcome.is_reached() == is_reached
+    and every name: Text {
+      field_in(@fields, name).entered == field_in(before.fields, name).entered
+        and field_in(@fields, name).corrections == field_in(before.fields, name).corrections
+        and history_in(histories, name).edits
+          == if is_reached and name == bulk.body.field {
+            history_in(earlier, name).edits + [bulk]
+          } else {
+            history_in(earlier, name).edits
+          }
+    }
+}
+
+// The fields hold what the rules say once the first `done` bulk edits have had their turns.
 spec fn Record.follows_rules(
   self,
   histories: Map<Text, History>,
   entry: Stamped<Entry>,
   corrections: [Stamped<Correction>],
   bulk_edits: [Stamped<BulkEdit>],
+  done: Int,
 ) -> Bool {
   @entered_at == entry.stamp
+    and 0 <= done <= bulk_edits.size
+    and @outcomes.size == done
+    and @reports_reach(entry, corrections, bulk_edits)
     and has_hand_writes(@fields, entry.body, corrections)
-    and every name: Text {
-      history_in(histories, name).edits
-          == rules.edits_of(name, rules.reaching(entry, corrections, bulk_edits))
-        and written(field_in(@fields, name).bulk_writes.last())
-          == rules.last_write(field_in(@fields, name).by_hand(), history_in(histories, name).edits)
-    }
+    and are_histories_of(histories, @fields)
+    and have_edits(histories, rules.reaching(entry, corrections, bulk_edits[..done]))
+}
+
+spec fn have_edits(histories: Map<Text, History>, edits: [Stamped<BulkEdit>]) -> Bool {
+  every name: Text {
+    history_in(histories, name).edits == rules.edits_of(name, edits)
+  }
+}
+
+spec fn are_histories_of(histories: Map<Text, History>, fields: Map<Text, Field>) -> Bool {
+  every name: Text { history_in(histories, name).is_of(field_in(fields, name)) }
+}
+
+spec fn have_same_edits(a: Map<Text, History>, b: Map<Text, History>) -> Bool {
+  every name: Text { history_in(a, name).edits == history_in(b, name).edits }
 }
 
 proof fn fields_are_in_turn(
@@ -58,6 +99,45 @@ proof fn fields_are_in_turn(
   claim is_in_turn(record.fields)
 }
 
+proof fn reaches_by_rules(
+  record: Record,
+  histories: Map<Text, History>,
+  entry: Stamped<Entry>,
+  corrections: [Stamped<Correction>],
+  earlier: [Stamped<BulkEdit>],
+  bulk: Stamped<BulkEdit>,
+) {
+  require record.entered_at == entry.stamp, have_edits(histories, earlier)
+  require has_hand_writes(record.fields, entry.body, corrections)
+
+  claim record.is_reached_by(bulk, histories) == rules.reaches(entry, corrections, earlier, bulk)
+
+  prove every name: Text {
+    field_in(record.fields, name).by_hand() == rules.by_hand(entry.body, corrections, name)
+  }
+}
+
+proof fn turn_follows_rules(
+  before: Record,
+  earlier: Map<Text, History>,
+  after: Record,
+  histories: Map<Text, History>,
+  entry: Stamped<Entry>,
+  corrections: [Stamped<Correction>],
+  bulk_edits: [Stamped<BulkEdit>],
+  done: Int,
+) {
+  require before.follows_rules(earlier, entry, corrections, bulk_edits, done),
+    done < bulk_edits.size
+  require after.is_after(histories, before, earlier, bulk_edits[done]),
+    after.entered_at == entry.stamp
+
+  claim after.follows_rules(histories, entry, corrections, bulk_edits, done + 1)
+
+  reached = rules.reaching(entry, corrections, bulk_edits[..done])
+  reaches_by_rules(before, earlier, entry, corrections, reached, bulk_edits[done])
+}
+
 proof fn shows_final_writes(
   record: Record,
   histories: Map<Text, History>,
@@ -65,7 +145,7 @@ proof fn shows_final_writes(
   corrections: [Stamped<Correction>],
   bulk_edits: [Stamped<BulkEdit>],
 ) {
-  require record.follows_rules(histories, entry, corrections, bulk_edits)
+  require record.follows_rules(histories, entry, corrections, bulk_edits, bulk_edits.size)
   require is_written_only_by(record.fields, bulk_edits)
 
   claim if rules.are_all_in_turn(corrections, bulk_edits) {
