@@ -1,6 +1,6 @@
 // The catalog that a log describes. It's worked out afresh from the operations, so an operation
 // that arrives late has the same effect as if it had come first.
-part promises, proofs/promises
+part promises, proofs/promises, proofs/unseen
 
 import ./bulk { BulkEdit }
 import ./log { OperationLog }

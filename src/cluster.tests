@@ -94,7 +94,17 @@ fn Trial.check_nodes(edit self) {
     if @shown.get(id) == operations { continue }
     expect @shown.get_or_insert(id, []).all(operation => operations.has(operation))
     expect samples.rows_of(node.log) == model.catalog_of(@held_by(node))
+    expect_transitive_seeing(operations)
     @shown[id] = operations
+  }
+}
+
+// `unseen_edits_have_no_say` takes this for granted.
+fn expect_transitive_seeing(operations: [Operation]) {
+  for first in operations {
+    for second in operations {
+      if second.stamp.has_seen(first.stamp) { expect second.stamp.has_seen_as_much_as(first.stamp) }
+    }
   }
 }
 

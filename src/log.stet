@@ -40,6 +40,18 @@ pub spec fn OperationLog.knows_field(self, field: Text) -> Bool {
   any operation: Operation { @holds(operation) and operation.is_aimed_at(field) }
 }
 
+// Whoever had seen an operation had seen all that its author had. `next_stamp` only makes such
+// stamps, but a node doesn't check this of a peer's.
+pub spec fn OperationLog.seeing_is_transitive(self) -> Bool {
+  every first: Operation {
+    every second: Operation {
+      if @holds(first) and @holds(second) and second.stamp.has_seen(first.stamp) {
+        second.stamp.has_seen_as_much_as(first.stamp)
+      }
+    }
+  }
+}
+
 pub fn OperationLog.new(node_count: Size) -> OperationLog {
   claim result.by_author.size == node_count
   claim every operation: Operation { not result.holds(operation) }
@@ -61,6 +73,10 @@ pub fn OperationLog.next_stamp(self, author: NodeId) -> Stamp {
 
   claim every operations in @by_author {
     every operation in operations { operation.stamp.turn() < result.turn() }
+  }
+
+  claim every operation: Operation {
+    if @holds(operation) { result.has_seen_as_much_as(operation.stamp) }
   }
 
   claim @is_next(result)

@@ -4,6 +4,7 @@ part of catalog
 
 // The spec's story: a bulk edit changes a record that matched as it was entered, unless its
 // cataloger had seen that edit, or something else was aimed at the fields that it reads or writes.
+// A bulk edit that its author hadn't seen is no excuse, unless it changes the same field.
 pub proof fn bulk_edit_reaches(
   log: OperationLog,
   entry: Stamped<Entry>,
@@ -43,12 +44,56 @@ spec fn interferes(
     :correct(correction) => correction.record == name and involves(bulk.body, correction.field)
     :bulk(rival) => other.stamp != bulk.stamp
       and not entry.has_seen(other.stamp)
-      and involves(bulk.body, rival.field)
+      and disturbs(other.stamp, rival.field, bulk)
   }
+}
+
+spec fn disturbs(rival: Stamp, field: Text, bulk: Stamped<BulkEdit>) -> Bool {
+  field == bulk.body.field or bulk.stamp.has_seen(rival) and involves(bulk.body, field)
 }
 
 spec fn involves(bulk: BulkEdit, field: Text) -> Bool {
   field == bulk.field or any test in bulk.condition { test.field == field }
+}
+
+// A bulk edit's condition is judged on the record as it would stand with only its entry, the
+// corrections by those who hadn't seen the edit, and the bulk edits that its author had seen. So no
+// other bulk edit has a say in whether it reaches the record.
+pub proof fn unseen_edits_have_no_say(log: OperationLog, name: RecordName, at: Size) {
+  require log.seeing_is_transitive()
+
+  claim if Catalog(log).record(name) is some(record)
+      and rules.entry_of(name, log.in_order()) is some(entry)
+      and rules.bulk_edits_of(log.in_order()).get(at) is some(bulk) {
+    record.outcomes[at].is_reached() == is_due(
+      entry,
+      unaware_of(bulk.stamp, rules.corrections_of(name, log.in_order())),
+      rules.seen_by(bulk.stamp, rules.bulk_edits_of(log.in_order())),
+      bulk,
+    )
+  } by {
+    reach_in_agreed_order(log.in_order(), name, at)
+  }
+}
+
+spec fn unaware_of(bulk: Stamp, corrections: [Stamped<Correction>]) -> List<Stamped<Correction>> {
+  corrections.filter(each => not each.stamp.has_seen(bulk))
+}
+
+// The bulk edit is for a record that has had just these corrections and bulk edits.
+spec fn is_due(
+  entry: Stamped<Entry>,
+  corrections: [Stamped<Correction>],
+  bulk_edits: [Stamped<BulkEdit>],
+  bulk: Stamped<BulkEdit>,
+) -> Bool {
+  not entry.stamp.has_seen(bulk.stamp)
+    and (every each in corrections {
+      each.body.field != bulk.body.field or bulk.stamp.has_seen(each.stamp)
+    })
+    and every test in bulk.body.condition {
+      rules.passes(test, rules.final_write(entry, corrections, bulk_edits, test.field).text)
+    }
 }
 
 // A field's text comes from the operation that its trace stars, and that one had the right to it.

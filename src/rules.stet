@@ -72,9 +72,7 @@ pub spec fn reaches(
   bulk: Stamped<BulkEdit>,
 ) -> Bool {
   not entry.stamp.has_seen(bulk.stamp)
-    and (every rival in corrections_to(bulk.body.field, corrections) {
-      rival.stamp.has_seen(bulk.stamp) or bulk.stamp.has_seen(rival.stamp)
-    })
+    and has_no_rival(bulk.body.field, corrections, bulk.stamp)
     and every test in bulk.body.condition {
       passes(
         test,
@@ -85,6 +83,13 @@ pub spec fn reaches(
         ),
       )
     }
+}
+
+// Nobody corrected the field by hand at the same time as the bulk edit.
+pub spec fn has_no_rival(field: Text, corrections: [Stamped<Correction>], bulk: Stamp) -> Bool {
+  every rival in corrections_to(field, corrections) {
+    rival.stamp.has_seen(bulk) or bulk.has_seen(rival.stamp)
+  }
 }
 
 // A condition is judged without the bulk edits that its author hadn't seen.

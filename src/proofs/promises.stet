@@ -110,7 +110,7 @@ proof fn rules_name_a_rightful_source(operations: [Operation], name: RecordName,
   bulk_write_has_a_cause(entry, corrections, bulk_edits, field)
 }
 
-// The bulk edit at `at` is the only one that can write to the fields that it involves.
+// No other bulk edit can write to the field of the one at `at`, or to a field that it's judged on.
 proof fn undisturbed_write(
   entry: Stamped<Entry>,
   corrections: [Stamped<Correction>],
@@ -123,7 +123,7 @@ proof fn undisturbed_write(
   require every index, rival in bulk_edits {
     index == at
       or entry.stamp.has_seen(rival.stamp)
-      or not involves(bulk_edits[at].body, rival.body.field)
+      or not disturbs(rival.stamp, rival.body.field, bulk_edits[at])
   }
 
   claim bulk_write(entry, corrections, bulk_edits, bulk_edits[at].body.field)?.text
@@ -136,13 +136,16 @@ proof fn undisturbed_write(
   if at < before.size {
     undisturbed_write(entry, corrections, before, at)
   } else {
+    reaching_edits_were_unseen(entry, corrections, before)
+    prove rules.edits_of(bulk_edits[at].body.field, rules.reaching(entry, corrections, before))
+      .is_empty()
     prove every field: Text {
       if involves(bulk_edits[at].body, field) {
-        rules.edits_of(field, rules.reaching(entry, corrections, before)).is_empty()
-          and rules.corrections_to(field, corrections).is_empty()
+        rules.seen_by(
+          bulk_edits[at].stamp,
+          rules.edits_of(field, rules.reaching(entry, corrections, before)),
+        ).is_empty() and rules.corrections_to(field, corrections).is_empty()
       }
-    } by {
-      reaching_edits_were_unseen(entry, corrections, before)
     }
   }
 }
