@@ -45,9 +45,7 @@ pub fn History.add(edit self, field: Field, bulk: read Stamped<BulkEdit>) {
     if after.is_after(field, bulk) { @is_of(after) }
   }
 
-  prove every view in @views { view.is_of(field.by_hand(), @edits + [bulk]) } by {
-    later_edit_leaves_view(view, field.by_hand(), @edits, bulk)
-  }
+  prove every view in @views { view.is_of(field.by_hand(), @edits + [bulk]) }
 
   @edits.push(bulk)
   @write_counts.push(field.bulk_writes.size)

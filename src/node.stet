@@ -36,11 +36,7 @@ pub fn Node.recover(id: NodeId, node_count: Size, journal: [Operation]) -> Node 
   claim every operation: Operation { result.log.holds(operation) == journal.has(operation) }
 
   var node = Node { id, log: OperationLog(node_count) }
-  for done, operation in journal {
-    invariant every other: Operation { node.log.holds(other) == journal[..done].has(other) }
-
-    node.remember(operation)
-  }
+  for operation in journal { node.remember(operation) }
 
   node
 }

@@ -80,34 +80,3 @@ proof fn seeing_the_same(hand: ByHand, edits: [Stamped<BulkEdit>], a: Stamp, b: 
 
   if count > 0 { seeing_the_same(hand, edits, a, b, count - 1) }
 }
-
-proof fn later_edit_leaves_write(
-  hand: ByHand,
-  edits: [Stamped<BulkEdit>],
-  bulk: Stamped<BulkEdit>,
-  viewer: Stamp,
-  count: Int,
-) {
-  require 0 <= count <= edits.size
-
-  claim every at in 0..=count {
-    seen_write(hand, edits + [bulk], viewer, at) == seen_write(hand, edits, viewer, at)
-  }
-
-  if count > 0 {
-    later_edit_leaves_write(hand, edits, bulk, viewer, count - 1)
-  }
-}
-
-proof fn later_edit_leaves_view(
-  view: View,
-  hand: ByHand,
-  edits: [Stamped<BulkEdit>],
-  bulk: Stamped<BulkEdit>,
-) {
-  require view.is_of(hand, edits)
-
-  claim view.is_of(hand, edits + [bulk])
-
-  later_edit_leaves_write(hand, edits, bulk, view.viewer, edits.size)
-}

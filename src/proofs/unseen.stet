@@ -158,11 +158,8 @@ proof fn seen_edits_reach_the_same(
   before = edits[..edits.size - 1]
   seen_edits_reach_the_same(entry, corrections, before, viewer)
   if viewer.has_seen(bulk.stamp) {
-    prove rules.seen_by(viewer, edits) == rules.seen_by(viewer, before) + [bulk]
     reaching_edits_were_unseen(entry, corrections, before)
     reaches_the_same(entry, corrections, rules.reaching(entry, corrections, before), viewer, bulk)
-  } else {
-    prove rules.seen_by(viewer, edits) == rules.seen_by(viewer, before)
   }
 }
 
@@ -202,7 +199,6 @@ proof fn sees_only_earlier_edits(operations: [Operation], at: Int) {
 
   bulk_edits_rise(operations)
   filter_none(edits[at..], each => edits[at].stamp.has_seen(each.stamp))
-  filter_join(edits[..at], edits[at..], each => edits[at].stamp.has_seen(each.stamp))
 }
 
 proof fn reach_in_agreed_order(operations: [Operation], name: RecordName, at: Int) {
