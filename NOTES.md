@@ -1,7 +1,7 @@
 # Notes
 
 ## Open questions about the spec
-None.
+- **The speed of bulk edits made while a backlog of others arrives.** Runs should be about as fast as before conditions ignored concurrent edits, and one kind isn't. If a cataloger keeps testing a field while thousands of concurrent edits to it trickle in, each test is judged on a different mix of edits, which has to be replayed. With 10,000 replacements on 20 records, and 300 more made during the catch-up, that takes 2 s where it took 0.1 s. The rule for conditions is kept exactly, at that cost. Is that acceptable?
 
 ## Rules that must always hold
 1. A bulk edit reaches every matching record whose cataloger hadn't seen it, even one that was entered offline at the same time.
