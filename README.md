@@ -89,6 +89,6 @@ The proofs start at an action and stop at a record's text. They say nothing of a
 ## What's only tested
 - That all nodes catch up in the end, under random losses, repeats, delays, splits and power cuts, that those faults really happen, and that a restart passes the check above.
 - That no two entries in a log have the same name. Only the refusal at the node that enters one is proved.
-- That a node takes a peer's bulk edit, anywhere in a batch, whatever fields it tests.
+- That a node takes a peer's bulk edit whatever fields it tests.
 - Reading scripts, with the rules for names, and printing tables and traces, with the reason that a trace gives for each operation, the text that it quotes, and when it says "wins". Random scripts are run through `main`, and what they print, apart from `settle`'s line, is compared with a plain model's (src/model.tests, src/printout.tests, src/rehearsal.tests).
 - That the rule for `replace` really avoids New New York, even when the replacement is made twice, which node goes first in a tie, and the order of rows and columns.

@@ -95,7 +95,7 @@ pub fn Cluster.perform(edit self, id: NodeId, take action: Action) {
   }
 
   // One that's refused leaves every node, every disk and the network as they were.
-  claim if fails Refusal(_) { identical(self, old self) }
+  claim if fails Refusal(_) or fails NodeDown(_) { identical(self, old self) }
 
   edit machine = @machines[id]
   edit node = machine.node else fail NodeDown { id }
