@@ -33,6 +33,7 @@ pub fn Catalog.new(log: OperationLog) -> Catalog {
       :correct(body) =>
         catalog.corrections.get_or_insert(body.record, []).push(Stamped { stamp, body })
       :bulk(body) => catalog.bulk_edits.push(Stamped { stamp, body })
+      :undo(_) => {}
     }
   }
 

@@ -65,6 +65,7 @@ test "whatever came before, a cataloger's action does just what it says to what 
         verdict = model.verdict_on(bulk, rows[name], rows[name])
         if verdict is :wrote(text) { rows[name][bulk.field] = text }
       }
+      :undo(_) => panic("no undo is drawn")
     }
 
     expect rows_of(world.logs[node]) == rows

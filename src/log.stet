@@ -1,6 +1,6 @@
 // The operations that one node holds. An operation is only added after all that its author had
 // seen, so a count for each author says exactly what's here.
-import ./operation { NodeId, Operation, RecordName, Stamp, Version }
+import ./operation { NodeId, Operation, OperationName, RecordName, Stamp, Version }
 
 // The layout keeps no trace of the order in which operations arrived.
 pub type OperationLog { pub readonly by_author: List<List<Operation>>, latest_time: Size = 0 }
@@ -40,6 +40,16 @@ pub spec fn OperationLog.knows_field(self, field: Text) -> Bool {
   any operation: Operation { @holds(operation) and operation.is_aimed_at(field) }
 }
 
+pub spec fn OperationLog.has_bulk_edit(self, name: OperationName) -> Bool {
+  any operation: Operation {
+    @holds(operation) and operation.stamp.name() == name and operation.action is :bulk(_)
+  }
+}
+
+pub spec fn OperationLog.has_undo_of(self, name: OperationName) -> Bool {
+  any operation: Operation { @holds(operation) and operation.action == :undo(name) }
+}
+
 // Whoever had seen an operation had seen all that its author had. `next_stamp` only makes such
 // stamps, but a node doesn't check this of a peer's.
 pub spec fn OperationLog.seeing_is_transitive(self) -> Bool {
@@ -60,6 +70,16 @@ pub fn OperationLog.new(node_count: Size) -> OperationLog {
 }
 
 pub fn OperationLog.version(self) -> Version { @by_author.map(operations => operations.size) }
+
+pub fn OperationLog.get(self, name: OperationName) -> read Operation? {
+  claim if result is some(operation) { @holds(operation) and operation.stamp.name() == name }
+  claim every operation: Operation {
+    if @holds(operation) and operation.stamp.name() == name { result == operation }
+  }
+
+  if name.number < 1 { return none }
+  (try @by_author.get(name.author)).get(name.number - 1)
+}
 
 // Returns the stamp for an operation that `author` makes now.
 pub fn OperationLog.next_stamp(self, author: NodeId) -> Stamp {

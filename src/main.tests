@@ -269,13 +269,15 @@ test "a power cut stops a run of entries, and the seed decides if the last is sa
   })
 }
 
-test "a power cut names the correction or bulk edit that it interrupts" with scenarios {
+test "a power cut names the correction, bulk edit or undo that it interrupts" with scenarios {
   start = "nodes a\na: enter x\ncrash a after 0"
   with_tool(() => {
     expect output_of("{start}\na: correct a/x t=1")
       == "a lost power during a correction to a/x, which may or may not be saved"
     expect output_of("{start}\na: bulk set t=1")
       == "a lost power during a bulk edit of t, which may or may not be saved"
+    expect output_of("nodes a\na: bulk set t=1\ncrash a after 0\na: undo a#1")
+      == "a lost power during the undo of a#1, which may or may not be saved"
   })
 }
 
@@ -573,6 +575,35 @@ test "testing a field doesn't make it known" with scenarios {
   with_tool(() => {
     expect run_command("", input: "nodes a\na: bulk set v=1 where t=1\na: bulk set v=1 where t=")
       == refused("line 3: this node knows no field t, so it won't test it against blank text")
+  })
+}
+
+test "a refused undo names the operation, unless the node is down" with scenarios {
+  (lines, message) = each(
+    ("b: undo a#2", "line 4: this node has no operation a#2"),
+    ("a: undo a#5000000000", "line 4: this node has no operation a#5000000000"),
+    ("a: undo a#1", "line 4: a#1 isn't a bulk edit"),
+    ("a: undo a#2\na: undo a#3", "line 5: a#3 isn't a bulk edit"),
+    ("a: undo a#2\ncrash a\nrestart a\na: undo a#2", "line 7: a#2 is already undone"),
+    ("wait 9\nb: undo a#2\nwait 9\na: undo a#2", "line 7: a#2 is already undone"),
+    ("crash a\na: undo a#9", "line 5: a is down"),
+  )
+  with_tool(() => {
+    expect run_command("", input: "nodes a b\na: enter x\na: bulk set t=1\n{lines}\nshow")
+      == refused(message)
+  })
+}
+
+test "a misspelled undo stops the script before anything runs" with scenarios {
+  text = """
+    nodes ann
+    ann: bulk set place=Mumbai where place=Bombay
+    show
+    ann: undo ann#0
+    """
+  with_tool(() => {
+    expect run_command("", input: text)
+      == refused("line 4: expected a node's name, # and a number from 1, but found 'ann#0'")
   })
 }
 

@@ -25,6 +25,7 @@ pub fn unknown_field(held: [Event], action: Action) -> Text? {
       :enter(entry) => known.append(entry.fields.map(each => each.field))
       :correct(correction) => known.push(correction.field)
       :bulk(earlier) => known.push(earlier.field)
+      :undo(_) => {}
     }
   }
 
@@ -164,7 +165,7 @@ fn story_of(entry_event: Event, entry: Entry, events: [Event], edit known: Known
 // A bulk edit is judged on the record as it would stand with only its entry and these events.
 fn counts_for(bulk: Event, other: Event) -> Bool {
   match other.action {
-    :enter(_) => false
+    :enter(_) | :undo(_) => false
     :correct(_) => not other.past.has(bulk.id)
     :bulk(_) => bulk.past.has(other.id)
   }

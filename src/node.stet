@@ -1,7 +1,7 @@
 // The rules that each node follows. It saves an operation before it shows or sends it, and keeps
 // asking its peers for whatever it lacks, so no single message matters.
 import ./log { OperationLog }
-import ./operation { Action, Entry, NodeId, Operation, RecordName, Version }
+import ./operation { Action, Entry, NodeId, Operation, OperationName, RecordName, Version }
 
 const max_operations_per_message = 32
 
@@ -16,17 +16,25 @@ pub port Journal {
 pub type Message = have(Version) | operations(List<Operation>)
 pub data Packet { from: NodeId, to: NodeId, message: Message }
 
-pub type Refusal = label_taken(RecordName) | unknown_record(RecordName) | unknown_field(Text)
+pub type Refusal =
+  | label_taken(RecordName)
+  | unknown_record(RecordName)
+  | unknown_field(Text)
+  | unknown_operation(OperationName)
+  | not_a_bulk_edit(OperationName)
+  | already_undone(OperationName)
 
 pub type Node {
   pub readonly id: NodeId,
   pub readonly log: OperationLog,
   records: Set<RecordName> = Set(),
   fields: Set<Text> = Set(),
+  undone: Set<OperationName> = Set(),
 }
   claim @id < @log.by_author.size
   claim every name: RecordName { @records.has(name) == @log.has_record(name) }
   claim every field: Text { @fields.has(field) == @log.knows_field(field) }
+  claim every name: OperationName { @undone.has(name) == @log.has_undo_of(name) }
 
 // Starts a node from all that its journal holds, which is nothing the first time.
 pub fn Node.recover(id: NodeId, node_count: Size, journal: [Operation]) -> Node {
@@ -48,9 +56,9 @@ pub fn Node.perform(edit self, take action: Action) {
   claim if succeeds { Journal.append returned _ }
   claim before OperationLog.add(_, operation) { last Journal.append(operation) returned _ }
 
-  // It's refused just if the label is taken, the record is unknown, or it tests an unknown field
-  // against blank text. If it succeeds, the node holds that action and all that it held before, and
-  // otherwise nothing changes.
+  // It's refused just if the label is taken, the record is unknown, it tests an unknown field
+  // against blank text, or it undoes anything but a bulk edit that stands here. If it succeeds, the
+  // node holds that action and all that it held before, and otherwise nothing changes.
   claim (fails Refusal) == not (old self).allows(action)
   claim if fails Refusal(_) { Journal.append never called }
   claim if fails PowerCut { Journal.append failed _ }
@@ -75,6 +83,7 @@ spec fn Node.allows(self, action: Action) -> Bool {
     :bulk(bulk) => every test in bulk.condition {
       test.text != "" or test.field == bulk.field or @log.knows_field(test.field)
     }
+    :undo(name) => @log.has_bulk_edit(name) and not @log.has_undo_of(name)
   }
 }
 
@@ -95,7 +104,17 @@ fn Node.refusal(self, action: Action) -> Refusal? {
 
       :unknown_field(slip.field)
     }
+    :undo(name) if @missing_edit(name) is some(reason) => reason
+    :undo(name) => if @undone.has(name) { :already_undone(name) } else { none }
   }
+}
+
+// Returns why this isn't the name of a bulk edit that the node holds, or none if it is.
+pub fn Node.missing_edit(self, name: OperationName) -> Refusal? {
+  claim (result is none) == @log.has_bulk_edit(name)
+
+  operation = @log.get(name) else return :unknown_operation(name)
+  if operation.action is :bulk(_) { none } else { :not_a_bulk_edit(name) }
 }
 
 // Returns this tick's request, which goes to each peer in turn, or none if there are no peers.
@@ -178,6 +197,7 @@ fn Node.remember(edit self, take operation: Operation) {
     }
     :correct(correction) => @fields.add(correction.field)
     :bulk(bulk) => @fields.add(bulk.field)
+    :undo(name) => @undone.add(name)
   }
 
   // allow(slow-guard): it has one step for each node, and stops a journal that's out of order.

@@ -47,6 +47,25 @@ test "a node refuses a blank test of an unknown field from its cataloger, but no
   expect ann.log.in_order() == [operation] and Node.recover(0, 2, Journal.saved) == ann
 }
 
+test "a node only undoes a bulk edit that it holds, and only once, but takes a peer's second undo" {
+  undo = Action.undo(OperationName { author: 0, number: 2 })
+  var ann = node_with_entries(0, 1)
+  expect ann.perform(undo) fails Refusal.unknown_operation(_)
+  ann.perform(:bulk(BulkEdit { condition: [], field: "place", change: :set("Goa") }))
+  concurrent = Operation { stamp: ann.log.next_stamp(1), action: undo }
+  ann.perform(undo)
+  expect ann.perform(undo) fails Refusal.already_undone(_)
+  expect ann.perform(:undo(OperationName {
+    author: 0,
+    number: each(1, 3),
+  })) fails Refusal.not_a_bulk_edit(_)
+
+  expect Journal.saved.size == 3 and Node.recover(0, 2, Journal.saved) == ann
+
+  _ = ann.receive(Packet { from: 1, to: 0, message: :operations([concurrent]) })
+  expect ann.log.version() == [3, 1]
+}
+
 test "a node asks each of its peers in turn" {
   node = Node.recover(1, 4, [])
   expect [0, 1, 2, 3].filter_map(tick => node.request(tick)?.to) == [2, 3, 0, 2]

@@ -18,11 +18,14 @@ pub data Stamp {
 // A label only has to be unique among one node's records, so offline nodes can't clash.
 pub data RecordName { author: NodeId, label: Text }
 
+// A node's first operation has the number 1.
+pub data OperationName { author: NodeId, number: Int }
+
 pub data FieldText { field: Text, text: Text }
 pub data Entry { label: Text, fields: List<FieldText> }
 pub data Correction { record: RecordName, field: Text, text: Text }
 
-pub type Action = enter(Entry) | correct(Correction) | bulk(BulkEdit)
+pub type Action = enter(Entry) | correct(Correction) | bulk(BulkEdit) | undo(OperationName)
 
 pub data Operation { stamp: Stamp, action: Action }
 
@@ -38,8 +41,11 @@ pub spec fn Operation.is_aimed_at(self, field: Text) -> Bool {
     :enter(entry) => any each in entry.fields { each.field == field }
     :correct(correction) => correction.field == field
     :bulk(bulk) => bulk.field == field
+    :undo(_) => false
   }
 }
+
+pub fn Stamp.name(self) -> OperationName { OperationName { author: @author, number: @index + 1 } }
 
 pub fn Stamp.has_seen(self, other: Stamp) -> Bool {
   @seen.get(other.author) is some(count) and other.index < count

@@ -45,6 +45,7 @@ spec fn interferes(
     :bulk(rival) => other.stamp != bulk.stamp
       and not entry.has_seen(other.stamp)
       and disturbs(other.stamp, rival.field, bulk)
+    :undo(name_of_edit) => name_of_edit == bulk.stamp.name()
   }
 }
 
@@ -116,6 +117,7 @@ spec fn could_give(source: Operation, name: RecordName, field: Text, text: [u8])
     :correct(correction) =>
       correction.record == name and correction.field == field and correction.text == text
     :bulk(bulk) => bulk.field == field and if bulk.change is :set(given) { given == text }
+    :undo(_) => false
   }
 }
 
@@ -132,7 +134,7 @@ spec fn respects_others(
         and correction.record == name
         and correction.field == field {
       match source.action {
-        :enter(_) => false
+        :enter(_) | :undo(_) => false
         :correct(_) => other.stamp.turn() <= source.stamp.turn()
         :bulk(_) => source.stamp.has_seen(other.stamp)
       }

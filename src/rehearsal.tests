@@ -108,6 +108,7 @@ fn action_words(action: Action) -> Text {
       "correct {record} {correction.field}={quoted(correction.text)}"
     }
     :bulk(bulk) => printout.bulk_words(bulk)
+    :undo(name) => "undo {nodes[name.author]}#{name.number}"
   }
 }
 

@@ -2,7 +2,7 @@
 import shlex
 import ./bulk { BulkEdit, Change, Comparison, Test }
 import ./network { NetworkFaults, Percent }
-import ./operation { Action, Correction, Entry, FieldText, NodeId, RecordName }
+import ./operation { Action, Correction, Entry, FieldText, NodeId, OperationName, RecordName }
 
 pub data Script { nodes: List<Text>, steps: List<Step> }
 pub data Step { line_number: Size, command: Command }
@@ -110,7 +110,9 @@ fn Script.parse_action(self, node: NodeId, words: [Text]) -> Command {
       :perform(node, :correct(Correction { record: @record_name(record), field, text }))
     }
     ["bulk", ..] => :perform(node, :bulk(parse_bulk_edit(words[1..])))
-    else => fail expected("enter LABEL FIELD=TEXT..., correct NODE/LABEL FIELD=TEXT, or bulk")
+    ["undo", name] => :perform(node, :undo(@operation_name(name)))
+    ["undo", ..] => fail expected("undo NODE#NUMBER")
+    else => fail expected("enter LABEL FIELD=TEXT..., correct NODE/LABEL FIELD=TEXT, bulk, or undo")
   }
 }
 
@@ -204,6 +206,18 @@ fn Script.node(self, name: Str) -> NodeId {
 fn Script.record_name(self, word: Str) -> RecordName {
   (author, some(label)) = word.cut('/') else fail expected("NODE/LABEL, but found '{word}'")
   RecordName { author: @node(author), label: parse_name(label) }
+}
+
+// A node's name may have a `#` of its own.
+fn Script.operation_name(self, word: Str) -> OperationName {
+  if word.cut_last('#') is (node, some(digits))
+      and @nodes.find_where(each => each == node) is some(author)
+      and digits.parse_digits(10) is some(number)
+      and number >= 1 {
+    return OperationName { author, number }
+  }
+
+  fail expected("a node's name, # and a number from 1, but found '{word}'")
 }
 
 // Without this rule, `place!=` and `year<=1950` would test fields called `place!` and `year<`.

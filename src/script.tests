@@ -32,6 +32,18 @@ test "bulk edits" {
     == :perform(0, :bulk(BulkEdit { condition, field: "note", change: :replace("with", "where") }))
 }
 
+test "an operation's name is cut at its last #" {
+  expect command("ann: undo bo#3") == :perform(0, :undo(OperationName { author: 1, number: 3 }))
+  expect parse("nodes a a#1\na: undo a#1#05000000000").steps[0].command
+    == :perform(0, :undo(OperationName { author: 1, number: 5_000_000_000 }))
+}
+
+test "any other name for an operation is misspelled" {
+  word = each("", "a", "1", "a#", "#1", "b#1", "a#0", "a#-1", "a#+1", "a#1x", "a#1#1", "a/x")
+  expect mistake("nodes a\na: undo '{word}'")
+    == "2: expected a node's name, # and a number from 1, but found '{word}'"
+}
+
 test command {
   "faults loss=30 delay=4 crash=5" => :faults(NetworkFaults { loss: 30, duplicate: 0, delay: 4 }, 5)
   "faults duplicate=99"            => :faults(NetworkFaults { loss: 0, duplicate: 99, delay: 0 }, 0)
@@ -65,6 +77,7 @@ test mistake {
   "nodes a\nfaults fire=1"                    => "2: expected loss, duplicate, delay or crash, but found 'fire'"
   "nodes a\nwait -1"                          => "2: expected a number from 0 to 4294967295, but found '-1'"
   "nodes a\ncrash a now"                      => "2: expected crash NODE [after WRITES]"
+  "nodes a\na: undo a#1 a#2"                  => "2: expected undo NODE#NUMBER"
 }
 
 test "a field's name can't have !, < or >, on any line" {

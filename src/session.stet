@@ -23,6 +23,10 @@ pub fn Session.run(edit self, step: Step) -> Text {
         "this node has no record {report.record_title(@nodes, name)}"
       Refusal(:unknown_field(field)) =>
         "this node knows no field {field}, so it won't test it against blank text"
+      Refusal(:unknown_operation(name)) =>
+        "this node has no operation {report.operation_title(@nodes, name)}"
+      Refusal(:not_a_bulk_edit(name)) => "{report.operation_title(@nodes, name)} isn't a bulk edit"
+      Refusal(:already_undone(name)) => "{report.operation_title(@nodes, name)} is already undone"
     }
 
     fail ScriptError { line_number: step.line_number, message }
@@ -57,6 +61,7 @@ fn Session.perform(edit self, id: NodeId, action: Action) -> Text? {
       :enter(entry) => "the entry of {entry.label}"
       :correct(correction) => "a correction to {report.record_title(@nodes, correction.record)}"
       :bulk(bulk) => "a bulk edit of {bulk.field}"
+      :undo(name) => "the undo of {report.operation_title(@nodes, name)}"
     }
 
     return "{@nodes[id]} lost power during {work}, which may or may not be saved\n\n"

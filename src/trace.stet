@@ -5,7 +5,7 @@ import ./bulk { BulkEdit }
 import ./field { Field }
 import ./operation { Stamp, Stamped }
 import ./record { Outcome, Record }
-import ./report
+import ./report { operation_title }
 
 // One operation that was aimed at the field. `effect` is only for a bulk edit.
 data Event { stamp: Stamp, action: Text, effect: Text? = none }
@@ -29,7 +29,7 @@ pub fn of_field(nodes: [Text], record: Record, name: Str, bulk_edits: [Stamped<B
   var rows = List<List<Text>>()
   for event in events {
     marker = if event.stamp == source { "  *" } else { "   " }
-    rows.push(["{marker} {operation_title(nodes, event.stamp)}", event.action])
+    rows.push(["{marker} {operation_title(nodes, event.stamp.name())}", event.action])
     if event.effect is some(effect) { rows.push(["", "  {effect}"]) }
   }
 
@@ -42,7 +42,7 @@ fn correction_events(nodes: [Text], field: Field) -> List<Event> {
   for correction in field.corrections {
     var action = "corrected by hand to {quoted(correction.text)}"
     if events.last() is some(previous) and previous.stamp.is_concurrent_with(correction.stamp) {
-      action.add(", over the concurrent {operation_title(nodes, previous.stamp)}")
+      action.add(", over the concurrent {operation_title(nodes, previous.stamp.name())}")
     }
 
     events.push(Event { stamp: correction.stamp, action })
@@ -76,16 +76,12 @@ fn describe_outcome(
       "skipped: {nodes[record.name.author]} had seen it before entering this record"
     :yielded_to(correction) => {
       verdict = if record.source(bulk.body.field) == correction { "wins" } else { "stopped it" }
-      "skipped: the concurrent hand correction {operation_title(nodes, correction)} {verdict}"
+      title = operation_title(nodes, correction.name())
+      "skipped: the concurrent hand correction {title} {verdict}"
     }
     :failed_test(index, found) => "no match: {bulk.body.condition[index].field} was {quoted(found)}"
     :nothing_to_replace(found) => "no match: {bulk.body.field} was {quoted(found)}"
   }
-}
-
-// A node's first operation is #1.
-fn operation_title(nodes: [Text], stamp: Stamp) -> Text {
-  "{nodes[stamp.author]}#{stamp.index + 1}"
 }
 
 fn quoted(text: Str) -> Text {
