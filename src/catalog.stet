@@ -4,15 +4,17 @@ part promises, proofs/promises, proofs/unseen
 
 import ./bulk { BulkEdit }
 import ./log { OperationLog }
-import ./operation { Correction, Entry, Operation, RecordName, Stamp, Stamped }
+import ./operation { Correction, Entry, Operation, OperationName, RecordName, Stamp, Stamped }
 import ./record { Record }
 import ./rules
+import ./undos { Undos }
 
 // Each list is in the agreed order.
 pub type Catalog {
   entries: Map<RecordName, Stamped<Entry>> = Map(),
   corrections: Map<RecordName, List<Stamped<Correction>>> = Map(),
   pub readonly bulk_edits: List<Stamped<BulkEdit>> = [],
+  pub readonly undos: Undos = Undos(),
 }
 
 pub fn Catalog.new(log: OperationLog) -> Catalog {
@@ -33,7 +35,7 @@ pub fn Catalog.new(log: OperationLog) -> Catalog {
       :correct(body) =>
         catalog.corrections.get_or_insert(body.record, []).push(Stamped { stamp, body })
       :bulk(body) => catalog.bulk_edits.push(Stamped { stamp, body })
-      :undo(_) => {}
+      :undo(body) => catalog.undos.add(Stamped { stamp, body })
     }
   }
 
@@ -41,10 +43,12 @@ pub fn Catalog.new(log: OperationLog) -> Catalog {
 }
 
 spec fn Catalog.has_gathered(self, operations: [Operation]) -> Bool {
-  @bulk_edits == rules.bulk_edits_of(operations) and every name: RecordName {
-    @entries.get(name) == rules.entry_of(name, operations)
-      and (@corrections.get(name) else []) == rules.corrections_of(name, operations)
-  }
+  @bulk_edits == rules.bulk_edits_of(operations)
+    and @undos.all == rules.undos_of(operations)
+    and every name: RecordName {
+      @entries.get(name) == rules.entry_of(name, operations)
+        and (@corrections.get(name) else []) == rules.corrections_of(name, operations)
+    }
 }
 
 // Lists each node's records together, in the order that it entered them.
@@ -52,8 +56,8 @@ pub fn Catalog.names(self) -> List<RecordName> { @entries.keys().sorted_by(name 
 
 pub fn Catalog.record(self, name: RecordName) -> Record? {
   entry = try @entries.get(name)
-  corrections = @corrections.get(name) else return Record(entry, [], @bulk_edits)
-  Record(entry, corrections, @bulk_edits)
+  corrections = @corrections.get(name) else return Record(entry, [], @bulk_edits, @undos)
+  Record(entry, corrections, @bulk_edits, @undos)
 }
 
 // The catalog lists each record that was entered, once, and no others.

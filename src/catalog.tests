@@ -86,7 +86,7 @@ fn checked_traces_of(world: World) -> Text {
   for story in model.stories_of(world.held[0]) {
     record = catalog.record(story.name) else panic("an entered record exists")
     for field in samples.field_names {
-      printed = tracing.of_field(printout.nodes, record, field, catalog.bulk_edits)
+      printed = tracing.of_field(printout.nodes, record, field, catalog)
       expect printed == printout.trace_of(story, field, world.held[0])
       traces.add(printed)
     }
@@ -168,10 +168,10 @@ test "whether an edit reaches a record doesn't depend on the bulk edits that its
   catalog = Catalog(world.logs[0])
   for name, entry in catalog.entries {
     corrections = catalog.corrections.get(name) else []
-    record = Record(entry, corrections, catalog.bulk_edits)
+    record = Record(entry, corrections, catalog.bulk_edits, catalog.undos)
     for index, bulk in catalog.bulk_edits {
       seen = catalog.bulk_edits.filter(other => bulk.stamp.has_seen(other.stamp))
-      alone = Record(entry, corrections, seen + [bulk]).outcomes[seen.size]
+      alone = Record(entry, corrections, seen + [bulk], catalog.undos).outcomes[seen.size]
       if alone is :applied(_) | :nothing_to_replace(_) {
         expect record.outcomes[index] is :applied(_) | :nothing_to_replace(_)
       } else {

@@ -1,51 +1,58 @@
-// Works out what one field of one record holds without the bulk edits that someone hadn't seen.
-// Replaying the field's edits for each test would take quadratic time, so each cataloger has a view
-// that carries on from their last test.
+// Works out what one field of one record holds without the bulk edits and undos that someone
+// hadn't seen. Replaying the field's edits for each test would take quadratic time, so each
+// cataloger has a view that carries on from their last test.
 part proofs/history
 
 import ./bulk { BulkEdit, Test }
 import ./field { Field, Write, written }
-import ./operation { Stamp, Stamped }
+import ./operation { OperationName, Stamp, Stamped }
 import ./rules { ByHand, Written }
+import ./undos { Undos }
 
 // The bulk edits that have reached the field, in the agreed order. That includes a replacement that
-// found nothing to change, since it might have without an edit that went before it.
+// found nothing to change, since it might have without an edit that went before it, and an edit
+// that's undone, since not everyone had seen that.
 pub type History {
   pub readonly edits: List<read Stamped<BulkEdit>> = [],
   write_counts: List<Size> = [],  // For each edit, how many bulk writes the field had before it.
   views: List<View> = [],
 }
 
-// What the first `done` edits write, if those that `viewer` hadn't seen are left out. Until there's
-// a gap, that's just what they did write, so `last` isn't used.
+// What the first `done` edits write, if all that `viewer` hadn't seen is left out. Until there's a
+// gap, that's just what they did write, so `last` isn't used.
 type View { viewer: read Stamp, done: Size = 0, last: Write? = none, gaps: List<Gap> = [] }
 
-// Some node's first edit that the viewer hadn't seen, and the view's last write before it. The view
-// goes back to here once its cataloger has seen that edit.
+// An operation that the viewer hadn't seen, which is the edit at `at` or an undo of it, and the
+// view's last write before that edit. The view goes back to here once its cataloger has seen it.
 data Gap { at: Size, stamp: read Stamp, last: Write? }
 
 pub fn History.new() -> History { History {} }
 
 // The edits lead to the field's last bulk write, and all that's kept beside them is right.
-pub spec fn History.is_of(self, field: Field) -> Bool {
+pub spec fn History.is_of(self, field: Field, undos: Undos) -> Bool {
   @write_counts.size == @edits.size
-    and written(field.bulk_writes.last()) == rules.last_write(field.by_hand(), @edits)
-    and (every at, count in @write_counts { has_writes_of(field, count, @edits[..at]) })
-    and every view in @views { view.is_of(field.by_hand(), @edits) }
+    and written(field.bulk_writes.last())
+      == rules.last_write(field.by_hand(), rules.standing(@edits, undos.all))
+    and (every at, count in @write_counts { has_writes_of(field, count, @edits[..at], undos) })
+    and every view in @views { view.is_of(field.by_hand(), @edits, undos) }
 }
 
 // Call this before the edit writes to the field.
-pub fn History.add(edit self, field: Field, bulk: read Stamped<BulkEdit>) {
+pub fn History.add(edit self, field: Field, bulk: read Stamped<BulkEdit>, undos: ProofOnly<Undos>) {
   from bulk
 
-  proved require @is_of(field)
+  proved require @is_of(field, undos)
 
   claim @edits == old @edits + [bulk]
-  claim every after: Field {
-    if after.is_after(field, bulk) { @is_of(after) }
+  claim if rules.is_undone(bulk.stamp, undos.all) {
+    @is_of(field, undos)
+  } else {
+    every after: Field {
+      if after.is_after(field, bulk) { @is_of(after, undos) }
+    }
   }
 
-  prove every view in @views { view.is_of(field.by_hand(), @edits + [bulk]) }
+  prove every view in @views { view.is_of(field.by_hand(), @edits + [bulk], undos) }
 
   @edits.push(bulk)
   @write_counts.push(field.bulk_writes.size)
@@ -53,27 +60,34 @@ pub fn History.add(edit self, field: Field, bulk: read Stamped<BulkEdit>) {
 
 // Returns the text that a test of this field was judged on, or none if it passes. `viewer` is the
 // stamp of the test's bulk edit.
-pub fn History.mismatch(edit self, field: Field, viewer: read Stamp, test: Test) -> Text? {
-  from viewer
+pub fn History.mismatch(
+  edit self,
+  field: Field,
+  undos: read Undos,
+  viewer: read Stamp,
+  test: Test,
+) -> Text? {
+  from undos, viewer
 
-  proved require @is_of(field)
+  proved require @is_of(field, undos)
 
-  claim @is_of(field) and @edits == old @edits
-  claim result == rules.mismatch(test, rules.judged_text(field.by_hand(), @edits, viewer))
+  claim @is_of(field, undos) and @edits == old @edits
+  claim result
+    == rules.mismatch(test, rules.judged_text(field.by_hand(), @edits, undos.all, viewer))
 
   index = @views.find_where(view => view.can_pass_to(viewer)) else @views.size
   if index == @views.size { @views.push(View { viewer }) }
   edit view = @views[index]
-  view.pass_to(viewer, proof_only(field.by_hand()), proof_only(@edits))
+  view.pass_to(viewer, proof_only(field.by_hand()), proof_only(@edits), proof_only(undos))
   while view.done < @edits.size {
-    invariant view.viewer == viewer and view.is_of(field.by_hand(), @edits)
+    invariant view.viewer == viewer and view.is_of(field.by_hand(), @edits, undos)
 
-    view.step(field, @edits[view.done], @write_counts[view.done], proof_only(@edits))
+    view.step(field, undos, @edits[view.done], @write_counts[view.done], proof_only(@edits))
   }
 
-  proof seen_write_is_the_rule(field.by_hand(), @edits, viewer, @edits.size)
+  proof seen_write_is_the_rule(field.by_hand(), @edits, undos, viewer, @edits.size)
   found = if view.gaps.is_empty() {
-    proof seeing_all(field.by_hand(), @edits, viewer, @edits.size)
+    proof seeing_all(field.by_hand(), @edits, undos, viewer, @edits.size)
     field.text_at_turn(viewer)
   } else {
     field.text_for(viewer, view.last)
@@ -86,18 +100,19 @@ fn View.can_pass_to(self, viewer: Stamp) -> Bool {
   viewer.author == @viewer.author and viewer.has_seen_as_much_as(@viewer)
 }
 
-// Goes back to the first edit that the new viewer had seen, and the old one hadn't.
+// Goes back to the first edit that the new viewer had seen, or seen undone, and the old one hadn't.
 fn View.pass_to(
   edit self,
   viewer: read Stamp,
   hand: ProofOnly<ByHand>,
   edits: ProofOnly<List<Stamped<BulkEdit>>>,
+  undos: ProofOnly<Undos>,
 ) {
   from viewer
 
-  proved require @is_of(hand, edits) and viewer.has_seen_as_much_as(@viewer)
+  proved require @is_of(hand, edits, undos) and viewer.has_seen_as_much_as(@viewer)
 
-  claim @is_of(hand, edits) and @viewer == viewer
+  claim @is_of(hand, edits, undos) and @viewer == viewer
 
   spec before = self
   @viewer = viewer
@@ -107,36 +122,49 @@ fn View.pass_to(
     @gaps.truncate(filled)
   }
 
-  proof seeing_the_same(hand, edits, before.viewer, viewer, @done)
+  proof seeing_the_same(hand, edits, undos, before.viewer, viewer, @done)
 }
 
 fn View.step(
   edit self,
   field: Field,
+  undos: read Undos,
   bulk: read Stamped<BulkEdit>,
   write_count: Size,
   edits: ProofOnly<List<Stamped<BulkEdit>>>,
 ) {
-  from bulk
+  from undos, bulk
 
-  proved require @is_of(field.by_hand(), edits) and edits.get(@done) == bulk
-  proved require has_writes_of(field, write_count, edits[..@done])
+  proved require @is_of(field.by_hand(), edits, undos) and edits.get(@done) == bulk
+  proved require has_writes_of(field, write_count, edits[..@done], undos)
 
-  claim @is_of(field.by_hand(), edits) and @viewer == old @viewer
+  claim @is_of(field.by_hand(), edits, undos) and @viewer == old @viewer
 
-  if @viewer.has_seen(bulk.stamp) {
-    if not @gaps.is_empty()
-        and bulk.body.change.applied_to(field.text_for(bulk.stamp, @last)) is some(text) {
-      @last = Write { stamp: bulk.stamp, text }
+  var is_counted = @viewer.has_seen(bulk.stamp)
+  if not is_counted { @add_gap(bulk.stamp, field.bulk_writes[..write_count]) }
+  for undo in undos.of(bulk.stamp) {
+    if @viewer.has_seen(undo) {
+      is_counted = false
+    } else {
+      @add_gap(undo, field.bulk_writes[..write_count])
     }
-  } else if not @gaps.any(gap => bulk.stamp.is_later_by_same_author(gap.stamp)) {
-    if @gaps.is_empty() {
-      proof seeing_all(field.by_hand(), edits, @viewer, @done)
-      @last = field.bulk_writes[..write_count].last()
-    }
+  }
 
-    @gaps.push(Gap { at: @done, stamp: bulk.stamp, last: @last })
+  if is_counted
+      and not @gaps.is_empty()
+      and bulk.body.change.applied_to(field.text_for(bulk.stamp, @last)) is some(text) {
+    @last = Write { stamp: bulk.stamp, text }
   }
 
   @done += 1
+}
+
+// `writes` are those that the field really had at this point. Nobody can see an operation without
+// its author's earlier ones, so a gap for one of those will do.
+fn View.add_gap(edit self, unseen: read Stamp, writes: [Write]) {
+  from unseen
+
+  if @gaps.any(gap => unseen.is_later_by_same_author(gap.stamp)) { return }
+  if @gaps.is_empty() { @last = writes.last() }
+  @gaps.push(Gap { at: @done, stamp: unseen, last: @last })
 }

@@ -3,8 +3,9 @@
 part of catalog
 
 // The spec's story: a bulk edit changes a record that matched as it was entered, unless its
-// cataloger had seen that edit, or something else was aimed at the fields that it reads or writes.
-// A bulk edit that its author hadn't seen is no excuse, unless it changes the same field.
+// cataloger had seen that edit, it's undone, or something else was aimed at the fields that it
+// reads or writes. A bulk edit that its author hadn't seen is no excuse, unless it changes the same
+// field.
 pub proof fn bulk_edit_reaches(
   log: OperationLog,
   entry: Stamped<Entry>,
@@ -58,8 +59,8 @@ spec fn involves(bulk: BulkEdit, field: Text) -> Bool {
 }
 
 // A bulk edit's condition is judged on the record as it would stand with only its entry, the
-// corrections by those who hadn't seen the edit, and the bulk edits that its author had seen. So no
-// other bulk edit has a say in whether it reaches the record.
+// corrections by those who hadn't seen the edit, and the bulk edits and undos that its author had
+// seen. So no other bulk edit or undo has a say in whether it reaches the record.
 pub proof fn unseen_edits_have_no_say(log: OperationLog, name: RecordName, at: Size) {
   require log.seeing_is_transitive()
 
@@ -70,6 +71,7 @@ pub proof fn unseen_edits_have_no_say(log: OperationLog, name: RecordName, at: S
       entry,
       unaware_of(bulk.stamp, rules.corrections_of(name, log.in_order())),
       rules.seen_by(bulk.stamp, rules.bulk_edits_of(log.in_order())),
+      rules.seen_by(bulk.stamp, rules.undos_of(log.in_order())),
       bulk,
     )
   } by {
@@ -81,11 +83,12 @@ spec fn unaware_of(bulk: Stamp, corrections: [Stamped<Correction>]) -> List<Stam
   corrections.filter(each => not each.stamp.has_seen(bulk))
 }
 
-// The bulk edit is for a record that has had just these corrections and bulk edits.
+// The bulk edit is for a record that has had just these corrections, bulk edits and undos.
 spec fn is_due(
   entry: Stamped<Entry>,
   corrections: [Stamped<Correction>],
   bulk_edits: [Stamped<BulkEdit>],
+  undos: [Stamped<OperationName>],
   bulk: Stamped<BulkEdit>,
 ) -> Bool {
   not entry.stamp.has_seen(bulk.stamp)
@@ -93,7 +96,7 @@ spec fn is_due(
       each.body.field != bulk.body.field or bulk.stamp.has_seen(each.stamp)
     })
     and every test in bulk.body.condition {
-      rules.passes(test, rules.final_write(entry, corrections, bulk_edits, test.field).text)
+      rules.passes(test, rules.final_write(entry, corrections, bulk_edits, undos, test.field).text)
     }
 }
 

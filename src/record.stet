@@ -1,4 +1,4 @@
-// Works out one record's text from its entry, its hand corrections and all the bulk edits.
+// Works out one record's text from its entry, its hand corrections, the bulk edits and the undos.
 part proofs/record
 
 import ./bulk { BulkEdit, Test }
@@ -6,6 +6,7 @@ import ./field { Field, Write, written }
 import ./history { History }
 import ./operation { Correction, Entry, RecordName, Stamp, Stamped }
 import ./rules { Written }
+import ./undos { Undos }
 
 // What a bulk edit did to a record, or why it did nothing.
 pub type Outcome =
@@ -14,8 +15,11 @@ pub type Outcome =
   | yielded_to(correction: Stamp)
   | failed_test(index: Size, found: Text)
   | nothing_to_replace(found: Text)
+  | withdrawn  // It reached the record, but has been undone.
 
-pub spec fn Outcome.is_reached(self) -> Bool { self is :applied(_) | :nothing_to_replace(_) }
+pub spec fn Outcome.is_reached(self) -> Bool {
+  self is :applied(_) | :nothing_to_replace(_) | :withdrawn
+}
 
 pub type Record {
   pub readonly name: RecordName,
@@ -34,6 +38,7 @@ pub fn Record.new(
   entry: Stamped<Entry>,
   corrections: [Stamped<Correction>],
   bulk_edits: [Stamped<BulkEdit>],
+  undos: Undos,
 ) -> Record {
   claim result.entered_at == entry.stamp and result.outcomes.size == bulk_edits.size
   claim result.name == RecordName { author: entry.stamp.author, label: entry.body.label }
@@ -41,12 +46,12 @@ pub fn Record.new(
   // Each field has the text that the rules give it, from the operation that they name.
   claim if rules.are_all_in_turn(corrections, bulk_edits) {
     every field: Text {
-      result.shows(field, rules.final_write(entry, corrections, bulk_edits, field))
+      result.shows(field, rules.final_write(entry, corrections, bulk_edits, undos.all, field))
     }
   }
 
   // The outcomes say which bulk edits the rules let reach the record.
-  claim result.reports_reach(entry, corrections, bulk_edits)
+  claim result.reports_reach(entry, corrections, bulk_edits, undos)
 
   // A field's last correction stands, unless someone saw it and then bulk edited that field.
   claim every index, correction in corrections {
@@ -71,17 +76,17 @@ pub fn Record.new(
     invariant record.entered_at == entry.stamp and record.outcomes.size == done
     invariant ends_with_last_corrections(record.fields, corrections)
     invariant is_written_only_by(record.fields, bulk_edits)
-    invariant record.follows_rules(histories, entry, corrections, bulk_edits, done)
+    invariant record.follows_rules(histories, entry, corrections, bulk_edits, undos, done)
 
     spec before = record
     spec earlier = histories
-    record.apply(bulk, edit histories)
+    record.apply(bulk, undos, edit histories)
     proof turn_follows_rules(
-      before, earlier, record, histories, entry, corrections, bulk_edits, done,
+      before, earlier, record, histories, entry, corrections, bulk_edits, undos, done,
     )
   }
 
-  proof shows_final_writes(record, histories, entry, corrections, bulk_edits)
+  proof shows_final_writes(record, histories, entry, corrections, bulk_edits, undos)
   record
 }
 
@@ -94,12 +99,14 @@ pub spec fn Record.reports_reach(
   entry: Stamped<Entry>,
   corrections: [Stamped<Correction>],
   bulk_edits: [Stamped<BulkEdit>],
+  undos: Undos,
 ) -> Bool {
   @outcomes.size <= bulk_edits.size and every at, outcome in @outcomes {
     outcome.is_reached() == rules.reaches(
       entry,
       corrections,
-      rules.reaching(entry, corrections, bulk_edits[..at]),
+      rules.reaching(entry, corrections, bulk_edits[..at], undos.all),
+      undos.all,
       bulk_edits[at],
     )
   }
@@ -183,15 +190,16 @@ pub fn Record.source(self, name: Str) -> Stamp {
 fn Record.obstacle_to(
   self,
   bulk: read Stamped<BulkEdit>,
+  undos: read Undos,
   edit histories: Map<Text, History>,
 ) -> Outcome? {
-  from bulk
+  from bulk, undos
 
-  proved require are_histories_of(histories, @fields)
+  proved require are_histories_of(histories, @fields, undos)
 
-  claim (result is none) == @is_reached_by(bulk, old histories)
+  claim (result is none) == @is_reached_by(bulk, undos, old histories)
   claim if result is some(outcome) { not outcome.is_reached() }
-  claim are_histories_of(histories, @fields) and have_same_edits(histories, old histories)
+  claim are_histories_of(histories, @fields, undos) and have_same_edits(histories, old histories)
 
   if @entered_at.has_seen(bulk.stamp) { return :seen_before_entry }
   if @fields.get(bulk.body.field) is some(field)
@@ -201,14 +209,15 @@ fn Record.obstacle_to(
 
   blank = Field("")
   for index, test in bulk.body.condition {
-    invariant are_histories_of(histories, @fields) and have_same_edits(histories, old histories)
+    invariant are_histories_of(histories, @fields, undos)
+      and have_same_edits(histories, old histories)
     invariant every passed in bulk.body.condition[..index] {
-      @passes(passed, bulk.stamp, old histories)
+      @passes(passed, bulk.stamp, undos, old histories)
     }
 
     field = @fields.get(test.field) else blank
     mismatch = if edit histories.get(test.field) is some(history) {
-      history.mismatch(field, bulk.stamp, test)
+      history.mismatch(field, undos, bulk.stamp, test)
     } else {
       test.mismatch(field.text_for(bulk.stamp, none))
     }
@@ -220,9 +229,14 @@ fn Record.obstacle_to(
 }
 
 // The spec's rule for whom a bulk edit reaches. It doesn't ask whether its author saw the record.
-spec fn Record.is_reached_by(self, bulk: Stamped<BulkEdit>, histories: Map<Text, History>) -> Bool {
+spec fn Record.is_reached_by(
+  self,
+  bulk: Stamped<BulkEdit>,
+  undos: Undos,
+  histories: Map<Text, History>,
+) -> Bool {
   not @entered_at.has_seen(bulk.stamp)
-    and (every test in bulk.body.condition { @passes(test, bulk.stamp, histories) })
+    and (every test in bulk.body.condition { @passes(test, bulk.stamp, undos, histories) })
     and (if @fields.get(bulk.body.field) is some(field) {
       every correction in field.corrections {
         correction.stamp.has_seen(bulk.stamp) or bulk.stamp.has_seen(correction.stamp)
@@ -230,19 +244,34 @@ spec fn Record.is_reached_by(self, bulk: Stamped<BulkEdit>, histories: Map<Text,
     })
 }
 
-spec fn Record.passes(self, test: Test, bulk: Stamp, histories: Map<Text, History>) -> Bool {
+spec fn Record.passes(
+  self,
+  test: Test,
+  bulk: Stamp,
+  undos: Undos,
+  histories: Map<Text, History>,
+) -> Bool {
   hand = field_in(@fields, test.field).by_hand()
-  rules.passes(test, rules.judged_text(hand, history_in(histories, test.field).edits, bulk))
+  rules.passes(
+    test,
+    rules.judged_text(hand, history_in(histories, test.field).edits, undos.all, bulk),
+  )
 }
 
-fn Record.apply(edit self, bulk: read Stamped<BulkEdit>, edit histories: Map<Text, History>) {
-  from bulk
+fn Record.apply(
+  edit self,
+  bulk: read Stamped<BulkEdit>,
+  undos: read Undos,
+  edit histories: Map<Text, History>,
+) {
+  from bulk, undos
 
-  proved require are_histories_of(histories, @fields)
+  proved require are_histories_of(histories, @fields, undos)
 
-  // A bulk edit writes its change to a record that it reaches, and writes nothing else. The field
-  // then shows it, unless someone who had seen the bulk edit corrected it.
-  claim if (old self).is_reached_by(bulk, old histories)
+  // A bulk edit that isn't undone writes its change to a record that it reaches, and writes nothing
+  // else. The field then shows it, unless someone who had seen the bulk edit corrected it.
+  claim if (old self).is_reached_by(bulk, undos, old histories)
+      and not rules.is_undone(bulk.stamp, undos.all)
       and bulk.body.change.applied_to(
         field_in(old @fields, bulk.body.field).text_at_turn(bulk.stamp)
       ) is some(text) {
@@ -258,12 +287,13 @@ fn Record.apply(edit self, bulk: read Stamped<BulkEdit>, edit histories: Map<Tex
     other == bulk.body.field or @fields.get(other) == (old @fields).get(other)
   }
 
-  claim @is_after(histories, old self, old histories, bulk)
+  claim @is_after(histories, old self, old histories, bulk, undos)
 
-  if @obstacle_to(bulk, edit histories) is some(outcome) { return @outcomes.push(outcome) }
+  if @obstacle_to(bulk, undos, edit histories) is some(outcome) { return @outcomes.push(outcome) }
   blank = Field("")
   before = @fields.get(bulk.body.field) else blank
-  histories.get_or_insert(bulk.body.field, History()).add(before, bulk)
+  histories.get_or_insert(bulk.body.field, History()).add(before, bulk, proof_only(undos))
+  if undos.has_undone(bulk.stamp) { return @outcomes.push(:withdrawn) }
   found = before.text_at_turn(bulk.stamp)
   text = bulk.body.change.applied_to(found) else return @outcomes.push(:nothing_to_replace(found))
   edit field = @fields.get_or_insert(bulk.body.field, Field(""))

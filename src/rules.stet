@@ -1,7 +1,7 @@
 // The rules in NOTES.md, as definitions for claims. None of this is built. Keep it apart from the
 // code that it judges, so that one slip can't change both.
 import ./bulk { BulkEdit, Change, Test }
-import ./operation { Correction, Entry, Operation, RecordName, Stamp, Stamped }
+import ./operation { Correction, Entry, Operation, OperationName, RecordName, Stamp, Stamped }
 
 // Some text, and the operation that put it in a field.
 pub spec data Written { stamp: Stamp, text: List<u8> }
@@ -12,7 +12,8 @@ pub spec data ByHand { entered: List<u8>, corrections: List<Written> }
 // Returns a field's text, and the operation that gave it, or none if there's no such record.
 pub spec fn field_of(operations: [Operation], record: RecordName, field: Text) -> Written? {
   entry = entry_of(record, operations) else return none
-  final_write(entry, corrections_of(record, operations), bulk_edits_of(operations), field)
+  corrections = corrections_of(record, operations)
+  final_write(entry, corrections, bulk_edits_of(operations), undos_of(operations), field)
 }
 
 pub spec fn entry_of(record: RecordName, operations: [Operation]) -> Stamped<Entry>? {
@@ -31,6 +32,10 @@ pub spec fn bulk_edits_of(operations: [Operation]) -> List<Stamped<BulkEdit>> {
   operations.filter_map(each => as_bulk_edit(each))
 }
 
+pub spec fn undos_of(operations: [Operation]) -> List<Stamped<OperationName>> {
+  operations.filter_map(each => as_undo(each))
+}
+
 pub spec fn as_correction_to(record: RecordName, operation: Operation) -> Stamped<Correction>? {
   :correct(body) = operation.action else return none
   if body.record == record { Stamped { stamp: operation.stamp, body } } else { none }
@@ -40,27 +45,35 @@ pub spec fn as_bulk_edit(operation: Operation) -> Stamped<BulkEdit>? {
   if operation.action is :bulk(body) { Stamped { stamp: operation.stamp, body } } else { none }
 }
 
-// Both lists are in the agreed order.
+pub spec fn as_undo(operation: Operation) -> Stamped<OperationName>? {
+  if operation.action is :undo(body) { Stamped { stamp: operation.stamp, body } } else { none }
+}
+
+// The lists are in the agreed order.
 pub spec fn final_write(
   entry: Stamped<Entry>,
   corrections: [Stamped<Correction>],
   bulk_edits: [Stamped<BulkEdit>],
+  undos: [Stamped<OperationName>],
   field: Text,
 ) -> Written {
   hand = by_hand(entry.body, corrections, field)
-  by_bulk = last_write(hand, edits_of(field, reaching(entry, corrections, bulk_edits)))
+  edits = edits_of(field, reaching(entry, corrections, bulk_edits, undos))
+  by_bulk = last_write(hand, standing(edits, undos))
   later(hand.corrections.last(), by_bulk) else Written { stamp: entry.stamp, text: hand.entered }
 }
 
-// Returns the bulk edits that reach a record.
+// Returns the bulk edits that reach a record. That includes undone ones, which still count in the
+// conditions of those who hadn't seen an undo.
 pub spec fn reaching(
   entry: Stamped<Entry>,
   corrections: [Stamped<Correction>],
   bulk_edits: [Stamped<BulkEdit>],
+  undos: [Stamped<OperationName>],
 ) -> List<Stamped<BulkEdit>> {
   bulk = bulk_edits.last() else return []
-  earlier = reaching(entry, corrections, bulk_edits[..bulk_edits.size - 1])
-  if reaches(entry, corrections, earlier, bulk) { earlier + [bulk] } else { earlier }
+  earlier = reaching(entry, corrections, bulk_edits[..bulk_edits.size - 1], undos)
+  if reaches(entry, corrections, earlier, undos, bulk) { earlier + [bulk] } else { earlier }
 }
 
 // `earlier` has the bulk edits that reached the record before this one's turn. Nothing here asks
@@ -69,6 +82,7 @@ pub spec fn reaches(
   entry: Stamped<Entry>,
   corrections: [Stamped<Correction>],
   earlier: [Stamped<BulkEdit>],
+  undos: [Stamped<OperationName>],
   bulk: Stamped<BulkEdit>,
 ) -> Bool {
   not entry.stamp.has_seen(bulk.stamp)
@@ -79,6 +93,7 @@ pub spec fn reaches(
         judged_text(
           by_hand(entry.body, corrections, test.field),
           edits_of(test.field, earlier),
+          undos,
           bulk.stamp,
         ),
       )
@@ -92,9 +107,14 @@ pub spec fn has_no_rival(field: Text, corrections: [Stamped<Correction>], bulk: 
   }
 }
 
-// A condition is judged without the bulk edits that its author hadn't seen.
-pub spec fn judged_text(hand: ByHand, earlier: [Stamped<BulkEdit>], bulk: Stamp) -> List<u8> {
-  text_for(hand, bulk, last_write(hand, seen_by(bulk, earlier)))
+// A condition is judged without the bulk edits that its author hadn't seen, or had seen undone.
+pub spec fn judged_text(
+  hand: ByHand,
+  earlier: [Stamped<BulkEdit>],
+  undos: [Stamped<OperationName>],
+  bulk: Stamp,
+) -> List<u8> {
+  text_for(hand, bulk, last_write(hand, standing(seen_by(bulk, earlier), seen_by(bulk, undos))))
 }
 
 // Each of a field's bulk edits changes the text that it finds at its turn. Returns the last to
@@ -119,8 +139,23 @@ pub spec fn edits_of(field: Text, edits: [Stamped<BulkEdit>]) -> List<Stamped<Bu
   edits.filter(each => each.body.field == field)
 }
 
-pub spec fn seen_by(viewer: Stamp, edits: [Stamped<BulkEdit>]) -> List<Stamped<BulkEdit>> {
-  edits.filter(each => viewer.has_seen(each.stamp))
+pub spec fn seen_by<T>(viewer: Stamp, operations: [Stamped<T>]) -> List<Stamped<T>> {
+  operations.filter(each => viewer.has_seen(each.stamp))
+}
+
+pub spec fn standing(
+  edits: [Stamped<BulkEdit>],
+  undos: [Stamped<OperationName>],
+) -> List<Stamped<BulkEdit>> {
+  edits.filter(each => not is_undone(each.stamp, undos))
+}
+
+pub spec fn is_undone(bulk: Stamp, undos: [Stamped<OperationName>]) -> Bool {
+  any undo in undos { undo.body == bulk.name() }
+}
+
+pub spec fn undos_for(name: OperationName, undos: [Stamped<OperationName>]) -> List<Stamp> {
+  undos.filter(each => each.body == name).map(each => each.stamp)
 }
 
 pub spec fn by_hand(entry: Entry, corrections: [Stamped<Correction>], field: Text) -> ByHand {

@@ -117,9 +117,7 @@ fn Session.trace(self, id: NodeId, only_record: RecordName?, only_field: Text?) 
   for name in names {
     record = catalog.record(name) else fail Refusal.unknown_record(name)
     fields: List<Text> = if only_field is some(field) { [field] } else { record.fields.keys() }
-    for field in fields {
-      output.add(tracing.of_field(@nodes, record, field, catalog.bulk_edits))
-    }
+    for field in fields { output.add(tracing.of_field(@nodes, record, field, catalog)) }
   }
 
   output + "\n"

@@ -2,6 +2,7 @@
 import printf
 import unicode
 import ./bulk { BulkEdit }
+import ./catalog { Catalog }
 import ./field { Field }
 import ./operation { Stamp, Stamped }
 import ./record { Outcome, Record }
@@ -10,15 +11,15 @@ import ./report { operation_title }
 // One operation that was aimed at the field. `effect` is only for a bulk edit.
 data Event { stamp: Stamp, action: Text, effect: Text? = none }
 
-// `bulk_edits` are those that the record was worked out from. A star marks the operation that the
-// text comes from.
-pub fn of_field(nodes: [Text], record: Record, name: Str, bulk_edits: [Stamped<BulkEdit>]) -> Text {
+// The record must be the catalog's. A star marks the operation that the text comes from.
+pub fn of_field(nodes: [Text], record: Record, name: Str, catalog: Catalog) -> Text {
   blank = Field("")
   field = record.fields.get(name) else blank
   var events = correction_events(nodes, field)
-  for index, bulk in bulk_edits {
+  for index, bulk in catalog.bulk_edits {
     if bulk.body.field != name { continue }
-    effect = describe_outcome(nodes, record, bulk, record.outcomes[index])
+    effect = describe_undo(nodes, catalog, bulk.stamp)
+      else describe_outcome(nodes, record, bulk, record.outcomes[index])
     events.push(Event { stamp: bulk.stamp, action: describe_bulk_edit(bulk.body), effect })
   }
 
@@ -62,6 +63,12 @@ fn describe_bulk_edit(bulk: BulkEdit) -> Text {
   if tests.is_empty() { change } else { "{change} where {tests.join(" and ")}" }
 }
 
+// Returns none if the bulk edit stands.
+fn describe_undo(nodes: [Text], catalog: Catalog, bulk: Stamp) -> Text? {
+  first = try catalog.undos.of(bulk).first()
+  "undone by {operation_title(nodes, first.name())}"
+}
+
 fn describe_outcome(
   nodes: [Text],
   record: Record,
@@ -81,6 +88,7 @@ fn describe_outcome(
     }
     :failed_test(index, found) => "no match: {bulk.body.condition[index].field} was {quoted(found)}"
     :nothing_to_replace(found) => "no match: {bulk.body.field} was {quoted(found)}"
+    :withdrawn => panic("an undone edit is described by its undo")
   }
 }
 

@@ -48,23 +48,25 @@ spec fn bulk_write(
   entry: Stamped<Entry>,
   corrections: [Stamped<Correction>],
   bulk_edits: [Stamped<BulkEdit>],
+  undos: [Stamped<OperationName>],
   field: Text,
 ) -> rules.Written? {
-  edits = rules.edits_of(field, rules.reaching(entry, corrections, bulk_edits))
-  rules.last_write(rules.by_hand(entry.body, corrections, field), edits)
+  edits = rules.edits_of(field, rules.reaching(entry, corrections, bulk_edits, undos))
+  rules.last_write(rules.by_hand(entry.body, corrections, field), rules.standing(edits, undos))
 }
 
 proof fn reaching_edits_were_unseen(
   entry: Stamped<Entry>,
   corrections: [Stamped<Correction>],
   bulk_edits: [Stamped<BulkEdit>],
+  undos: [Stamped<OperationName>],
 ) {
-  claim every bulk in rules.reaching(entry, corrections, bulk_edits) {
+  claim every bulk in rules.reaching(entry, corrections, bulk_edits, undos) {
     bulk_edits.has(bulk) and not entry.stamp.has_seen(bulk.stamp)
   }
 
   if bulk_edits.size > 0 {
-    reaching_edits_were_unseen(entry, corrections, bulk_edits[..bulk_edits.size - 1])
+    reaching_edits_were_unseen(entry, corrections, bulk_edits[..bulk_edits.size - 1], undos)
   }
 }
 
@@ -72,9 +74,10 @@ proof fn bulk_write_has_a_cause(
   entry: Stamped<Entry>,
   corrections: [Stamped<Correction>],
   bulk_edits: [Stamped<BulkEdit>],
+  undos: [Stamped<OperationName>],
   field: Text,
 ) {
-  claim if bulk_write(entry, corrections, bulk_edits, field) is some(write) {
+  claim if bulk_write(entry, corrections, bulk_edits, undos, field) is some(write) {
     not entry.stamp.has_seen(write.stamp)
       and (any bulk in bulk_edits {
         bulk.stamp == write.stamp
@@ -87,7 +90,7 @@ proof fn bulk_write_has_a_cause(
   }
 
   if bulk_edits.size > 0 {
-    bulk_write_has_a_cause(entry, corrections, bulk_edits[..bulk_edits.size - 1], field)
+    bulk_write_has_a_cause(entry, corrections, bulk_edits[..bulk_edits.size - 1], undos, field)
   }
 }
 
@@ -107,7 +110,7 @@ proof fn rules_name_a_rightful_source(operations: [Operation], name: RecordName,
   bulk_edits = rules.bulk_edits_of(operations)
   corrections_rise(operations, name)
   last_correction_is_latest(corrections, field)
-  bulk_write_has_a_cause(entry, corrections, bulk_edits, field)
+  bulk_write_has_a_cause(entry, corrections, bulk_edits, rules.undos_of(operations), field)
 }
 
 // No other bulk edit can write to the field of the one at `at`, or to a field that it's judged on.
@@ -115,10 +118,12 @@ proof fn undisturbed_write(
   entry: Stamped<Entry>,
   corrections: [Stamped<Correction>],
   bulk_edits: [Stamped<BulkEdit>],
+  undos: [Stamped<OperationName>],
   at: Int,
 ) {
   require 0 <= at < bulk_edits.size, not entry.stamp.has_seen(bulk_edits[at].stamp)
   require matches_as_entered(entry.body, bulk_edits[at].body)
+  require not rules.is_undone(bulk_edits[at].stamp, undos)
   require every each in corrections { not involves(bulk_edits[at].body, each.body.field) }
   require every index, rival in bulk_edits {
     index == at
@@ -126,7 +131,7 @@ proof fn undisturbed_write(
       or not disturbs(rival.stamp, rival.body.field, bulk_edits[at])
   }
 
-  claim bulk_write(entry, corrections, bulk_edits, bulk_edits[at].body.field)?.text
+  claim bulk_write(entry, corrections, bulk_edits, undos, bulk_edits[at].body.field)?.text
     == rules.changed(
       bulk_edits[at].body.change,
       rules.entered_text(entry.body, bulk_edits[at].body.field),
@@ -134,16 +139,18 @@ proof fn undisturbed_write(
 
   before = bulk_edits[..bulk_edits.size - 1]
   if at < before.size {
-    undisturbed_write(entry, corrections, before, at)
+    undisturbed_write(entry, corrections, before, undos, at)
   } else {
-    reaching_edits_were_unseen(entry, corrections, before)
-    prove rules.edits_of(bulk_edits[at].body.field, rules.reaching(entry, corrections, before))
-      .is_empty()
+    reaching_edits_were_unseen(entry, corrections, before, undos)
+    prove rules.edits_of(
+      bulk_edits[at].body.field,
+      rules.reaching(entry, corrections, before, undos),
+    ).is_empty()
     prove every field: Text {
       if involves(bulk_edits[at].body, field) {
         rules.seen_by(
           bulk_edits[at].stamp,
-          rules.edits_of(field, rules.reaching(entry, corrections, before)),
+          rules.edits_of(field, rules.reaching(entry, corrections, before, undos)),
         ).is_empty() and rules.corrections_to(field, corrections).is_empty()
       }
     }
@@ -172,5 +179,7 @@ proof fn undisturbed_field(
   bulk_edits = rules.bulk_edits_of(operations)
   bulk_edits_rise(operations)
   prove rules.corrections_to(bulk.body.field, corrections).is_empty()
-  if bulk_edits.find(bulk) is some(at) { undisturbed_write(entry, corrections, bulk_edits, at) }
+  if bulk_edits.find(bulk) is some(at) {
+    undisturbed_write(entry, corrections, bulk_edits, rules.undos_of(operations), at)
+  }
 }

@@ -34,11 +34,12 @@ spec fn Record.is_after(
   before: Record,
   earlier: Map<Text, History>,
   bulk: Stamped<BulkEdit>,
+  undos: Undos,
 ) -> Bool {
   opaque
 
-  is_reached = before.is_reached_by(bulk, earlier)
-  are_histories_of(histories, @fields)
+  is_reached = before.is_reached_by(bulk, undos, earlier)
+  are_histories_of(histories, @fields, undos)
     and @outcomes.last() is some(outcome)
     and @outcomes == before.outcomes + [outcome]
     and outcome.is_reached() == is_reached
@@ -61,15 +62,16 @@ spec fn Record.follows_rules(
   entry: Stamped<Entry>,
   corrections: [Stamped<Correction>],
   bulk_edits: [Stamped<BulkEdit>],
+  undos: Undos,
   done: Int,
 ) -> Bool {
   @entered_at == entry.stamp
     and 0 <= done <= bulk_edits.size
     and @outcomes.size == done
-    and @reports_reach(entry, corrections, bulk_edits)
+    and @reports_reach(entry, corrections, bulk_edits, undos)
     and has_hand_writes(@fields, entry.body, corrections)
-    and are_histories_of(histories, @fields)
-    and have_edits(histories, rules.reaching(entry, corrections, bulk_edits[..done]))
+    and are_histories_of(histories, @fields, undos)
+    and have_edits(histories, rules.reaching(entry, corrections, bulk_edits[..done], undos.all))
 }
 
 spec fn have_edits(histories: Map<Text, History>, edits: [Stamped<BulkEdit>]) -> Bool {
@@ -78,8 +80,14 @@ spec fn have_edits(histories: Map<Text, History>, edits: [Stamped<BulkEdit>]) ->
   }
 }
 
-spec fn are_histories_of(histories: Map<Text, History>, fields: Map<Text, Field>) -> Bool {
-  every name: Text { history_in(histories, name).is_of(field_in(fields, name)) }
+spec fn are_histories_of(
+  histories: Map<Text, History>,
+  fields: Map<Text, Field>,
+  undos: Undos,
+) -> Bool {
+  every name: Text {
+    history_in(histories, name).is_of(field_in(fields, name), undos)
+  }
 }
 
 spec fn have_same_edits(a: Map<Text, History>, b: Map<Text, History>) -> Bool {
@@ -106,11 +114,13 @@ proof fn reaches_by_rules(
   corrections: [Stamped<Correction>],
   earlier: [Stamped<BulkEdit>],
   bulk: Stamped<BulkEdit>,
+  undos: Undos,
 ) {
   require record.entered_at == entry.stamp, have_edits(histories, earlier)
   require has_hand_writes(record.fields, entry.body, corrections)
 
-  claim record.is_reached_by(bulk, histories) == rules.reaches(entry, corrections, earlier, bulk)
+  claim record.is_reached_by(bulk, undos, histories)
+    == rules.reaches(entry, corrections, earlier, undos.all, bulk)
 
   prove every name: Text {
     field_in(record.fields, name).by_hand() == rules.by_hand(entry.body, corrections, name)
@@ -125,17 +135,18 @@ proof fn turn_follows_rules(
   entry: Stamped<Entry>,
   corrections: [Stamped<Correction>],
   bulk_edits: [Stamped<BulkEdit>],
+  undos: Undos,
   done: Int,
 ) {
-  require before.follows_rules(earlier, entry, corrections, bulk_edits, done),
+  require before.follows_rules(earlier, entry, corrections, bulk_edits, undos, done),
     done < bulk_edits.size
-  require after.is_after(histories, before, earlier, bulk_edits[done]),
+  require after.is_after(histories, before, earlier, bulk_edits[done], undos),
     after.entered_at == entry.stamp
 
-  claim after.follows_rules(histories, entry, corrections, bulk_edits, done + 1)
+  claim after.follows_rules(histories, entry, corrections, bulk_edits, undos, done + 1)
 
-  reached = rules.reaching(entry, corrections, bulk_edits[..done])
-  reaches_by_rules(before, earlier, entry, corrections, reached, bulk_edits[done])
+  reached = rules.reaching(entry, corrections, bulk_edits[..done], undos.all)
+  reaches_by_rules(before, earlier, entry, corrections, reached, bulk_edits[done], undos)
 }
 
 proof fn shows_final_writes(
@@ -144,13 +155,14 @@ proof fn shows_final_writes(
   entry: Stamped<Entry>,
   corrections: [Stamped<Correction>],
   bulk_edits: [Stamped<BulkEdit>],
+  undos: Undos,
 ) {
-  require record.follows_rules(histories, entry, corrections, bulk_edits, bulk_edits.size)
+  require record.follows_rules(histories, entry, corrections, bulk_edits, undos, bulk_edits.size)
   require is_written_only_by(record.fields, bulk_edits)
 
   claim if rules.are_all_in_turn(corrections, bulk_edits) {
     every field: Text {
-      record.shows(field, rules.final_write(entry, corrections, bulk_edits, field))
+      record.shows(field, rules.final_write(entry, corrections, bulk_edits, undos.all, field))
     }
   }
 

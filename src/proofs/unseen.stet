@@ -85,6 +85,7 @@ proof fn is_judged_the_same(
   entry: Entry,
   corrections: [Stamped<Correction>],
   earlier: [Stamped<BulkEdit>],
+  undos: [Stamped<OperationName>],
   field: Text,
   viewer: Stamp,
   bulk: Stamp,
@@ -94,11 +95,13 @@ proof fn is_judged_the_same(
   claim rules.judged_text(
     rules.by_hand(entry, unaware_of(viewer, corrections), field),
     rules.edits_of(field, rules.seen_by(viewer, earlier)),
+    rules.seen_by(viewer, undos),
     bulk,
   )
     == rules.judged_text(
       rules.by_hand(entry, corrections, field),
       rules.edits_of(field, earlier),
+      undos,
       bulk,
     )
 
@@ -108,7 +111,7 @@ proof fn is_judged_the_same(
     corrections,
     field,
     viewer,
-    rules.seen_by(bulk, rules.edits_of(field, earlier)),
+    rules.standing(rules.seen_by(bulk, rules.edits_of(field, earlier)), rules.seen_by(bulk, undos)),
   )
   finds_the_same_correction(corrections, field, viewer, bulk)
 }
@@ -117,27 +120,35 @@ proof fn reaches_the_same(
   entry: Stamped<Entry>,
   corrections: [Stamped<Correction>],
   earlier: [Stamped<BulkEdit>],
+  undos: [Stamped<OperationName>],
   viewer: Stamp,
   bulk: Stamped<BulkEdit>,
 ) {
   require has_behind(viewer, corrections, earlier), is_behind(bulk.stamp, viewer, corrections)
 
-  claim rules.reaches(entry, unaware_of(viewer, corrections), rules.seen_by(viewer, earlier), bulk)
-    == rules.reaches(entry, corrections, earlier, bulk)
+  claim rules.reaches(
+    entry,
+    unaware_of(viewer, corrections),
+    rules.seen_by(viewer, earlier),
+    rules.seen_by(viewer, undos),
+    bulk,
+  ) == rules.reaches(entry, corrections, earlier, undos, bulk)
 
   prove every field: Text {
     rules.judged_text(
       rules.by_hand(entry.body, unaware_of(viewer, corrections), field),
       rules.edits_of(field, rules.seen_by(viewer, earlier)),
+      rules.seen_by(viewer, undos),
       bulk.stamp,
     )
       == rules.judged_text(
         rules.by_hand(entry.body, corrections, field),
         rules.edits_of(field, earlier),
+        undos,
         bulk.stamp,
       )
   } by {
-    is_judged_the_same(entry.body, corrections, earlier, field, viewer, bulk.stamp)
+    is_judged_the_same(entry.body, corrections, earlier, undos, field, viewer, bulk.stamp)
   }
 
   meets_the_same_rivals(corrections, bulk.body.field, viewer, bulk.stamp)
@@ -147,19 +158,31 @@ proof fn seen_edits_reach_the_same(
   entry: Stamped<Entry>,
   corrections: [Stamped<Correction>],
   edits: [Stamped<BulkEdit>],
+  undos: [Stamped<OperationName>],
   viewer: Stamp,
 ) {
   require has_behind(viewer, corrections, edits)
 
-  claim rules.reaching(entry, unaware_of(viewer, corrections), rules.seen_by(viewer, edits))
-    == rules.seen_by(viewer, rules.reaching(entry, corrections, edits))
+  claim rules.reaching(
+    entry,
+    unaware_of(viewer, corrections),
+    rules.seen_by(viewer, edits),
+    rules.seen_by(viewer, undos),
+  ) == rules.seen_by(viewer, rules.reaching(entry, corrections, edits, undos))
 
   bulk = edits.last() else return
   before = edits[..edits.size - 1]
-  seen_edits_reach_the_same(entry, corrections, before, viewer)
+  seen_edits_reach_the_same(entry, corrections, before, undos, viewer)
   if viewer.has_seen(bulk.stamp) {
-    reaching_edits_were_unseen(entry, corrections, before)
-    reaches_the_same(entry, corrections, rules.reaching(entry, corrections, before), viewer, bulk)
+    reaching_edits_were_unseen(entry, corrections, before, undos)
+    reaches_the_same(
+      entry,
+      corrections,
+      rules.reaching(entry, corrections, before, undos),
+      undos,
+      viewer,
+      bulk,
+    )
   }
 }
 
@@ -167,25 +190,46 @@ proof fn reaches_if_due(
   entry: Stamped<Entry>,
   corrections: [Stamped<Correction>],
   before: [Stamped<BulkEdit>],
+  undos: [Stamped<OperationName>],
   bulk: Stamped<BulkEdit>,
 ) {
   require has_behind(bulk.stamp, corrections, before)
 
-  claim rules.reaches(entry, corrections, rules.reaching(entry, corrections, before), bulk)
-    == is_due(entry, unaware_of(bulk.stamp, corrections), rules.seen_by(bulk.stamp, before), bulk)
+  claim rules.reaches(
+    entry,
+    corrections,
+    rules.reaching(entry, corrections, before, undos),
+    undos,
+    bulk,
+  )
+    == is_due(
+      entry,
+      unaware_of(bulk.stamp, corrections),
+      rules.seen_by(bulk.stamp, before),
+      rules.seen_by(bulk.stamp, undos),
+      bulk,
+    )
 
-  earlier = rules.reaching(entry, corrections, before)
+  earlier = rules.reaching(entry, corrections, before, undos)
   unaware = unaware_of(bulk.stamp, corrections)
   seen = rules.seen_by(bulk.stamp, earlier)
-  reaching_edits_were_unseen(entry, corrections, before)
-  seen_edits_reach_the_same(entry, corrections, before, bulk.stamp)
-  reaches_the_same(entry, corrections, earlier, bulk.stamp, bulk)
+  reaching_edits_were_unseen(entry, corrections, before, undos)
+  seen_edits_reach_the_same(entry, corrections, before, undos, bulk.stamp)
+  reaches_the_same(entry, corrections, earlier, undos, bulk.stamp, bulk)
   prove every field: Text {
     rules.judged_text(
       rules.by_hand(entry.body, unaware, field),
       rules.edits_of(field, seen),
+      rules.seen_by(bulk.stamp, undos),
       bulk.stamp,
-    ) == rules.final_write(entry, unaware, rules.seen_by(bulk.stamp, before), field).text
+    )
+      == rules.final_write(
+        entry,
+        unaware,
+        rules.seen_by(bulk.stamp, before),
+        rules.seen_by(bulk.stamp, undos),
+        field,
+      ).text
   } by {
     filter_all(rules.edits_of(field, seen), each => bulk.stamp.has_seen(each.stamp))
   }
@@ -210,14 +254,27 @@ proof fn reach_in_agreed_order(operations: [Operation], name: RecordName, at: In
   }
 
   spec edits = rules.bulk_edits_of(operations)
+  spec undos = rules.undos_of(operations)
   spec corrections = rules.corrections_of(name, operations)
   claim if rules.entry_of(name, operations) is some(entry) and edits.get(at) is some(bulk) {
-    rules.reaches(entry, corrections, rules.reaching(entry, corrections, edits[..at]), bulk)
-      == is_due(entry, unaware_of(bulk.stamp, corrections), rules.seen_by(bulk.stamp, edits), bulk)
+    rules.reaches(
+      entry,
+      corrections,
+      rules.reaching(entry, corrections, edits[..at], undos),
+      undos,
+      bulk,
+    )
+      == is_due(
+        entry,
+        unaware_of(bulk.stamp, corrections),
+        rules.seen_by(bulk.stamp, edits),
+        rules.seen_by(bulk.stamp, undos),
+        bulk,
+      )
   }
 
   entry = rules.entry_of(name, operations) else return
   bulk = edits.get(at) else return
   sees_only_earlier_edits(operations, at)
-  reaches_if_due(entry, corrections, edits[..at], bulk)
+  reaches_if_due(entry, corrections, edits[..at], undos, bulk)
 }
