@@ -17,7 +17,7 @@ type World {
 
 fn World.act(edit self, node: NodeId) -> Action {
   records = Catalog(@logs[node]).names()
-  action = samples.random_action(edit @rng, "r{@event_count}", records)
+  action = samples.random_action(edit @rng, "r{@event_count}", records, @held[node])
   @perform(node, action)
   action
 }
@@ -65,7 +65,7 @@ test "whatever came before, a cataloger's action does just what it says to what 
         verdict = model.verdict_on(bulk, rows[name], rows[name])
         if verdict is :wrote(text) { rows[name][bulk.field] = text }
       }
-      :undo(_) => panic("no undo is drawn")
+      :undo(_) => rows = model.catalog_of(world.held[node])
     }
 
     expect rows_of(world.logs[node]) == rows
@@ -109,6 +109,7 @@ test "the random runs meet every reason, and replace parts of a text" {
     " stopped it",
     "over the concurrent",
     "no match",
+    "undone by",
     `gave "New York, New York, New York"`,
     `gave "Goa, New Goa, Goa"`,
   ] {
@@ -118,7 +119,11 @@ test "the random runs meet every reason, and replace parts of a text" {
 
 // Nearly all of these edits reach one field, and each leaves its mark there. Some tests always
 // fail, so that the trace quotes the whole text that they were judged on.
-fn World.crowded_action(edit self) -> Action {
+fn World.crowded_action(edit self, node: NodeId, undo_chance: F64) -> Action {
+  if @rng.chance(undo_chance) and @rng.choice(model.undoable(@held[node])) is some(name) {
+    return :undo(name)
+  }
+
   letter = "abcd"[@rng.below(4)..][..1]
   marked = "{@event_count}{letter}"
   if @rng.below(12) == 0 {
@@ -143,6 +148,7 @@ fn World.crowded_action(edit self) -> Action {
 }
 
 test "many overlapping edits of one field are each judged on what the model says" (seed: u64) {
+  undo_chance = each(0.0, 0.25)
   var world = World { rng: random.new(seed) }
   fields: List<FieldText> = [FieldText { field: "note", text: "abcd" }]
   world.perform(0, :enter(Entry { label: "vase", fields }))
@@ -150,7 +156,7 @@ test "many overlapping edits of one field are each judged on what the model says
   for _ in 0..50 {
     node = world.rng.below(3)
     if world.rng.chance(0.6) {
-      world.perform(node, world.crowded_action())
+      world.perform(node, world.crowded_action(node, undo_chance))
     } else {
       world.pull(node, world.rng.below(3))
     }
@@ -160,7 +166,7 @@ test "many overlapping edits of one field are each judged on what the model says
   _ = checked_traces_of(world)
 }
 
-test "whether an edit reaches a record doesn't depend on the bulk edits that its author hadn't seen" (
+test "whether an edit reaches a record doesn't depend on edits or undos that its author hadn't seen" (
   seed: u64,
 ) {
   var world = World { rng: random.new(seed) }
@@ -171,11 +177,18 @@ test "whether an edit reaches a record doesn't depend on the bulk edits that its
     record = Record(entry, corrections, catalog.bulk_edits, catalog.undos)
     for index, bulk in catalog.bulk_edits {
       seen = catalog.bulk_edits.filter(other => bulk.stamp.has_seen(other.stamp))
-      alone = Record(entry, corrections, seen + [bulk], catalog.undos).outcomes[seen.size]
-      if alone is :applied(_) | :nothing_to_replace(_) {
-        expect record.outcomes[index] is :applied(_) | :nothing_to_replace(_)
-      } else {
+      var seen_undos = Undos()
+      for undo in catalog.undos.all {
+        if bulk.stamp.has_seen(undo.stamp) { seen_undos.add(undo) }
+      }
+
+      alone = Record(entry, corrections, seen + [bulk], seen_undos).outcomes[seen.size]
+      if alone is not :applied(_) | :nothing_to_replace(_) {
         expect record.outcomes[index] == alone
+      } else if catalog.undos.has_undone(bulk.stamp) {
+        expect record.outcomes[index] is :withdrawn
+      } else {
+        expect record.outcomes[index] is :applied(_) | :nothing_to_replace(_)
       }
     }
   }

@@ -59,7 +59,8 @@ fn Trial.held_by(self, node: Node) -> List<Event> {
 fn Trial.act(edit self, id: NodeId) {
   node = copy (@cluster.node(id) else return)
   @attempts += 1
-  action = samples.random_action(edit @rng, "r{@attempts}", Catalog(node.log).names())
+  action =
+    samples.random_action(edit @rng, "r{@attempts}", Catalog(node.log).names(), @held_by(node))
   if model.unknown_field(@held_by(node), action) is some(field) {
     before = copy @cluster.machines
     expect @cluster.perform(id, action) fails Refusal.unknown_field(field)

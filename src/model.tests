@@ -1,17 +1,30 @@
 // A slow, plain model of the rules. It calls nothing in the program, and has no stamps: each event
 // lists every event that its author had seen.
 import ./bulk { BulkEdit }
-import ./operation { Action, Entry, RecordName }
+import ./operation { Action, Entry, OperationName, RecordName }
 
 // `id` is the event's position among all that were made, and `past` holds such ids.
-pub data Event { id: Int, author: Size, time: Int, past: Set<Int>, action: Action }
+pub data Event { id: Int, author: Size, number: Int, time: Int, past: Set<Int>, action: Action }
 
 // A record's text, by field.
 pub type Row = Map<Text, Text>
 
 pub fn new_event(id: Int, author: Size, held: [Event], action: Action) -> Event {
   time = 1 + (held.map(event => event.time).max() else 0)
-  Event { id, author, time, past: Set.of(held.map(event => event.id)), action }
+  number = 1 + held.count(event => event.author == author)
+  Event { id, author, number, time, past: Set.of(held.map(event => event.id)), action }
+}
+
+pub fn Event.name(self) -> OperationName { OperationName { author: @author, number: @number } }
+
+pub fn first_undo(bulk: Event, held: [Event]) -> Event? {
+  held.filter(event => event.action == :undo(bulk.name())).min_by(undo => (undo.time, undo.author))
+}
+
+// Returns the bulk edits that a node with these events may undo.
+pub fn undoable(held: [Event]) -> List<OperationName> {
+  edits = held.filter(event => event.action is :bulk(_) and first_undo(event, held) is none)
+  edits.map(event => event.name())
 }
 
 pub fn text_in(row: Row, field: Str) -> Text { row.get(field) else "" }
@@ -35,6 +48,7 @@ pub fn unknown_field(held: [Event], action: Action) -> Text? {
 // What a bulk edit did to one record.
 pub type Verdict =
   | wrote(Text)
+  | undone_by(Event)
   | entered_after
   | lost_to(correction: Event)
   | mismatch(field: Text, found: Text)
@@ -144,6 +158,11 @@ fn story_of(entry_event: Event, entry: Entry, events: [Event], edit known: Known
 
   for event in events {
     :bulk(bulk) = event.action else continue
+    if first_undo(event, events) is some(undo) {
+      story.verdicts[event.id] = :undone_by(undo)
+      continue
+    }
+
     counted = events.filter(other => counts_for(event, other))
     ids = counted.map(other => other.id)
     if not known.has(ids) {
@@ -165,9 +184,9 @@ fn story_of(entry_event: Event, entry: Entry, events: [Event], edit known: Known
 // A bulk edit is judged on the record as it would stand with only its entry and these events.
 fn counts_for(bulk: Event, other: Event) -> Bool {
   match other.action {
-    :enter(_) | :undo(_) => false
+    :enter(_) => false
     :correct(_) => not other.past.has(bulk.id)
-    :bulk(_) => bulk.past.has(other.id)
+    :bulk(_) | :undo(_) => bulk.past.has(other.id)
   }
 }
 

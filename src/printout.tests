@@ -74,6 +74,7 @@ fn reason(story: Story, field: Str, event: Event, held: [Event]) -> Text {
   match story.verdicts[event.id] {
     :wrote(text) if event.past.has(story.entry.id) => "gave {quoted(text)}"
     :wrote(text) => "gave {quoted(text)}, though {nodes[event.author]} hadn't seen this record"
+    :undone_by(undo) => "undone by {event_title(undo, held)}"
     :entered_after => "skipped: {nodes[story.entry.author]} had seen it before entering this record"
     :lost_to(rival) if story.source_of(field).id == rival.id =>
       "skipped: the concurrent hand correction {event_title(rival, held)} wins"

@@ -87,7 +87,7 @@ fn Rehearsal.settle(edit self) {
 
 fn Rehearsal.act(edit self, id: NodeId) {
   edit held = @peers[id].held
-  action = samples.random_action(edit @rng, "r{@step_count}", model.catalog_of(held).keys())
+  action = samples.random_action(edit @rng, "r{@step_count}", model.catalog_of(held).keys(), held)
   line = "{nodes[id]}: {action_words(action)}\n"
   if model.unknown_field(held, action) is some(field) {
     @refusals.push(RefusedScript { script: "{@script}{line}show\n", output: @output, field })

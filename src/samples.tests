@@ -3,7 +3,7 @@ import random
 import ./bulk { BulkEdit, Change, Comparison, Test }
 import ./catalog { Catalog }
 import ./log { OperationLog }
-import ./model { Row }
+import ./model { Event, Row }
 import ./operation { Action, Correction, Entry, FieldText, RecordName }
 
 // With so few fields and texts, random actions often overlap. Some names are part of another, and
@@ -27,8 +27,15 @@ fn random_text(edit rng: random.Rng) -> Text {
   if rng.chance(0.8) { pick(edit rng, common_texts) } else { pick(edit rng, odd_texts) }
 }
 
-// An entry gets the given label, and a correction is to one of `records`.
-pub fn random_action(edit rng: random.Rng, label: Str, records: [RecordName]) -> Action {
+// An entry gets the given label, and a correction is to one of `records`. An undo is one that a
+// node with the `held` events accepts.
+pub fn random_action(
+  edit rng: random.Rng,
+  label: Str,
+  records: [RecordName],
+  held: [Event],
+) -> Action {
+  if rng.below(8) == 0 and rng.choice(model.undoable(held)) is some(name) { return :undo(name) }
   kind = rng.below(5)
   if kind < 2 { return :bulk(random_bulk_edit(edit rng)) }
   if kind < 4 and rng.choice(records) is some(record) {
