@@ -2,6 +2,7 @@ import random
 import ./bulk { Change, Test }
 import ./model { Event }
 import ./operation { Action, FieldText, NodeId, Operation }
+import ./preview
 import ./printout
 import ./samples { rows_of }
 import ./trace as tracing
@@ -54,6 +55,7 @@ test "whatever came before, a cataloger's action does just what it says to what 
   var world = World { rng: random.new(seed) }
   for _ in 0..25 {
     node = world.step()
+    before = Catalog(world.logs[node])
     var rows = rows_of(world.logs[node])
     match world.act(node) {
       :enter(entry) => {
@@ -65,7 +67,20 @@ test "whatever came before, a cataloger's action does just what it says to what 
         verdict = model.verdict_on(bulk, rows[name], rows[name])
         if verdict is :wrote(text) { rows[name][bulk.field] = text }
       }
-      :undo(_) => rows = model.catalog_of(world.held[node])
+      :undo(name) => for at, bulk in before.bulk_edits {
+        if bulk.stamp.name() != name { continue }
+        for each in preview.differences(before, at) {
+          expect model.text_in(rows[each.record], bulk.body.field) == each.now
+          rows[each.record][bulk.body.field] = each.if_undone
+        }
+
+        // A field that only the edit gave a record is gone, and the model says which those are.
+        for record, row in model.catalog_of(world.held[node]) {
+          if not row.has(bulk.body.field) and rows[record].get(bulk.body.field) == "" {
+            _ = rows[record].swap_remove(bulk.body.field)
+          }
+        }
+      }
     }
 
     expect rows_of(world.logs[node]) == rows

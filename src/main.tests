@@ -506,14 +506,22 @@ test "an undo restores the text, keeps corrections and spares late records" with
     ann: enter map title="Map of Siam"
     ann: bulk replace Siam with Thailand in title
     ann: correct ann/map title="Map of Thailand, 1950"
+    edits ann ann#4
     ann: undo ann#4
     bo: enter bowl title="Siamese bowl"
     wait 20
     show
     trace bo ann/cat
+    edits bo ann#4
     """
   with_tool(() => {
     expect output_of(text) == """
+      edits at ann
+      ann#4  bulk replace "Siam" with "Thailand" in title
+               undoing it would change 1 record
+      record   now                if undone
+      ann/cat  "Thailandese cat"  "Siamese cat"
+
       catalog at ann, bo (7 operations)
       record    title
       ann/cat   Siamese cat
@@ -526,6 +534,10 @@ test "an undo restores the text, keeps corrections and spares late records" with
         * ann#1  entered "Siamese cat"
           ann#4  bulk replace "Siam" with "Thailand" in title
                    undone by ann#6
+
+      edits at bo
+      ann#4  bulk replace "Siam" with "Thailand" in title
+               undone by ann#6
       """
   })
 }
@@ -568,6 +580,7 @@ test "concurrent undos act as one, and later edits change the text that they now
     ann: bulk replace Ceylon with "Sri Lanka" in title where title~Thailand
     ann: bulk replace Thailand with THAILAND in title
     wait 20
+    edits bo ann#2
     bo: undo ann#2
     crash bo
     restart bo
@@ -577,6 +590,12 @@ test "concurrent undos act as one, and later edits change the text that they now
     """
   with_tool(() => {
     expect output_of(text) == """
+      edits at bo
+      ann#2  bulk replace "Siam" with "Thailand" in title
+               undoing it would change 1 record
+      record   now                       if undone
+      ann/map  "THAILAND and Sri Lanka"  "Siam and Sri Lanka"
+
       trace at ann
       ann/map title = "Siam and Sri Lanka"
           ann#1  entered "Siam and Ceylon"
@@ -716,6 +735,19 @@ test "a refused undo names the operation, unless the node is down" with scenario
     ("a: undo a#2\ncrash a\nrestart a\na: undo a#2", "line 7: a#2 is already undone"),
     ("wait 9\nb: undo a#2\nwait 9\na: undo a#2", "line 7: a#2 is already undone"),
     ("crash a\na: undo a#9", "line 5: a is down"),
+  )
+  with_tool(() => {
+    expect run_command("", input: "nodes a b\na: enter x\na: bulk set t=1\n{lines}\nshow")
+      == refused(message)
+  })
+}
+
+test "edits is refused as an undo is" with scenarios {
+  (lines, message) = each(
+    ("edits b a#2", "line 4: this node has no operation a#2"),
+    ("edits a a#1", "line 4: a#1 isn't a bulk edit"),
+    ("a: undo a#2\nedits a a#3", "line 5: a#3 isn't a bulk edit"),
+    ("crash a\nedits a a#2", "line 5: a is down"),
   )
   with_tool(() => {
     expect run_command("", input: "nodes a b\na: enter x\na: bulk set t=1\n{lines}\nshow")

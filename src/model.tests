@@ -202,3 +202,16 @@ fn Story.next_verdict(self, event: Event, bulk: BulkEdit, judged: Row) -> Verdic
   if rival is some(correction) { return :lost_to(correction.event) }
   verdict_on(bulk, judged, replay(@entered, unaware))
 }
+
+pub data Difference { name: RecordName, now: Text, if_undone: Text }
+
+// Makes the undo, and compares every record's text in the edit's field.
+pub fn if_undone(bulk: Event, held: [Event]) -> List<Difference> {
+  :bulk(body) = bulk.action else panic("only a bulk edit can be undone")
+  after = catalog_of(held + [new_event(-1, 0, held, :undo(bulk.name()))])
+  catalog_of(held).filter_map((name, row) => {
+    now = text_in(row, body.field)
+    if_undone = text_in(after[name], body.field)
+    if now == if_undone { none } else { Difference { name, now, if_undone } }
+  })
+}

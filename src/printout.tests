@@ -84,6 +84,29 @@ fn reason(story: Story, field: Str, event: Event, held: [Event]) -> Text {
   }
 }
 
+// Returns what `edits` prints for one bulk edit, below its heading.
+pub fn preview_of(bulk: Event, held: [Event]) -> Text {
+  var rows: List<List<Text>> = [["record", "now", "if undone"]]
+  for each in model.if_undone(bulk, held) {
+    record = "{nodes[each.name.author]}/{each.name.label}"
+    rows.push([record, quoted(each.now), quoted(each.if_undone)])
+  }
+
+  aligned(edit_rows(bulk, held)) + if rows.size > 1 { aligned(rows) } else { "" }
+}
+
+fn edit_rows(bulk: Event, held: [Event]) -> List<List<Text>> {
+  :bulk(body) = bulk.action else return []
+  effect = if model.first_undo(bulk, held) is some(undo) {
+    "undone by {event_title(undo, held)}"
+  } else {
+    count = model.if_undone(bulk, held).size
+    "undoing it would change {count} record{if count == 1 { "" } else { "s" }}"
+  }
+
+  [[event_title(bulk, held), bulk_words(body)], ["", "  {effect}"]]
+}
+
 // A script spells a bulk edit just as a trace does.
 pub fn bulk_words(bulk: BulkEdit) -> Text {
   var words = match bulk.change {

@@ -17,7 +17,7 @@ pub type Outcome =
   | nothing_to_replace(found: Text)
   | withdrawn  // It reached the record, but has been undone.
 
-pub spec fn Outcome.is_reached(self) -> Bool {
+pub fn Outcome.is_reached(self) -> Bool {
   self is :applied(_) | :nothing_to_replace(_) | :withdrawn
 }
 

@@ -47,7 +47,7 @@ fn Rehearsal.step(edit self) {
   id = @rng.below(nodes.size)
   other = @rng.below(nodes.size)
   if @peers[id].is_down { return @restart(id) }
-  match @rng.below(24) {
+  match @rng.below(26) {
     0 => @crash(id)
     1 => @join_group("offline", [id], @step_count)
     2 => @join_group("partition", [id, other], @step_count)
@@ -55,6 +55,7 @@ fn Rehearsal.step(edit self) {
     5 => @show()
     6 => @trace(id)
     7..=10 => @settle()
+    11 | 12 => @preview(id)
     else => @act(id)
   }
 }
@@ -139,4 +140,11 @@ fn Rehearsal.trace(edit self, id: NodeId) {
   }
 
   @output.add("\n")
+}
+
+fn Rehearsal.preview(edit self, id: NodeId) {
+  held = @peers[id].held
+  bulk = @rng.choice(held.filter(event => event.action is :bulk(_))) else return
+  @script.add("edits {nodes[id]} {nodes[bulk.author]}#{bulk.number}\n")
+  @output.add("edits at {nodes[id]}\n{printout.preview_of(bulk, held)}\n")
 }

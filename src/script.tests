@@ -40,7 +40,7 @@ test "an operation's name is cut at its last #" {
 
 test "any other name for an operation is misspelled" {
   word = each("", "a", "1", "a#", "#1", "b#1", "a#0", "a#-1", "a#+1", "a#1x", "a#1#1", "a/x")
-  expect mistake("nodes a\na: undo '{word}'")
+  expect mistake("nodes a\n{each("a: undo", "edits a")} '{word}'")
     == "2: expected a node's name, # and a number from 1, but found '{word}'"
 }
 
@@ -57,6 +57,7 @@ test command {
   "show"                           => :show(none)
   "show bo"                        => :show(1)
   "trace bo"                       => :trace(1, none, none)
+  "edits bo ann#4"                 => :edits(1, OperationName { author: 0, number: 4 })
   "trace bo ann/jar place"         => :trace(1, some(RecordName { author: 0, label: "jar" }), some("place"))
 }
 

@@ -1,8 +1,9 @@
 // Carries out a script's commands on a simulated cluster.
 import ./catalog { Catalog }
 import ./cluster { Cluster, NodeDown }
+import ./edits
 import ./node { PowerCut, Refusal }
-import ./operation { Action, Entry, NodeId, RecordName, Version }
+import ./operation { Action, Entry, NodeId, OperationName, RecordName, Version }
 import ./report
 import ./script { Command, ScriptError, Step }
 import ./trace as tracing
@@ -49,6 +50,7 @@ fn Session.carry_out(edit self, command: Command) -> Text {
     :show(some(id)) => return @show([id])
     :show(none) => return @show(List.filled_by(@nodes.size, id => id))
     :trace(id, record, field) => return @trace(id, record, field)
+    :edits(id, name) => return @edits(id, name)
   }
 
   ""
@@ -121,4 +123,10 @@ fn Session.trace(self, id: NodeId, only_record: RecordName?, only_field: Text?) 
   }
 
   output + "\n"
+}
+
+fn Session.edits(self, id: NodeId, name: OperationName) -> Text {
+  node = @cluster.node(id) else fail NodeDown { id }
+  if node.missing_edit(name) is some(reason) { fail reason }
+  "edits at {@nodes[id]}\n{edits.of_one(@nodes, Catalog(node.log), name)}\n"
 }

@@ -52,7 +52,7 @@ fn correction_events(nodes: [Text], field: Field) -> List<Event> {
   events
 }
 
-fn describe_bulk_edit(bulk: BulkEdit) -> Text {
+pub fn describe_bulk_edit(bulk: BulkEdit) -> Text {
   change = match bulk.change {
     :set(text) => "bulk set {bulk.field}={quoted(text)}"
     :replace(outdated, current) =>
@@ -64,7 +64,7 @@ fn describe_bulk_edit(bulk: BulkEdit) -> Text {
 }
 
 // Returns none if the bulk edit stands.
-fn describe_undo(nodes: [Text], catalog: Catalog, bulk: Stamp) -> Text? {
+pub fn describe_undo(nodes: [Text], catalog: Catalog, bulk: Stamp) -> Text? {
   first = try catalog.undos.of(bulk).first()
   "undone by {operation_title(nodes, first.name())}"
 }
@@ -92,7 +92,7 @@ fn describe_outcome(
   }
 }
 
-fn quoted(text: Str) -> Text {
+pub fn quoted(text: Str) -> Text {
   escaped = text.replace("\\", "\\\\").replace("\"", "\\\"")
   "\"{printf.replace_control_chars(escaped)}\""
 }

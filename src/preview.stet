@@ -1,0 +1,58 @@
+// Works out what undoing a bulk edit would change. Nobody has seen an undo that's yet to be made,
+// so it can't change which edits reach a record, and only the edit's own field has to be replayed.
+import ./bulk { BulkEdit }
+import ./catalog { Catalog }
+import ./operation { RecordName, Stamped }
+import ./record { Record }
+
+// A record whose text would change, in the edit's field.
+pub data Difference { record: RecordName, now: Text, if_undone: Text }
+
+// All that a field's text rests on: what was last typed into it, and the standing bulk edits that
+// have reached it since. Those are given by their positions in the catalog's list.
+data Chain { typed: Text, edits: List<Size> }
+
+// Lists the records in the catalog's order. `undone` is the position of a bulk edit.
+pub fn differences(catalog: Catalog, undone: Size) -> List<Difference> {
+  require undone < catalog.bulk_edits.size
+
+  field = catalog.bulk_edits[undone].body.field
+  others = standing_edits(catalog, field).filter(at => at != undone)
+  var found = List<Difference>()
+  for name in catalog.names() {
+    record = catalog.record(name) else panic("a listed record exists")
+    now = record.text(field)
+    if_undone = chain_of(record, field, others, catalog.bulk_edits).text(catalog.bulk_edits)
+    if now != if_undone { found.push(Difference { record: name, now, if_undone }) }
+  }
+
+  found
+}
+
+// Returns the positions of the field's bulk edits that aren't undone.
+fn standing_edits(catalog: Catalog, field: Str) -> List<Size> {
+  var positions = List<Size>()
+  for at, bulk in catalog.bulk_edits {
+    if bulk.body.field == field and not catalog.undos.has_undone(bulk.stamp) { positions.push(at) }
+  }
+
+  positions
+}
+
+// Only the edits in `standing` are considered.
+fn chain_of(record: Record, name: Str, standing: [Size], bulk_edits: [Stamped<BulkEdit>]) -> Chain {
+  reached = standing.filter(at => record.outcomes[at].is_reached())
+  field = record.fields.get(name) else return Chain { typed: "", edits: reached }
+  correction = field.corrections.last() else return Chain { typed: field.entered, edits: reached }
+  since = reached.filter(at => bulk_edits[at].stamp.has_seen(correction.stamp))
+  Chain { typed: correction.text, edits: since }
+}
+
+fn Chain.text(self, bulk_edits: [Stamped<BulkEdit>]) -> Text {
+  var text = @typed
+  for at in @edits {
+    if bulk_edits[at].body.change.applied_to(text) is some(changed) { text = changed }
+  }
+
+  text
+}
