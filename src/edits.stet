@@ -7,6 +7,14 @@ import ./preview
 import ./report
 import ./trace { describe_bulk_edit, describe_undo, quoted }
 
+pub fn of_all(nodes: [Text], catalog: Catalog) -> Text {
+  if catalog.bulk_edits.is_empty() { return "no bulk edits\n" }
+  var rows = List<List<Text>>()
+  for at, count in preview.counts(catalog) { rows.append(summary_rows(nodes, catalog, at, count)) }
+
+  unicode.format_table(rows, [])
+}
+
 // Describes one of the catalog's bulk edits, and lists the records that undoing it would change.
 pub fn of_one(nodes: [Text], catalog: Catalog, name: OperationName) -> Text {
   at = catalog.bulk_edits.find_where(bulk => bulk.stamp.name() == name)

@@ -555,6 +555,7 @@ test "a condition counts an undone edit unless its author had seen the undo" wit
     wait 20
     show
     trace bo ann/vase room
+    edits bo
     """
   with_tool(() => {
     expect output_of(text) == """
@@ -567,6 +568,16 @@ test "a condition counts an undone edit unless its author had seen the undo" wit
         * ann#1  entered ""
           ann#4  bulk set room="1" where place="Mumbai"
                    no match: place was "Bombay"
+
+      edits at bo
+      ann#2  bulk set place="Mumbai" where place="Bombay"
+               undone by ann#3
+      bo#1   bulk set coast="west" where place="Mumbai"
+               undoing it would change 1 record
+      ann#4  bulk set room="1" where place="Mumbai"
+               undoing it would change 0 records
+      ann#5  bulk set shelf="2" where place="Bombay"
+               undoing it would change 1 record
       """
   })
 }
@@ -606,6 +617,56 @@ test "concurrent undos act as one, and later edits change the text that they now
           ann#4  bulk replace "Thailand" with "THAILAND" in title
                    no match: title was "Siam and Sri Lanka"
       """
+  })
+}
+
+test "edits counts a record just if that one edit decides its text" with scenarios {
+  text = """
+    nodes ann bo
+    edits ann
+    ann: enter vase place=Bombay
+    ann: enter jar place=Bombay
+    wait 20
+    ann: bulk set place=Mumbai where place=Bombay
+    bo: bulk set place=Mumbai where place=Bombay
+    bo: enter coin*2 place=Bombay
+    bo: correct ann/jar place=Poona
+    wait 20
+    edits ann bo#1
+    ann: undo bo#1
+    edits ann ann#3
+    edits bo
+    """
+  with_tool(() => {
+    expect output_of(text) == """
+      edits at ann
+      no bulk edits
+
+      edits at ann
+      bo#1  bulk set place="Mumbai" where place="Bombay"
+              undoing it would change 0 records
+
+      edits at ann
+      ann#3  bulk set place="Mumbai" where place="Bombay"
+               undoing it would change 3 records
+      record     now       if undone
+      ann/vase   "Mumbai"  "Bombay"
+      bo/coin-1  "Mumbai"  "Bombay"
+      bo/coin-2  "Mumbai"  "Bombay"
+
+      edits at bo
+      ann#3  bulk set place="Mumbai" where place="Bombay"
+               undoing it would change 2 records
+      bo#1   bulk set place="Mumbai" where place="Bombay"
+               undoing it would change 0 records
+      """
+  })
+}
+
+test "edits leaves out a record that would only lose a blank field" with scenarios {
+  with_tool(() => {
+    expect output_of("nodes a\na: enter x\na: bulk set t=\nedits {each("a", "a a#2")}")
+      .ends_with("undoing it would change 0 records")
   })
 }
 
@@ -726,6 +787,45 @@ test "an undone edit's field is gone but stays known, and the edit can be made a
   })
 }
 
+test "a node can't undo an edit that only its peer holds" with scenarios {
+  text = """
+    nodes ann bo
+    bo: bulk set place=Mumbai where place=Bombay
+    edits bo
+    ann: undo bo#1
+    """
+  printed = """
+    edits at bo
+    bo#1  bulk set place="Mumbai" where place="Bombay"
+            undoing it would change 0 records
+    """
+  with_tool(() => {
+    expect run_command("", input: text) == CommandResult {
+      ..refused("line 4: this node has no operation bo#1"),
+      stdout: "{printed}\n\n",
+    }
+  })
+}
+
+test "an undo can't be undone" with scenarios {
+  text = """
+    nodes ann
+    ann: bulk set place=Mumbai where place=Bombay
+    ann: undo ann#1
+    edits ann
+    ann: undo ann#2
+    """
+  printed = """
+    edits at ann
+    ann#1  bulk set place="Mumbai" where place="Bombay"
+             undone by ann#2
+    """
+  with_tool(() => {
+    expect run_command("", input: text)
+      == CommandResult { ..refused("line 5: ann#2 isn't a bulk edit"), stdout: "{printed}\n\n" }
+  })
+}
+
 test "a refused undo names the operation, unless the node is down" with scenarios {
   (lines, message) = each(
     ("b: undo a#2", "line 4: this node has no operation a#2"),
@@ -748,6 +848,7 @@ test "edits is refused as an undo is" with scenarios {
     ("edits a a#1", "line 4: a#1 isn't a bulk edit"),
     ("a: undo a#2\nedits a a#3", "line 5: a#3 isn't a bulk edit"),
     ("crash a\nedits a a#2", "line 5: a is down"),
+    ("crash a\nedits a", "line 5: a is down"),
   )
   with_tool(() => {
     expect run_command("", input: "nodes a b\na: enter x\na: bulk set t=1\n{lines}\nshow")

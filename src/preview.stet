@@ -29,6 +29,35 @@ pub fn differences(catalog: Catalog, undone: Size) -> List<Difference> {
   found
 }
 
+// Returns how many records undoing each bulk edit would change. Records with the same chain are
+// only worked out once.
+pub fn counts(catalog: Catalog) -> List<Size> {
+  var counts = List.filled(catalog.bulk_edits.size, Size(0))
+  for chain, record_count in chains(catalog) {
+    for at in chain.decisive_edits(catalog.bulk_edits) { counts[at] += record_count }
+  }
+
+  counts
+}
+
+// Returns how many records have each chain.
+fn chains(catalog: Catalog) -> Map<Chain, Int> {
+  var standing = Map<Text, List<Size>>(), chains = Map<Chain, Int>()
+  for bulk in catalog.bulk_edits {
+    _ = standing.get_or_insert_by(bulk.body.field, () => standing_edits(catalog, bulk.body.field))
+  }
+
+  for name in catalog.names() {
+    record = catalog.record(name) else panic("a listed record exists")
+    for field, edits in standing {
+      chain = chain_of(record, field, edits, catalog.bulk_edits)
+      if not chain.edits.is_empty() { chains.increment(chain) }
+    }
+  }
+
+  chains
+}
+
 // Returns the positions of the field's bulk edits that aren't undone.
 fn standing_edits(catalog: Catalog, field: Str) -> List<Size> {
   var positions = List<Size>()
@@ -55,4 +84,33 @@ fn Chain.text(self, bulk_edits: [Stamped<BulkEdit>]) -> Text {
   }
 
   text
+}
+
+// Returns each edit without which the chain would end in another text.
+fn Chain.decisive_edits(self, bulk_edits: [Stamped<BulkEdit>]) -> List<Size> {
+  var texts: List<Text> = [@typed]  // What each edit finds, and then the final text.
+  for step, at in @edits {
+    texts.push(bulk_edits[at].body.change.applied_to(texts[step]) else texts[step])
+  }
+
+  var decisive = List<Size>()
+  for step, at in @edits {
+    if not rejoins(texts[step], @edits[step + 1..], texts[step + 1..], bulk_edits) {
+      decisive.push(at)
+    }
+  }
+
+  decisive
+}
+
+// Returns whether the edits end in the same text from `start` as they really did. `texts` has what
+// each really found, and then the final text. Once the two agree, the rest needn't be replayed.
+fn rejoins(start: Str, edits: [Size], texts: [Text], bulk_edits: [Stamped<BulkEdit>]) -> Bool {
+  var text: Text = start
+  for step, at in edits {
+    if text == texts[step] { return true }
+    if bulk_edits[at].body.change.applied_to(text) is some(changed) { text = changed }
+  }
+
+  text == texts[edits.size]
 }

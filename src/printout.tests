@@ -84,6 +84,12 @@ fn reason(story: Story, field: Str, event: Event, held: [Event]) -> Text {
   }
 }
 
+// Returns what `edits` prints, below its heading.
+pub fn edits_of(held: [Event]) -> Text {
+  rows = model.in_order(held).flat_map(event => edit_rows(event, held))
+  if rows.is_empty() { "no bulk edits\n" } else { aligned(rows) }
+}
+
 // Returns what `edits` prints for one bulk edit, below its heading.
 pub fn preview_of(bulk: Event, held: [Event]) -> Text {
   var rows: List<List<Text>> = [["record", "now", "if undone"]]

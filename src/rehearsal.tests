@@ -39,6 +39,7 @@ pub fn Rehearsal.new(seed: u64, steps: Size) -> Rehearsal {
   rehearsal.settle()
   rehearsal.show()
   rehearsal.trace(0)
+  rehearsal.edits(1)
   rehearsal
 }
 
@@ -47,7 +48,7 @@ fn Rehearsal.step(edit self) {
   id = @rng.below(nodes.size)
   other = @rng.below(nodes.size)
   if @peers[id].is_down { return @restart(id) }
-  match @rng.below(26) {
+  match @rng.below(27) {
     0 => @crash(id)
     1 => @join_group("offline", [id], @step_count)
     2 => @join_group("partition", [id, other], @step_count)
@@ -56,6 +57,7 @@ fn Rehearsal.step(edit self) {
     6 => @trace(id)
     7..=10 => @settle()
     11 | 12 => @preview(id)
+    13 => @edits(id)
     else => @act(id)
   }
 }
@@ -140,6 +142,11 @@ fn Rehearsal.trace(edit self, id: NodeId) {
   }
 
   @output.add("\n")
+}
+
+fn Rehearsal.edits(edit self, id: NodeId) {
+  @script.add("edits {nodes[id]}\n")
+  @output.add("edits at {nodes[id]}\n{printout.edits_of(@peers[id].held)}\n")
 }
 
 fn Rehearsal.preview(edit self, id: NodeId) {

@@ -21,7 +21,7 @@ pub type Command =
   | settle
   | show(NodeId?)
   | trace(NodeId, RecordName?, field: Text?)
-  | edits(NodeId, OperationName)
+  | edits(NodeId, OperationName?)
 
 pub data ScriptError { line_number: Size, message: Text }
 
@@ -81,6 +81,7 @@ fn Script.parse_command(self, words: [Text]) -> Command {
     ["trace", node, record] => :trace(@node(node), @record_name(record), none)
     ["trace", node, record, field] =>
       :trace(@node(node), @record_name(record), parse_field_name(field, field))
+    ["edits", node] => :edits(@node(node), none)
     ["edits", node, name] => :edits(@node(node), @operation_name(name))
     else => fail expected(form_of_command(words[0]))
   }
@@ -95,7 +96,7 @@ fn form_of_command(word: Str) -> Text {
     "settle" => "settle alone"
     "show" => "show [NODE]"
     "trace" => "trace NODE [NODE/LABEL [FIELD]]"
-    "edits" => "edits NODE NODE#NUMBER"
+    "edits" => "edits NODE [NODE#NUMBER]"
     else => "NODE: or faults, offline, partition, online, crash, restart, wait, settle, show, trace, edits"
   }
 }

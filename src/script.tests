@@ -57,6 +57,7 @@ test command {
   "show"                           => :show(none)
   "show bo"                        => :show(1)
   "trace bo"                       => :trace(1, none, none)
+  "edits bo"                       => :edits(1, none)
   "edits bo ann#4"                 => :edits(1, OperationName { author: 0, number: 4 })
   "trace bo ann/jar place"         => :trace(1, some(RecordName { author: 0, label: "jar" }), some("place"))
 }
@@ -79,6 +80,7 @@ test mistake {
   "nodes a\nwait -1"                          => "2: expected a number from 0 to 4294967295, but found '-1'"
   "nodes a\ncrash a now"                      => "2: expected crash NODE [after WRITES]"
   "nodes a\na: undo a#1 a#2"                  => "2: expected undo NODE#NUMBER"
+  "nodes a\nedits"                            => "2: expected edits NODE [NODE#NUMBER]"
 }
 
 test "a field's name can't have !, < or >, on any line" {

@@ -125,8 +125,15 @@ fn Session.trace(self, id: NodeId, only_record: RecordName?, only_field: Text?) 
   output + "\n"
 }
 
-fn Session.edits(self, id: NodeId, name: OperationName) -> Text {
+// Covers every bulk edit, unless one is named.
+fn Session.edits(self, id: NodeId, only: OperationName?) -> Text {
   node = @cluster.node(id) else fail NodeDown { id }
-  if node.missing_edit(name) is some(reason) { fail reason }
-  "edits at {@nodes[id]}\n{edits.of_one(@nodes, Catalog(node.log), name)}\n"
+  listing = if only is some(name) {
+    if node.missing_edit(name) is some(reason) { fail reason }
+    edits.of_one(@nodes, Catalog(node.log), name)
+  } else {
+    edits.of_all(@nodes, Catalog(node.log))
+  }
+
+  "edits at {@nodes[id]}\n{listing}\n"
 }
