@@ -2,6 +2,7 @@
 // so it can't change which edits reach a record, and only the edit's own field has to be replayed.
 import ./bulk { BulkEdit }
 import ./catalog { Catalog }
+import ./lasting { Exposure }
 import ./operation { RecordName, Stamped }
 import ./record { Record }
 
@@ -32,9 +33,11 @@ pub fn differences(catalog: Catalog, undone: Size) -> List<Difference> {
 // Returns how many records undoing each bulk edit would change. Records with the same chain are
 // only worked out once.
 pub fn counts(catalog: Catalog) -> List<Size> {
-  var counts = List.filled(catalog.bulk_edits.size, Size(0))
+  var counts = List.filled(catalog.bulk_edits.size, Size(0)), exposures = Map<Size, Exposure>()
   for chain, record_count in chains(catalog) {
-    for at in chain.decisive_edits(catalog.bulk_edits) { counts[at] += record_count }
+    for at in chain.decisive_edits(catalog.bulk_edits, edit exposures) {
+      counts[at] += record_count
+    }
   }
 
   counts
@@ -86,16 +89,26 @@ fn Chain.text(self, bulk_edits: [Stamped<BulkEdit>]) -> Text {
   text
 }
 
-// Returns each edit without which the chain would end in another text.
-fn Chain.decisive_edits(self, bulk_edits: [Stamped<BulkEdit>]) -> List<Size> {
+// Returns each edit without which the chain would end in another text. `exposures` keeps those that
+// have been worked out, by the edit's position.
+fn Chain.decisive_edits(
+  self,
+  bulk_edits: [Stamped<BulkEdit>],
+  edit exposures: Map<Size, Exposure>,
+) -> List<Size> {
   var texts: List<Text> = [@typed]  // What each edit finds, and then the final text.
   for step, at in @edits {
     texts.push(bulk_edits[at].body.change.applied_to(texts[step]) else texts[step])
   }
 
+  last_set = @edits.find_last_where(at => bulk_edits[at].body.change is :set(_)) else 0
   var decisive = List<Size>()
   for step, at in @edits {
-    if not rejoins(texts[step], @edits[step + 1..], texts[step + 1..], bulk_edits) {
+    if step < last_set or texts[step] == texts[step + 1] { continue }
+    bulk = bulk_edits[at].body
+    exposure = exposures.get_or_insert_by(at, () => Exposure(bulk, bulk_edits[at + 1..]))
+    if exposure.is_sure_to_last(bulk.change, texts[@edits.size])
+        or not rejoins(texts[step], @edits[step + 1..], texts[step + 1..], bulk_edits) {
       decisive.push(at)
     }
   }

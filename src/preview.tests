@@ -1,0 +1,72 @@
+import random
+import ./bulk { Change, Test }
+import ./log { OperationLog }
+import ./model
+import ./operation { Action, Entry, FieldText, Operation }
+
+// With so few letters, replacements often overlap, and often don't.
+fn letters(edit rng: random.Rng, size: Size) -> Text {
+  List.filled_by(size, _ => "{"abcde"[rng.below(5)..][..1]}").join("")
+}
+
+fn random_change(edit rng: random.Rng) -> Change {
+  outdated = letters(edit rng, 1 + rng.below(2))
+  other = letters(edit rng, rng.below(3))
+  match rng.below(12) {
+    0 => :set(outdated + other)
+    1 | 2 => :replace(outdated, outdated + other)
+    3 | 4 => :replace(outdated, other + outdated)
+    else => :replace(outdated, other)
+  }
+}
+
+fn catalog_of(texts: [Text], changes: [Change]) -> Catalog {
+  var actions = List<Action>(), log = OperationLog(1)
+  for index, text in texts {
+    actions.push(:enter(Entry { label: "r{index}", fields: [FieldText { field: "t", text }] }))
+  }
+
+  for change in changes {
+    actions.push(:bulk(BulkEdit { condition: [], field: "t", change }))
+  }
+
+  for action in actions { log.add(Operation { stamp: log.next_stamp(0), action }) }
+
+  Catalog(log)
+}
+
+fn replayed(start: Str, changes: [Change]) -> Text {
+  var text: Text = start
+  for change in changes {
+    text = match change {
+      :set(given) => given
+      :replace(from, to) => model.replaced(text, from, to) else text
+    }
+  }
+
+  text
+}
+
+fn expect_plain_counts(texts: [Text], changes: [Change]) {
+  for at, count in counts(catalog_of(texts, changes)) {
+    others = changes[..at] + changes[at + 1..]
+    expect count == texts.count(text => replayed(text, changes) != replayed(text, others))
+  }
+}
+
+test "the counts are those that replaying every text without each edit gives" (seed: u64) {
+  var rng = random.new(seed)
+  for _ in 0..10 {
+    texts = List.filled_by(30, _ => letters(edit rng, rng.below(7)))
+    expect_plain_counts(texts, List.filled_by(2 + rng.below(4), _ => random_change(edit rng)))
+  }
+}
+
+test "a replacement doesn't count where later ones make up for it" {
+  expect counts(catalog_of(["Siam"], [:replace("Siam", "Goa"), :replace("Goa", "Siam")])) == [0, 1]
+  expect counts(catalog_of(["Siam"], [:replace("Siam", "Goa"), :set("Poona")])) == [0, 1]
+  expect counts(catalog_of(["ab"], [:replace("a", "c"), :replace("ab", "cb")])) == [0, 0]
+
+  // The second replacement finds neither of the first one's texts, but only acts without it.
+  expect counts(catalog_of(["xb"], [:replace("x", "xa"), :replace("b", "ab")])) == [0, 0]
+}
