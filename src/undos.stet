@@ -18,11 +18,12 @@ pub fn Undos.add(edit self, take undo: Stamped<OperationName>) {
   @all.push(undo)
 }
 
-pub fn Undos.of(self, bulk: Stamp) -> [Stamp] {
+pub inline fn Undos.of(self, bulk: Stamp) -> [Stamp] {
   from self
 
   claim result == rules.undos_for(bulk.name(), @all)
 
+  if @all.is_empty() { return [] }  // This is asked for every edit of every record.
   @by_edit.get(bulk.name()) else []
 }
 
