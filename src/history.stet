@@ -52,7 +52,9 @@ pub fn History.add(edit self, field: Field, bulk: read Stamped<BulkEdit>, undos:
     }
   }
 
-  prove every view in @views { view.is_of(field.by_hand(), @edits + [bulk], undos) }
+  prove every view in @views { view.is_of(field.by_hand(), @edits + [bulk], undos) } by {
+    adding_an_edit(field.by_hand(), @edits, undos, view.viewer, bulk, view.done)
+  }
 
   @edits.push(bulk)
   @write_counts.push(field.bulk_writes.size)
@@ -87,7 +89,7 @@ pub fn History.mismatch(
 
   proof seen_write_is_the_rule(field.by_hand(), @edits, undos, viewer, @edits.size)
   found = if view.gaps.is_empty() {
-    proof seeing_all(field.by_hand(), @edits, undos, viewer, @edits.size)
+    proof without_gaps(view, field.by_hand(), @edits, undos)
     field.text_at_turn(viewer)
   } else {
     field.text_for(viewer, view.last)
@@ -140,18 +142,22 @@ fn View.step(
 
   claim @is_of(field.by_hand(), edits, undos) and @viewer == old @viewer
 
-  var is_counted = @viewer.has_seen(bulk.stamp)
-  if not is_counted { @add_gap(bulk.stamp, field.bulk_writes[..write_count]) }
-  for undo in undos.of(bulk.stamp) {
-    if @viewer.has_seen(undo) {
-      is_counted = false
-    } else {
-      @add_gap(undo, field.bulk_writes[..write_count])
-    }
+  proof without_gaps(self, field.by_hand(), edits, undos)
+  its_undos = undos.of(bulk.stamp)
+  writes = field.bulk_writes[..write_count]
+  @allow_for(bulk.stamp, writes, proof_only(field.by_hand()), edits, proof_only(undos))
+  for done, undo in its_undos {
+    invariant @is_of(field.by_hand(), edits, undos) and @viewer == old @viewer
+    invariant @done == old @done and (old @gaps).size <= @gaps.size
+    invariant @allows_for(@done, bulk.stamp)
+    invariant every earlier in its_undos[..done] { @allows_for(@done, earlier) }
+
+    @allow_for(undo, writes, proof_only(field.by_hand()), edits, proof_only(undos))
   }
 
-  if is_counted
-      and not @gaps.is_empty()
+  if not @gaps.is_empty()
+      and @viewer.has_seen(bulk.stamp)
+      and not its_undos.any(undo => @viewer.has_seen(undo))
       and bulk.body.change.applied_to(field.text_for(bulk.stamp, @last)) is some(text) {
     @last = Write { stamp: bulk.stamp, text }
   }
@@ -159,12 +165,30 @@ fn View.step(
   @done += 1
 }
 
-// `writes` are those that the field really had at this point. Nobody can see an operation without
-// its author's earlier ones, so a gap for one of those will do.
-fn View.add_gap(edit self, unseen: read Stamp, writes: [Write]) {
-  from unseen
+// Leaves a gap here if the viewer hadn't seen this operation. Nobody can see it without its
+// author's earlier ones, so a gap for one of those will do. `writes` are the field's own so far.
+fn View.allow_for(
+  edit self,
+  stamp: read Stamp,
+  writes: [Write],
+  hand: ProofOnly<ByHand>,
+  edits: ProofOnly<List<Stamped<BulkEdit>>>,
+  undos: ProofOnly<Undos>,
+) {
+  from stamp
 
-  if @gaps.any(gap => unseen.is_later_by_same_author(gap.stamp)) { return }
+  proved require @is_of(hand, edits, undos)
+  proved require if @gaps.is_empty() {
+    written(writes.last()) == seen_write(hand, edits, undos, @viewer, @done)
+  }
+
+  claim @is_of(hand, edits, undos) and @viewer == old @viewer and @done == old @done
+  claim (old @gaps).is_prefix_of(@gaps) and @allows_for(@done, stamp)
+
+  if @viewer.has_seen(stamp) or @gaps.any(gap => stamp.is_later_by_same_author(gap.stamp)) {
+    return
+  }
+
   if @gaps.is_empty() { @last = writes.last() }
-  @gaps.push(Gap { at: @done, stamp: unseen, last: @last })
+  @gaps.push(Gap { at: @done, stamp, last: @last })
 }

@@ -20,7 +20,14 @@ spec fn seen_write(
 }
 
 spec fn counts_for(viewer: Stamp, bulk: Stamp, undos: Undos) -> Bool {
-  viewer.has_seen(bulk) and not rules.is_undone(bulk, rules.seen_by(viewer, undos.all))
+  viewer.has_seen(bulk)
+    and every undo in rules.undos_for(bulk.name(), undos.all) { not viewer.has_seen(undo) }
+}
+
+proof fn counts_for_is_the_rule(viewer: Stamp, bulk: Stamp, undos: Undos) {
+  claim counts_for(viewer, bulk, undos)
+    == (viewer.has_seen(bulk) and not rules.is_undone(bulk, rules.seen_by(viewer, undos.all)))
+  claim rules.is_undone(bulk, undos.all) == (rules.undos_for(bulk.name(), undos.all).size > 0)
 }
 
 // The field's first `count` bulk writes end with the last write of these edits.
@@ -76,6 +83,36 @@ proof fn seen_write_is_the_rule(
 
   if count > 0 {
     seen_write_is_the_rule(hand, edits, undos, viewer, count - 1)
+    counts_for_is_the_rule(viewer, edits[count - 1].stamp, undos)
+  }
+}
+
+proof fn adding_an_edit(
+  hand: ByHand,
+  edits: [Stamped<BulkEdit>],
+  undos: Undos,
+  viewer: Stamp,
+  bulk: Stamped<BulkEdit>,
+  count: Int,
+) {
+  require 0 <= count <= edits.size
+
+  claim every at in 0..=count {
+    seen_write(hand, edits + [bulk], undos, viewer, at)
+      == seen_write(hand, edits, undos, viewer, at)
+  }
+
+  if count > 0 { adding_an_edit(hand, edits, undos, viewer, bulk, count - 1) }
+}
+
+proof fn without_gaps(view: View, hand: ByHand, edits: [Stamped<BulkEdit>], undos: Undos) {
+  require view.is_of(hand, edits, undos)
+
+  claim if view.gaps.is_empty() {
+    seen_write(hand, edits, undos, view.viewer, view.done)
+      == rules.last_write(hand, rules.standing(edits[..view.done], undos.all))
+  } by {
+    seeing_all(hand, edits, undos, view.viewer, view.done)
   }
 }
 
@@ -88,13 +125,17 @@ proof fn seeing_all(
 ) {
   require 0 <= count <= edits.size
   require every at in 0..count {
-    counts_for(viewer, edits[at].stamp, undos) == not rules.is_undone(edits[at].stamp, undos.all)
+    viewer.has_seen(edits[at].stamp)
+      and every undo in rules.undos_for(edits[at].stamp.name(), undos.all) { viewer.has_seen(undo) }
   }
 
   claim seen_write(hand, edits, undos, viewer, count)
     == rules.last_write(hand, rules.standing(edits[..count], undos.all))
 
-  if count > 0 { seeing_all(hand, edits, undos, viewer, count - 1) }
+  if count > 0 {
+    seeing_all(hand, edits, undos, viewer, count - 1)
+    counts_for_is_the_rule(viewer, edits[count - 1].stamp, undos)
+  }
 }
 
 proof fn seeing_the_same(

@@ -71,6 +71,14 @@ proof fn sees_the_same_edits(edits: [Stamped<BulkEdit>], field: Text, viewer: St
   }
 }
 
+proof fn sees_the_same_undos(undos: [Stamped<OperationName>], viewer: Stamp, bulk: Stamp) {
+  require viewer.has_seen_as_much_as(bulk)
+
+  claim rules.seen_by(bulk, rules.seen_by(viewer, undos)) == rules.seen_by(bulk, undos)
+
+  if undos.size > 0 { sees_the_same_undos(undos[..undos.size - 1], viewer, bulk) }
+}
+
 spec fn has_behind(
   viewer: Stamp,
   corrections: [Stamped<Correction>],
@@ -106,6 +114,7 @@ proof fn is_judged_the_same(
     )
 
   sees_the_same_edits(earlier, field, viewer, bulk)
+  sees_the_same_undos(undos, viewer, bulk)
   writes_the_same(
     entry,
     corrections,
@@ -213,6 +222,7 @@ proof fn reaches_if_due(
   earlier = rules.reaching(entry, corrections, before, undos)
   unaware = unaware_of(bulk.stamp, corrections)
   seen = rules.seen_by(bulk.stamp, earlier)
+  sees_the_same_undos(undos, bulk.stamp, bulk.stamp)
   reaching_edits_were_unseen(entry, corrections, before, undos)
   seen_edits_reach_the_same(entry, corrections, before, undos, bulk.stamp)
   reaches_the_same(entry, corrections, earlier, undos, bulk.stamp, bulk)
