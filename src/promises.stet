@@ -125,7 +125,8 @@ spec fn could_give(source: Operation, name: RecordName, field: Text, text: [u8])
 }
 
 // A hand correction only gives way to a later one, or to a bulk edit whose author had seen it. A
-// bulk edit is never the source for a record that was entered by someone who had seen it.
+// bulk edit is never the source for a record that was entered by someone who had seen it, or where
+// there's an undo of it.
 spec fn respects_others(
   source: Operation,
   name: RecordName,
@@ -144,8 +145,8 @@ spec fn respects_others(
     }
   })
     and if source.action is :bulk(_) {
-      any entry in all {
+      (any entry in all {
         entry.enters(name) and not entry.stamp.has_seen(source.stamp)
-      }
+      }) and every other in all { other.action != :undo(source.stamp.name()) }
     }
 }

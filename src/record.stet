@@ -60,8 +60,11 @@ pub fn Record.new(
     }
   }
 
-  // Someone who had seen every bulk edit gets the record that they entered and corrected.
-  claim if every bulk in bulk_edits { entry.stamp.has_seen(bulk.stamp) } {
+  // If every bulk edit is undone, or was seen before the entry, the record is just as it was
+  // entered and corrected.
+  claim if every bulk in bulk_edits {
+    entry.stamp.has_seen(bulk.stamp) or rules.is_undone(bulk.stamp, undos.all)
+  } {
     identical(result.fields, corrected_fields(entry.body, corrections))
   }
 

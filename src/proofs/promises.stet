@@ -79,6 +79,7 @@ proof fn bulk_write_has_a_cause(
 ) {
   claim if bulk_write(entry, corrections, bulk_edits, undos, field) is some(write) {
     not entry.stamp.has_seen(write.stamp)
+      and not rules.is_undone(write.stamp, undos)
       and (any bulk in bulk_edits {
         bulk.stamp == write.stamp
           and bulk.body.field == field
