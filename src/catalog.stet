@@ -11,8 +11,8 @@ import ./undos { Undos }
 
 // Each list is in the agreed order.
 pub type Catalog {
-  entries: Map<RecordName, Stamped<Entry>> = Map(),
-  corrections: Map<RecordName, List<Stamped<Correction>>> = Map(),
+  pub readonly entries: Map<RecordName, Stamped<Entry>> = Map(),
+  pub readonly corrections: Map<RecordName, List<Stamped<Correction>>> = Map(),
   pub readonly bulk_edits: List<Stamped<BulkEdit>> = [],
   pub readonly undos: Undos = Undos(),
 }
@@ -42,7 +42,7 @@ pub fn Catalog.new(log: OperationLog) -> Catalog {
   catalog
 }
 
-spec fn Catalog.has_gathered(self, operations: [Operation]) -> Bool {
+pub spec fn Catalog.has_gathered(self, operations: [Operation]) -> Bool {
   @bulk_edits == rules.bulk_edits_of(operations)
     and @undos.all == rules.undos_of(operations)
     and every name: RecordName {

@@ -1,10 +1,14 @@
 // Works out what undoing a bulk edit would change. Nobody has seen an undo that's yet to be made,
 // so it can't change which edits reach a record, and only the edit's own field has to be replayed.
+part proofs/preview
+
 import ./bulk { BulkEdit }
-import ./catalog { Catalog }
+import ./catalog { Catalog, bulk_edits_rise, follows_rules, is_rising }
 import ./lasting { Exposure }
-import ./operation { RecordName, Stamped }
+import ./log { OperationLog }
+import ./operation { Correction, Entry, Operation, OperationName, RecordName, Stamp, Stamped }
 import ./record { Record }
+import ./rules { ByHand, Written }
 
 // A record whose text would change, in the edit's field.
 pub data Difference { record: RecordName, now: Text, if_undone: Text }
@@ -17,17 +21,47 @@ data Chain { typed: Text, edits: List<Size> }
 pub fn differences(catalog: Catalog, undone: Size) -> List<Difference> {
   require undone < catalog.bulk_edits.size
 
-  field = catalog.bulk_edits[undone].body.field
-  others = standing_edits(catalog, field).filter(at => at != undone)
+  claim if is_in_turn(catalog) {
+    every each: Difference { result.has(each) == is_difference(catalog, undone, each) }
+  }
+
+  others = standing_edits(catalog, catalog.bulk_edits[undone].body.field).filter(at => at != undone)
+  names = catalog.names()
   var found = List<Difference>()
-  for name in catalog.names() {
-    record = catalog.record(name) else panic("a listed record exists")
-    now = record.text(field)
-    if_undone = chain_of(record, field, others, catalog.bulk_edits).text(catalog.bulk_edits)
-    if now != if_undone { found.push(Difference { record: name, now, if_undone }) }
+  for done, name in names {
+    invariant if is_in_turn(catalog) {
+      every each: Difference {
+        found.has(each) == (names[..done].has(each.record) and is_difference(catalog, undone, each))
+      }
+    }
+
+    if difference(catalog, name, undone, others) is some(each) { found.push(each) }
   }
 
   found
+}
+
+// `others` are the positions of the field's other standing edits.
+fn difference(catalog: Catalog, name: RecordName, undone: Size, others: [Size]) -> Difference? {
+  proved require undone < catalog.bulk_edits.size and is_ascending(others)
+  proved require every at: Size {
+    others.has(at)
+      == (at != undone and is_standing(catalog, catalog.bulk_edits[undone].body.field, at))
+  }
+
+  claim if is_in_turn(catalog) {
+    every each: Difference {
+      (result == each) == (each.record == name and is_difference(catalog, undone, each))
+    }
+  }
+
+  field = catalog.bulk_edits[undone].body.field
+  record = catalog.record(name) else panic("a listed record exists")
+  chain = chain_of(record, field, others, catalog.bulk_edits)
+  proof replays_the_chain(catalog, name, record, field, undone, others, chain)
+  now = record.text(field)
+  if_undone = chain.text(catalog.bulk_edits)
+  if now == if_undone { none } else { Difference { record: name, now, if_undone } }
 }
 
 // Returns how many records undoing each bulk edit would change. Records with the same chain are
@@ -63,8 +97,16 @@ fn chains(catalog: Catalog) -> Map<Chain, Int> {
 
 // Returns the positions of the field's bulk edits that aren't undone.
 fn standing_edits(catalog: Catalog, field: Str) -> List<Size> {
+  claim is_ascending(result)
+  claim every at: Size { result.has(at) == is_standing(catalog, field, at) }
+
   var positions = List<Size>()
   for at, bulk in catalog.bulk_edits {
+    invariant is_ascending(positions)
+    invariant every each: Size {
+      positions.has(each) == (each < at and is_standing(catalog, field, each))
+    }
+
     if bulk.body.field == field and not catalog.undos.has_undone(bulk.stamp) { positions.push(at) }
   }
 
@@ -73,6 +115,8 @@ fn standing_edits(catalog: Catalog, field: Str) -> List<Size> {
 
 // Only the edits in `standing` are considered.
 fn chain_of(record: Record, name: Str, standing: [Size], bulk_edits: [Stamped<BulkEdit>]) -> Chain {
+  claim result.is_of(record, name, standing, bulk_edits)
+
   reached = standing.filter(at => record.outcomes[at].is_reached())
   field = record.fields.get(name) else return Chain { typed: "", edits: reached }
   correction = field.corrections.last() else return Chain { typed: field.entered, edits: reached }
@@ -81,8 +125,12 @@ fn chain_of(record: Record, name: Str, standing: [Size], bulk_edits: [Stamped<Bu
 }
 
 fn Chain.text(self, bulk_edits: [Stamped<BulkEdit>]) -> Text {
+  claim result == replayed(@typed, @edits, bulk_edits)
+
   var text = @typed
-  for at in @edits {
+  for done, at in @edits {
+    invariant text == replayed(@typed, @edits[..done], bulk_edits)
+
     if bulk_edits[at].body.change.applied_to(text) is some(changed) { text = changed }
   }
 
@@ -126,4 +174,56 @@ fn rejoins(start: Str, edits: [Size], texts: [Text], bulk_edits: [Stamped<BulkEd
   }
 
   text == texts[edits.size]
+}
+
+// If I undo an edit straight after its records are listed, just those records change, in that field
+// alone, to the very texts that were listed. `after` is `before` with that undo, which comes last
+// in the agreed order, as `next_stamp` claims of any new operation. `was` and `now` are any one
+// record, before and after.
+pub proof fn preview_comes_true(
+  before: OperationLog,
+  after: OperationLog,
+  undo: Operation,
+  undone: Size,
+  listed: List<Difference>,
+  name: RecordName,
+  was: Record,
+  now: Record,
+  field: Text,
+) {
+  require undone < Catalog(before).bulk_edits.size
+
+  spec bulk = Catalog(before).bulk_edits[undone]
+
+  require undo.action == :undo(bulk.stamp.name())
+  require every operation: Operation {
+    after.holds(operation) == (before.holds(operation) or operation == undo)
+      and if before.holds(operation) { operation.stamp.turn() < undo.stamp.turn() }
+  }
+
+  require identical(Catalog(before).record(name), some(was)),
+    identical(Catalog(after).record(name), some(now))
+  require differences(Catalog(before), undone) == listed
+
+  claim if field == bulk.body.field {
+    is_listed_rightly(listed, name, was.text(field), now.text(field))
+  } else {
+    now.text(field) == was.text(field)
+  }
+
+  undo_comes_last(before, after, undo)
+  undo_gives_the_differences(Catalog(before), before.in_order(), undo, undone, name, field)
+  follows_rules(before, name, field)
+  follows_rules(after, name, field)
+  if field == bulk.body.field {
+    change = Difference { record: name, now: was.text(field), if_undone: now.text(field) }
+    lists_the_change(Catalog(before), undone, listed, change)
+  }
+}
+
+// The record is listed just if its text changes, and then with both texts.
+spec fn is_listed_rightly(listed: [Difference], name: RecordName, was: [u8], now: [u8]) -> Bool {
+  (was != now) == (any each in listed { each.record == name }) and every each in listed {
+    if each.record == name { each.now == was and each.if_undone == now }
+  }
 }

@@ -5,7 +5,7 @@ import ./bulk { BulkEdit, Test }
 import ./field { Field, Write, written }
 import ./history { History }
 import ./operation { Correction, Entry, RecordName, Stamp, Stamped }
-import ./rules { Written }
+import ./rules { ByHand, Written }
 import ./undos { Undos }
 
 // What a bulk edit did to a record, or why it did nothing.
@@ -48,6 +48,11 @@ pub fn Record.new(
     every field: Text {
       result.shows(field, rules.final_write(entry, corrections, bulk_edits, undos.all, field))
     }
+  }
+
+  // Each field keeps all that was typed into it.
+  claim every field: Text {
+    result.by_hand(field) == rules.by_hand(entry.body, corrections, field)
   }
 
   // The outcomes say which bulk edits the rules let reach the record.
@@ -96,6 +101,8 @@ pub fn Record.new(
 pub spec fn Record.shows(self, field: Text, write: Written) -> Bool {
   @text(field) == write.text and @source(field) == write.stamp
 }
+
+pub spec fn Record.by_hand(self, field: Text) -> ByHand { field_in(@fields, field).by_hand() }
 
 pub spec fn Record.reports_reach(
   self,

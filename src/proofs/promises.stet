@@ -1,7 +1,7 @@
 // Why rules.stet keeps the promises in promises.stet.
 part of catalog
 
-spec fn is_rising<T>(items: [Stamped<T>]) -> Bool {
+pub spec fn is_rising<T>(items: [Stamped<T>]) -> Bool {
   every i, first in items {
     every j, second in items {
       if i < j { first.stamp.turn() < second.stamp.turn() }
@@ -9,7 +9,7 @@ spec fn is_rising<T>(items: [Stamped<T>]) -> Bool {
   }
 }
 
-proof fn bulk_edits_rise(operations: [Operation]) {
+pub proof fn bulk_edits_rise(operations: [Operation]) {
   require log.is_agreed_order(operations)
 
   claim is_rising(rules.bulk_edits_of(operations))
