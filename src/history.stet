@@ -148,8 +148,6 @@ fn View.step(
   @allow_for(bulk.stamp, writes, proof_only(field.by_hand()), edits, proof_only(undos))
   for done, undo in its_undos {
     invariant @is_of(field.by_hand(), edits, undos) and @viewer == old @viewer
-    invariant @done == old @done and (old @gaps).size <= @gaps.size
-    invariant @allows_for(@done, bulk.stamp)
     invariant every earlier in its_undos[..done] { @allows_for(@done, earlier) }
 
     @allow_for(undo, writes, proof_only(field.by_hand()), edits, proof_only(undos))

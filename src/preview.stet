@@ -102,11 +102,6 @@ fn standing_edits(catalog: Catalog, field: Str) -> List<Size> {
 
   var positions = List<Size>()
   for at, bulk in catalog.bulk_edits {
-    invariant is_ascending(positions)
-    invariant every each: Size {
-      positions.has(each) == (each < at and is_standing(catalog, field, each))
-    }
-
     if bulk.body.field == field and not catalog.undos.has_undone(bulk.stamp) { positions.push(at) }
   }
 
@@ -128,9 +123,7 @@ fn Chain.text(self, bulk_edits: [Stamped<BulkEdit>]) -> Text {
   claim result == replayed(@typed, @edits, bulk_edits)
 
   var text = @typed
-  for done, at in @edits {
-    invariant text == replayed(@typed, @edits[..done], bulk_edits)
-
+  for at in @edits {
     if bulk_edits[at].body.change.applied_to(text) is some(changed) { text = changed }
   }
 

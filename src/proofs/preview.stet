@@ -206,7 +206,6 @@ proof fn text_after_undo(inputs: Inputs, undo: Stamped<OperationName>, undone: I
     inputs.with_undo(undo).text(field) == inputs.text(field)
   }
 
-  prove inputs.bulk_edits[..count] == inputs.bulk_edits
   unseen_undo_changes_no_reach(inputs, undo, count)
   chain_is_the_rule(inputs, inputs.undos + [undo], field, undone, count)
   if field != inputs.bulk_edits[undone].body.field {
@@ -273,11 +272,6 @@ proof fn replays_the_chain(
       == inputs.text_without(field, undone, catalog.bulk_edits.size)
 
   inputs = inputs_of(catalog, name) else return
-  prove every at, outcome in record.outcomes { outcome.is_reached() == inputs.is_reached(at) }
-  prove every at in 0..catalog.bulk_edits.size {
-    chain.edits.has(at) == (at != undone and inputs.is_link(field, at))
-  }
-
   replays_the_links(inputs, field, undone, chain.edits, catalog.bulk_edits.size)
 }
 
@@ -294,8 +288,6 @@ proof fn undo_comes_last(before: OperationLog, after: OperationLog, undo: Operat
       if first.stamp.name() == second.stamp.name() { first == second }
     }
   }
-
-  prove every each in before.in_order() { each.stamp.turn() < undo.stamp.turn() }
 
   same_members_sorted(
     after.in_order(),
@@ -361,6 +353,4 @@ proof fn lists_the_change(catalog: Catalog, undone: Int, listed: [Difference], c
     and change.if_undone == inputs.text_without(bulk.body.field, undone, inputs.bulk_edits.size)
 
   claim is_listed_rightly(listed, change.record, change.now, change.if_undone)
-
-  prove listed.has(change) == (change.now != change.if_undone)
 }

@@ -171,10 +171,8 @@ proof fn shows_final_writes(
     prove every field: Text {
       record.shows(field, rules.final_write(entry, corrections, bulk_edits, undos.all, field))
     } by {
-      prove bulk_edits[..bulk_edits.size] == bulk_edits
       prove field_in(record.fields, field).by_hand()
         == rules.by_hand(entry.body, corrections, field)
-      prove history_in(histories, field).is_of(field_in(record.fields, field), undos)
       prove history_in(histories, field).edits
         == rules.edits_of(field, rules.reaching(entry, corrections, bulk_edits, undos.all))
     }
