@@ -3,45 +3,55 @@
 import ./bulk { BulkEdit, Change }
 import ./operation { Stamped }
 
-// Whether a later replacement in the same field could touch each of a replacement's two texts.
-pub data Exposure { of_outdated: Bool, of_current: Bool }
+// What the later replacements in the same field could do to a replacement's two texts.
+pub data Exposure { can_alter_outdated: Bool = false, can_see_either: Bool = false }
 
 pub fn Exposure.new(bulk: BulkEdit, later: [Stamped<BulkEdit>]) -> Exposure {
-  :replace(outdated, current) = bulk.change
-    else return Exposure { of_outdated: true, of_current: true }
-  Exposure {
-    of_outdated: is_exposed(outdated, bulk.field, later),
-    of_current: is_exposed(current, bulk.field, later),
+  exposed = Exposure { can_alter_outdated: true, can_see_either: true }
+  :replace(outdated, current) = bulk.change else return exposed
+  var exposure = Exposure {}
+  for each in later {
+    if each.body.field != bulk.field { continue }
+    :replace(from, to) = each.body.change else continue
+    if can_alter(from, to, outdated) { return exposed }
+    if can_see(from, to, outdated) or can_see(from, to, current) { exposure.can_see_either = true }
   }
+
+  exposure
 }
 
 // Returns true only if the field would end in another text without this change. The change must
 // have altered the text, and only replacements may follow it.
 //
-// Without it, the outdated text would stay to the end. That makes a difference if `final_text`
-// lacks it. It also does if the current text stayed to the end, as the later replacements would
-// then do just the same around either of them.
+// If those can't see either text, they do just the same around both, and so the difference stays.
+// If they can't alter the outdated one, it would still be there at the end.
 pub fn Exposure.is_sure_to_last(self, change: Change, final_text: Str) -> Bool {
-  change is :replace(outdated, _)
-    and not @of_outdated
-    and (not @of_current or not final_text.contains(outdated))
+  :replace(outdated, _) = change else return false
+  not @can_see_either or not @can_alter_outdated and not final_text.contains(outdated)
 }
 
-fn is_exposed(text: Str, field: Str, later: [Stamped<BulkEdit>]) -> Bool {
-  later.any(each => {
-    :replace(outdated, current) = each.body.change else return false
+// A replacement that lengthens a name also looks for the current one, to leave that alone.
+fn can_see(from: [u8], to: [u8], text: [u8]) -> Bool {
+  can_overlap(from, text) or to.contains(from) and can_overlap(to, text)
+}
 
-    // A replacement that lengthens a name also looks for the current one, to leave that alone.
-    each.body.field == field
-      and (can_overlap(outdated, text) or current.contains(outdated) and can_overlap(current, text))
-  })
+// A replacement doesn't alter what both its texts start or end with, such as the spaces around a
+// word.
+fn can_alter(from: [u8], to: [u8], text: [u8]) -> Bool {
+  shorter = min(from.size, to.size)
+  var head = 0, tail = 0
+  while head < shorter and from[head] == to[head] { head += 1 }
+  while head + tail < shorter and from[from.size - 1 - tail] == to[to.size - 1 - tail] { tail += 1 }
+
+  any start in 1 + tail - from.size..text.size - head { agrees_at(from, start, text) }
 }
 
 // Returns whether an occurrence of `sought` could include part of `text`, or span it if it's empty.
 fn can_overlap(sought: [u8], text: [u8]) -> Bool {
-  any start in 1 - sought.size..text.size {
-    every at in max(start, 0)..min(start + sought.size, text.size) {
-      sought[at - start] == text[at]
-    }
-  }
+  any start in 1 - sought.size..text.size { agrees_at(sought, start, text) }
+}
+
+// `start` is where `sought` would begin, which may be before `text` does.
+fn agrees_at(sought: [u8], start: Int, text: [u8]) -> Bool {
+  every at in max(start, 0)..min(start + sought.size, text.size) { sought[at - start] == text[at] }
 }

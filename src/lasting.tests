@@ -7,3 +7,13 @@ test can_overlap {
   "ab", ""          => true
   "a", ""           => false
 }
+
+test can_alter {
+  " York ", " Goa ", " Siam "     => false
+  " York ", " Goa ", "k Siam"     => true
+  "York", "New York", "Yorkshire" => false
+  "York", "New York", " York"     => true
+  "ab", "axb", "ab"               => true
+  "aa", "a", "ba"                 => false
+  "aa", "a", "ab"                 => true
+}

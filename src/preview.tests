@@ -16,6 +16,10 @@ fn random_change(edit rng: random.Rng) -> Change {
     0 => :set(outdated + other)
     1 | 2 => :replace(outdated, outdated + other)
     3 | 4 => :replace(outdated, other + outdated)
+    5 | 6 => {
+      (head, tail) = (letters(edit rng, rng.below(2)), letters(edit rng, rng.below(2)))
+      :replace(head + outdated + tail, head + other + tail)
+    }
     else => :replace(outdated, other)
   }
 }
