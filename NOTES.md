@@ -1,7 +1,7 @@
 # Notes
 
 ## Open questions about the spec
-None.
+- **The speed of `edits` where 100 replacements build on one another in every record.** With 100,000 records and 100 bulk edits, it should take about as long as `show`, and one kind of catalog doesn't. If the records' texts all differ, and most of the edits change each one and act on one another's text, an exact count means replaying each record without each edit. 100 edits like `replace END with "note7 END"` take about 50 times as long as `show`. The counts are kept exact, at that cost. Is that acceptable?
 
 ## Rules that must always hold
 1. Unless it's undone, a bulk edit reaches every matching record whose cataloger hadn't seen it, even one that was entered offline at the same time.
@@ -24,7 +24,7 @@ None.
 - A bulk edit's effect on a record can be withdrawn when a concurrent operation arrives: a correction can stop it or take the record out of its condition, and an earlier bulk edit can leave a replacement nothing to change.
 - Anyone who holds a bulk edit can undo it. Hand corrections stand, and the other bulk edits each change the text that they now find. A field that only the undone edit gave a record is gone from it, but stays known.
 - Concurrent undos of one edit act as one, and having seen any of them counts. An undo can't be undone, and making the edit again is a new edit.
-- In every trace of its field, an undone edit's reason is "undone by", with the first undo in the agreed order, even for a record that it never reached. An undo has no row.
+- In every trace of its field, an undone edit's reason is "undone by", with the first undo in the agreed order, even for a record that it never reached. An undo has no row. A field that's gone from a record is only traced if it's named.
 - `edits` counts or lists a record if its text would differ, were that one edit undone at that node now. So it leaves out a record that would only lose a blank field.
 - Of two concurrent hand corrections to one field, the later in the agreed order stands. A bulk edit that's concurrent with either of them leaves the field alone, even if its author had seen the one that stands.
 - A trace names the last concurrent correction that stopped a bulk edit. It says that the correction "wins" if it has the star, and otherwise that it "stopped it".

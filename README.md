@@ -36,6 +36,7 @@ Words are quoted as in a shell, and `#` begins a comment. Messages only move dur
 | `ann: correct ann/vase place=Poona` | Corrects one field by hand. |
 | `ann: bulk set place=Mumbai where place=Bombay` | Sets a field of each matching record. |
 | `ann: bulk replace Siam with Thailand in title where place=Goa and title~map` | Replaces text inside a field. `=` tests the whole text, and `~` any part. With no `where`, every record matches. |
+| `ann: undo bo#3` | Undoes a bulk edit, whoever made it. |
 | `faults loss=30 duplicate=10 delay=3 crash=5` | Sets the percentage of messages that are lost or repeated, their most extra ticks of delay, and each node's percent chance of a crash and restart in each tick. |
 | `offline bo cy` | Cuts each of these off from every other node. |
 | `partition bo cy` | Cuts these off from the rest, but not from each other. |
@@ -46,6 +47,7 @@ Words are quoted as in a shell, and `#` begins a comment. Messages only move dur
 | `settle` | Runs until all the nodes that can reach each other hold the same operations. |
 | `show`, `show bo` | Prints the catalog of every node, or of one. Nodes that agree share a table. |
 | `trace ann`, `trace ann bo/coin-1`, `trace ann bo/coin-1 place` | Traces each field that a node holds, or one record, or one field. |
+| `edits ann`, `edits ann bo#3` | Lists a node's bulk edits, with how many records undoing each would change, or one edit with those records. |
 
 A field's name can't have `!`, `<` or `>`, so `where place!=` and `where year<=1950` are misspelled lines. A node refuses a bulk edit that tests a field against blank text, as in `where plce=`, unless that edit changes the field or the node holds an operation that enters, corrects or bulk edits it.
 
@@ -56,27 +58,46 @@ A condition ignores the bulk edits that its author hadn't seen, so Bo's `bulk se
 
 **A limit:** two concurrent replacements both act, even if they're the same. If two catalogers each run `bulk replace 00 with 0 in price`, each sees 1000 become 100, but it ends as 10. Adding `where price=1000` doesn't prevent that, but `bulk set price=100 where price=1000` is safe to repeat.
 
-## How it works
-Each operation has a version vector, which says what its author had seen, and a Lamport time, which gives all nodes one order. A node saves an operation before it shows or sends it, and asks one peer in each tick for what it lacks (src/node.stet). A record is worked out from its entry, its hand corrections, and then each bulk edit in that order (src/record.stet). To judge a condition, it works out the tested field without the edits that its author hadn't seen (src/history.stet). NOTES.md has the rules for the cases that the spec leaves open.
+## Undoing a bulk edit
+`edits ann ann#4` shows what `ann: undo ann#4` would change, and changes nothing itself:
 
-100,000 records and 100 bulk edits take about 5 seconds. Each crash replays the node's whole journal, so the same run with `crash=5` takes minutes. Concurrent bulk edits that test the very field that they all change take two or three times as long as others. It's more if a cataloger keeps testing that field while a backlog of edits to it arrives, since each such test replays the edits that come after the newly arrived ones.
+    edits at ann
+    ann#4  bulk replace "Siam" with "Thailand" in title
+             undoing it would change 1 record
+    record   now                if undone
+    ann/cat  "Thailandese cat"  "Siamese cat"
+
+An undo is an operation like any other. On a node that holds it, the edit changes no record, even one that arrives later, and traces say `undone by ann#6`. Hand corrections stand, and the other bulk edits each change the text that they now find.
+
+A condition is judged without an undone edit just if its author had seen an undo of it. So if Bo, seeing Ann's rename, sets `coast=west where place=Mumbai`, his coast survives her undo. He can undo his own edit too.
+
+A node refuses to undo an operation that it doesn't hold, that isn't a bulk edit, or that's already undone there. To bring an edit back, make it again.
+
+## How it works
+Each operation has a version vector, which says what its author had seen, and a Lamport time, which gives all nodes one order. A node saves an operation before it shows or sends it, and asks one peer in each tick for what it lacks (src/node.stet). A record is worked out from its entry, its hand corrections, and then each bulk edit in that order (src/record.stet). To judge a condition, it works out the tested field without the edits and undos that its author hadn't seen (src/history.stet). To preview an undo, it replays that one field without the edit (src/preview.stet). NOTES.md has the rules for the cases that the spec leaves open.
+
+100,000 records and 100 bulk edits take about 5 seconds. Each crash replays the node's whole journal, so the same run with `crash=5` takes minutes. Concurrent bulk edits that test the very field that they all change take two or three times as long as others. It's more if a cataloger keeps testing that field while a backlog of edits to it arrives, since each such test replays the edits that come after the newly arrived ones. Undoing thousands of such edits, last first, is slow too.
+
+`edits ann` takes up to about twice as long as `show ann`, with one exception. If the records' texts all differ, and each is changed by most of 100 replacements that act on one another's text, each of those may have to be left out in turn (src/lasting.stet says when not). That has taken 50 times as long. Naming one edit never has that cost.
 
 ## What's proved
 These hold for the catalog of any node, whatever operations it has:
 - It lists each record that was entered, once, and no others.
-- Every bulk edit gets its turn at every record, in the agreed order. It makes its change, to the text at that turn, just if the record meets its condition, whoever entered it hadn't seen the edit, and the field has no concurrent hand correction. src/rules.stet says this exactly, with which text a condition is judged on and what `=`, `~`, `set` and `replace` mean, and each field is proved to have the text that it gives.
+- Every bulk edit gets its turn at every record, in the agreed order. It makes its change, to the text at that turn, just if the node holds no undo of it, the record meets its condition, whoever entered it hadn't seen the edit, and the field has no concurrent hand correction. src/rules.stet says this exactly, with which text a condition is judged on and what `=`, `~`, `set` and `replace` mean, and each field is proved to have the text that it gives.
 - Nodes with the same operations list the same records, with identical text in every field.
 - The agreed order has each operation once, after all that its author had seen. That rests on a check at run time (below).
 
 A mistake in src/rules.stet could be shared by the code, so src/promises.stet also proves, in other terms:
-- A bulk edit changes a record that matched as it was entered, if its cataloger hadn't seen the edit and nothing else was aimed at the fields that the edit reads or writes. A colleague's bulk edit that its author hadn't seen can't prevent that, unless it changes the same field.
-- A condition is judged on the record as it would stand with only its entry, the corrections by those who hadn't seen the edit, and the bulk edits that its author had seen. So no other bulk edit has a say in whether it reaches the record. This assumes that whoever had seen an operation had seen all that its author had. That's proved of each stamp at the node that makes it, and only tested of a whole log.
-- A field's text never comes from a bulk edit that the record's cataloger had seen before entering it.
+- A bulk edit changes a record that matched as it was entered, if its cataloger hadn't seen the edit, it isn't undone, and nothing else was aimed at the fields that the edit reads or writes. A colleague's bulk edit that its author hadn't seen can't prevent that, unless it changes the same field.
+- A condition is judged on the record as it would stand with only its entry, the corrections by those who hadn't seen the edit, and the bulk edits and undos that its author had seen. So no other bulk edit or undo has a say in whether it reaches the record. This assumes that whoever had seen an operation had seen all that its author had. That's proved of each stamp at the node that makes it, and only tested of a whole log.
+- A field's text never comes from a bulk edit that the record's cataloger had seen before entering it, or from one that the node holds an undo of.
 - A hand correction only gives way to a later one, or to a bulk edit whose author had seen it.
 - The operation that's chosen for a trace's star is that record's entry, or a correction or bulk edit of that field. Unless it's a replacement, it spells out the very text that the field has.
 
+src/preview.stet proves that if an edit is undone straight after its records are listed, just those records change, in that field alone, from and to the very texts that were listed. Finding the edit by its name, and printing the list in order, are only tested.
+
 These hold for a node:
-- It refuses an action just if it's down, the label is taken, it doesn't hold the record, or the action is a bulk edit that tests an unknown field against blank text. A refused action changes nothing on any node or disk, or in the network. Unless its disk fails, it saves any other action under its own name, with a stamp that says just what it held.
+- It refuses an action just if it's down, the label is taken, it doesn't hold the record, the action is a bulk edit that tests an unknown field against blank text, or it's an undo of anything but a bulk edit that the node holds and holds no undo of. A refused action changes nothing on any node or disk, or in the network. Unless its disk fails, it saves any other action under its own name, with a stamp that says just what it held.
 - It only takes an operation once it has saved it, and then never forgets it. It only sends what it holds, and from a peer it saves only what was sent, unaltered.
 - All that a running node holds is on its simulated disk, and no step of the simulation takes anything off a disk. A restarted node holds just what its disk does.
 - Asked by a peer that's behind, it replies, and starts with an operation that the peer lacks and has the whole past of.
@@ -89,6 +110,8 @@ The proofs start at an action and stop at a record's text. They say nothing of a
 ## What's only tested
 - That all nodes catch up in the end, under random losses, repeats, delays, splits and power cuts, that those faults really happen, and that a restart passes the check above.
 - That no two entries in a log have the same name. Only the refusal at the node that enters one is proved.
-- That a node takes a peer's bulk edit whatever fields it tests.
+- That a node takes a peer's bulk edit whatever fields it tests, and a peer's undo of an edit that's already undone.
+- The counts that `edits` gives when no edit is named, which take shortcuts. They're compared with the model's, with the proved lists, and with leaving each edit out in turn.
+- That a field which only an undone edit gave a record is gone from its row, and which undo a trace names.
 - Reading scripts, with the rules for names, and printing tables and traces, with the reason that a trace gives for each operation, the text that it quotes, and when it says "wins". Random scripts are run through `main`, and what they print, apart from `settle`'s line, is compared with a plain model's (src/model.tests, src/printout.tests, src/rehearsal.tests).
 - That the rule for `replace` really avoids New New York, even when the replacement is made twice, which node goes first in a tie, and the order of rows and columns.
