@@ -1,7 +1,7 @@
 # Notes
 
 ## Open questions about the spec
-- **The speed of `edits` where 100 replacements build on one another in every record.** With 100,000 records and 100 bulk edits, it should take about as long as `show`, and one kind of catalog doesn't. If the records' texts all differ, and most of the edits change each one and act on one another's text, an exact count means replaying each record without each edit. 100 edits like `replace END with "note7 END"` take about 50 times as long as `show`. The counts are kept exact, at that cost. Is that acceptable?
+- **Should `why` list the starred operation when it left the text as it found it?** A `set` or a correction gets the star even if the text was already so. The ticket for `why` leaves out all that changed nothing, but then the short trace wouldn't name the operation that the text comes from, as rule 7 requires. It could end with a bulk edit whose undo would change nothing. So that one row is listed, with its star, and isn't counted. To drop it, rule 7 would have to be limited to the full trace.
 
 ## Rules that must always hold
 1. Unless it's undone, a bulk edit reaches every matching record whose cataloger hadn't seen it, even one that was entered offline at the same time.
@@ -10,12 +10,15 @@
 4. Nodes with the same operations hold identical text in every field, whatever order those arrived in.
 5. What I do comes after everything that I had seen, on every node.
 6. No operation that a node has accepted or shown is lost, whatever messages go missing and whenever it crashes. Once nodes can talk again, they all get it.
-7. A field's trace names the operation that really gave it its text.
+7. A field's trace, full or short, names the operation that really gave it its text.
 8. Whether a record meets my bulk edit's condition never depends on a bulk edit that I hadn't seen.
 9. A refused bulk edit or undo changes nothing on any node.
 10. On a node that holds an undo, no text comes from the undone edit, whatever arrives later.
 11. An undo never changes whether a record meets the condition of someone who hadn't seen that undo.
 12. If I undo an edit straight after `edits` lists its records, just those records change, in that field alone, to the very texts that it showed.
+13. Every operation that changed a field's text is in its short trace, in the order and words of the full trace.
+14. The operations that a short trace lists and counts add up to those of the full trace.
+15. `why` changes nothing.
 
 ## Other rules
 - The agreed order is by Lamport time. In a tie, the node that's listed first in `nodes` goes first.
@@ -26,9 +29,12 @@
 - Concurrent undos of one edit act as one, and having seen any of them counts. An undo can't be undone, and making the edit again is a new edit.
 - In every trace of its field, an undone edit's reason is "undone by", with the first undo in the agreed order, even for a record that it never reached. An undo has no row. A field that's gone from a record is only traced if it's named.
 - `edits` counts or lists a record if its text would differ, were that one edit undone at that node now. So it leaves out a record that would only lose a blank field.
+- The counts of `edits` are exact, even where that's slow because many replacements build on one another in every record.
 - Of two concurrent hand corrections to one field, the later in the agreed order stands. A bulk edit that's concurrent with either of them leaves the field alone, even if its author had seen the one that stands.
 - A trace names the last concurrent correction that stopped a bulk edit. It says that the correction "wins" if it has the star, and otherwise that it "stopped it".
 - In a trace, a failed test quotes the text that it was judged on. "gave", and a replacement that finds nothing to change, quote the text at the edit's turn.
+- For `why`, the entry goes first, and each operation finds the text that the rows above it in the full trace left. So of two concurrent corrections to the same text, it's the later that changed nothing. Giving blank text to a field that the record lacks changes nothing either.
+- A row of a short trace may say "over the concurrent" of a correction that's left out.
 - A correction protects its field even if it leaves the text as it was. Text that was only entered has no such protection.
 - A field that a record lacks counts as blank, so `where place=` matches it and `set` adds it.
 - Text is compared exactly, with no regard for words: replacing Siam also changes Siamese.
