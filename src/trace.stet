@@ -3,53 +3,51 @@ import printf
 import unicode
 import ./bulk { BulkEdit }
 import ./catalog { Catalog }
-import ./field { Field }
+import ./events
+import ./field { Field, Write }
 import ./operation { Stamp, Stamped }
 import ./record { Outcome, Record }
 import ./report { operation_title }
-
-// One operation that was aimed at the field. `effect` is only for a bulk edit.
-data Event { stamp: Stamp, action: Text, effect: Text? = none }
 
 // The record must be the catalog's. A star marks the operation that the text comes from.
 pub fn of_field(nodes: [Text], record: Record, name: Str, catalog: Catalog) -> Text {
   blank = Field("")
   field = record.fields.get(name) else blank
-  var events = correction_events(nodes, field)
-  for index, bulk in catalog.bulk_edits {
-    if bulk.body.field != name { continue }
-    effect = describe_undo(nodes, catalog, bulk.stamp)
-      else describe_outcome(nodes, record, bulk, record.outcomes[index])
-    events.push(Event { stamp: bulk.stamp, action: describe_bulk_edit(bulk.body), effect })
-  }
-
-  events.sort_by(event => event.stamp.turn())
-  events.insert(0, Event { stamp: record.entered_at, action: "entered {quoted(field.entered)}" })
-
   source = record.source(name)
   var rows = List<List<Text>>()
-  for event in events {
-    marker = if event.stamp == source { "  *" } else { "   " }
-    rows.push(["{marker} {operation_title(nodes, event.stamp.name())}", event.action])
-    if event.effect is some(effect) { rows.push(["", "  {effect}"]) }
+  rows.push([marked_title(nodes, record.entered_at, source), "entered {quoted(field.entered)}"])
+  for event in events.of_field(record, name, catalog.bulk_edits) {
+    title = marked_title(nodes, event.stamp, source)
+    match event.origin {
+      :correction(at) => rows.push([title, describe_correction(nodes, field.corrections, at)])
+      :bulk(at) => {
+        bulk = catalog.bulk_edits[at]
+        effect = describe_undo(nodes, catalog, bulk.stamp)
+          else describe_outcome(nodes, record, bulk, record.outcomes[at])
+        rows.push([title, describe_bulk_edit(bulk.body)])
+        rows.push(["", "  {effect}"])
+      }
+    }
   }
 
   heading = "{report.record_title(nodes, record.name)} {name} = {quoted(field.text())}"
   "{heading}\n{unicode.format_table(rows, [])}"
 }
 
-fn correction_events(nodes: [Text], field: Field) -> List<Event> {
-  var events = List<Event>()
-  for correction in field.corrections {
-    var action = "corrected by hand to {quoted(correction.text)}"
-    if events.last() is some(previous) and previous.stamp.is_concurrent_with(correction.stamp) {
-      action.add(", over the concurrent {operation_title(nodes, previous.stamp.name())}")
-    }
+fn marked_title(nodes: [Text], stamp: Stamp, source: Stamp) -> Text {
+  marker = if stamp == source { "  *" } else { "   " }
+  "{marker} {operation_title(nodes, stamp.name())}"
+}
 
-    events.push(Event { stamp: correction.stamp, action })
+fn describe_correction(nodes: [Text], corrections: [Write], at: Size) -> Text {
+  correction = corrections[at]
+  var action = "corrected by hand to {quoted(correction.text)}"
+  if corrections[..at].last() is some(previous)
+      and previous.stamp.is_concurrent_with(correction.stamp) {
+    action.add(", over the concurrent {operation_title(nodes, previous.stamp.name())}")
   }
 
-  events
+  action
 }
 
 pub fn describe_bulk_edit(bulk: BulkEdit) -> Text {
