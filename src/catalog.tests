@@ -101,7 +101,7 @@ fn checked_traces_of(world: World) -> Text {
   for story in model.stories_of(world.held[0]) {
     record = catalog.record(story.name) else panic("an entered record exists")
     for field in samples.field_names {
-      printed = tracing.of_field(printout.nodes, record, field, catalog)
+      printed = tracing.of_field(printout.nodes, record, field, catalog, :full)
       expect printed == printout.trace_of(story, field, world.held[0])
       traces.add(printed)
     }

@@ -3,6 +3,7 @@ import shlex
 import ./bulk { BulkEdit, Change, Comparison, Test }
 import ./network { NetworkFaults, Percent }
 import ./operation { Action, Correction, Entry, FieldText, NodeId, OperationName, RecordName }
+import ./trace { Form }
 
 pub data Script { nodes: List<Text>, steps: List<Step> }
 pub data Step { line_number: Size, command: Command }
@@ -20,7 +21,7 @@ pub type Command =
   | wait(ticks: u32)
   | settle
   | show(NodeId?)
-  | trace(NodeId, RecordName?, field: Text?)
+  | trace(Form, NodeId, RecordName?, field: Text?)
   | edits(NodeId, OperationName?)
 
 pub data ScriptError { line_number: Size, message: Text }
@@ -77,12 +78,20 @@ fn Script.parse_command(self, words: [Text]) -> Command {
     ["settle"] => :settle
     ["show"] => :show(none)
     ["show", node] => :show(@node(node))
-    ["trace", node] => :trace(@node(node), none, none)
-    ["trace", node, record] => :trace(@node(node), @record_name(record), none)
-    ["trace", node, record, field] =>
-      :trace(@node(node), @record_name(record), parse_field_name(field, field))
+    ["trace", ..] => @parse_trace(:full, words)
+    ["why", ..] => @parse_trace(:short, words)
     ["edits", node] => :edits(@node(node), none)
     ["edits", node, name] => :edits(@node(node), @operation_name(name))
+    else => fail expected(form_of_command(words[0]))
+  }
+}
+
+fn Script.parse_trace(self, form: Form, words: [Text]) -> Command {
+  match words {
+    [_, node] => :trace(form, @node(node), none, none)
+    [_, node, record] => :trace(form, @node(node), @record_name(record), none)
+    [_, node, record, field] =>
+      :trace(form, @node(node), @record_name(record), parse_field_name(field, field))
     else => fail expected(form_of_command(words[0]))
   }
 }
@@ -95,9 +104,9 @@ fn form_of_command(word: Str) -> Text {
     "wait" => "wait TICKS"
     "settle" => "settle alone"
     "show" => "show [NODE]"
-    "trace" => "trace NODE [NODE/LABEL [FIELD]]"
+    "trace" | "why" => "{word} NODE [NODE/LABEL [FIELD]]"
     "edits" => "edits NODE [NODE#NUMBER]"
-    else => "NODE: or faults, offline, partition, online, crash, restart, wait, settle, show, trace, edits"
+    else => "NODE: or faults, offline, partition, online, crash, restart, wait, settle, show, trace, why, edits"
   }
 }
 

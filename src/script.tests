@@ -56,10 +56,12 @@ test command {
   "wait 7"                         => :wait(7)
   "show"                           => :show(none)
   "show bo"                        => :show(1)
-  "trace bo"                       => :trace(1, none, none)
+  "trace bo"                       => :trace(:full, 1, none, none)
+  "why bo"                         => :trace(:short, 1, none, none)
   "edits bo"                       => :edits(1, none)
   "edits bo ann#4"                 => :edits(1, OperationName { author: 0, number: 4 })
-  "trace bo ann/jar place"         => :trace(1, some(RecordName { author: 0, label: "jar" }), some("place"))
+  "trace bo ann/jar place"         => :trace(:full, 1, some(RecordName { author: 0, label: "jar" }), some("place"))
+  "why bo ann/jar place"           => :trace(:short, 1, some(RecordName { author: 0, label: "jar" }), some("place"))
 }
 
 test mistake {
@@ -81,6 +83,10 @@ test mistake {
   "nodes a\ncrash a now"                      => "2: expected crash NODE [after WRITES]"
   "nodes a\na: undo a#1 a#2"                  => "2: expected undo NODE#NUMBER"
   "nodes a\nedits"                            => "2: expected edits NODE [NODE#NUMBER]"
+  "nodes a\ntrace"                            => "2: expected trace NODE [NODE/LABEL [FIELD]]"
+  "nodes a\nwhy"                              => "2: expected why NODE [NODE/LABEL [FIELD]]"
+  "nodes a\nwhy a a/x t u"                    => "2: expected why NODE [NODE/LABEL [FIELD]]"
+  "nodes a\nwhy a x"                          => "2: expected NODE/LABEL, but found 'x'"
 }
 
 test "a field's name can't have !, < or >, on any line" {
@@ -95,6 +101,7 @@ test "a field's name can't have !, < or >, on any line" {
     ("a: bulk set s=1 where", "{name}=1950"),
     ("a: bulk replace x with y in s where s=1 and", "{name}~1"),
     ("trace a a/x", "{name}"),
+    ("why a a/x", "{name}"),
   )
   expect mistake("nodes a\n{start} {word}")
     == "2: expected a name with no !, < or >, but found '{word}'"

@@ -6,7 +6,7 @@ import ./node { PowerCut, Refusal }
 import ./operation { Action, Entry, NodeId, OperationName, RecordName, Version }
 import ./report
 import ./script { Command, ScriptError, Step }
-import ./trace as tracing
+import ./trace as tracing { Form }
 
 pub type Session { nodes: List<Text>, cluster: Cluster }
 
@@ -49,7 +49,7 @@ fn Session.carry_out(edit self, command: Command) -> Text {
     :settle => return @settle()
     :show(some(id)) => return @show([id])
     :show(none) => return @show(List.filled_by(@nodes.size, id => id))
-    :trace(id, record, field) => return @trace(id, record, field)
+    :trace(form, id, record, field) => return @trace(form, id, record, field)
     :edits(id, name) => return @edits(id, name)
   }
 
@@ -111,15 +111,23 @@ fn Session.show(self, ids: [NodeId]) -> Text {
 }
 
 // Covers every record and every field, unless one is named.
-fn Session.trace(self, id: NodeId, only_record: RecordName?, only_field: Text?) -> Text {
+fn Session.trace(
+  self,
+  form: Form,
+  id: NodeId,
+  only_record: RecordName?,
+  only_field: Text?,
+) -> Text {
   node = @cluster.node(id) else fail NodeDown { id }
   catalog = Catalog(node.log)
   names: List<RecordName> = if only_record is some(name) { [name] } else { catalog.names() }
-  var output = "trace at {@nodes[id]}\n"
+  var output = "{form.heading} at {@nodes[id]}\n"
   for name in names {
     record = catalog.record(name) else fail Refusal.unknown_record(name)
     fields: List<Text> = if only_field is some(field) { [field] } else { record.fields.keys() }
-    for field in fields { output.add(tracing.of_field(@nodes, record, field, catalog)) }
+    for field in fields {
+      output.add(tracing.of_field(@nodes, record, field, catalog, form))
+    }
   }
 
   output + "\n"

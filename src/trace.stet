@@ -9,14 +9,24 @@ import ./operation { Stamp, Stamped }
 import ./record { Outcome, Record }
 import ./report { operation_title }
 
+// `trace` prints the full form, and `why` the short one.
+pub table Form | heading: Str {
+  full         | "trace"
+  short        | "short trace"
+}
+
 // The record must be the catalog's. A star marks the operation that the text comes from.
-pub fn of_field(nodes: [Text], record: Record, name: Str, catalog: Catalog) -> Text {
+pub fn of_field(nodes: [Text], record: Record, name: Str, catalog: Catalog, form: Form) -> Text {
   blank = Field("")
   field = record.fields.get(name) else blank
   source = record.source(name)
+  var listed = events.of_field(record, name, catalog.bulk_edits)
+  total = listed.size
+  if form is :short { listed = events.shortened(listed, field.entered, source) }
+
   var rows = List<List<Text>>()
   rows.push([marked_title(nodes, record.entered_at, source), "entered {quoted(field.entered)}"])
-  for event in events.of_field(record, name, catalog.bulk_edits) {
+  for event in listed {
     title = marked_title(nodes, event.stamp, source)
     match event.origin {
       :correction(at) => rows.push([title, describe_correction(nodes, field.corrections, at)])
@@ -31,7 +41,11 @@ pub fn of_field(nodes: [Text], record: Record, name: Str, catalog: Catalog) -> T
   }
 
   heading = "{report.record_title(nodes, record.name)} {name} = {quoted(field.text())}"
-  "{heading}\n{unicode.format_table(rows, [])}"
+  "{heading}\n{unicode.format_table(rows, [])}{describe_left_out(total - listed.size)}"
+}
+
+fn describe_left_out(count: Int) -> Text {
+  if count == 0 { "" } else { "    and {count.with_commas()} more that changed nothing\n" }
 }
 
 fn marked_title(nodes: [Text], stamp: Stamp, source: Stamp) -> Text {
