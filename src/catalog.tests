@@ -93,8 +93,8 @@ fn checked_traces(seed: u64) -> Text {
   checked_traces_of(world)
 }
 
-// Returns the traces of every field at the first node. Each has to be the model's, even for a field
-// that the record lacks.
+// Returns the traces of every field at the first node. Each has to be the model's, and so does its
+// short form, even for a field that the record lacks.
 fn checked_traces_of(world: World) -> Text {
   var traces = ""
   catalog = Catalog(world.logs[0])
@@ -103,12 +103,38 @@ fn checked_traces_of(world: World) -> Text {
     for field in samples.field_names {
       printed = tracing.of_field(printout.nodes, record, field, catalog, :full)
       expect printed == printout.trace_of(story, field, world.held[0])
+      short = tracing.of_field(printout.nodes, record, field, catalog, :short)
+      expect short == printout.trace_of(story, field, world.held[0], is_short: true)
+      check_abridges(short, printed)
       traces.add(printed)
     }
   }
 
   traces
 }
+
+// This goes by the printed words alone. The short trace has the full one's star, and some of its
+// rows in the same order, and it counts the rest.
+fn check_abridges(short: Str, full: Str) {
+  var rows = short.lines().map(line => line.words().list().join(" ")), counted = 0
+  all = full.lines().map(line => line.words().list().join(" "))
+  if rows[rows.size - 1].strip_prefix("and ")?.strip_suffix(" more that changed nothing")
+      is some(digits) {
+    counted = digits.to_int() else panic("a count is a number")
+    _ = rows.pop()
+  }
+
+  var matched = 0
+  for row in all {
+    if rows.get(matched) == row { matched += 1 }
+  }
+
+  expect matched == rows.size
+  expect rows.count(row => row.starts_with("* ")) == 1
+  expect rows.count(begins_operation) + counted == all.count(begins_operation)
+}
+
+fn begins_operation(row: Text) -> Bool { row.trim_prefix("* ").cut(' ').0.contains("#") }
 
 test "a trace has the model's star, and its reason for each operation" (seed: u64) {
   _ = checked_traces(seed)
@@ -130,6 +156,21 @@ test "the random runs meet every reason, and replace parts of a text" {
   ] {
     expect traces.contains(words)
   }
+}
+
+test "the random runs meet writes of the text that was there, with and without the star" {
+  var stars = Set<Bool>()
+  for seed in 0..40 {
+    var world = World { rng: random.new(u64(seed)) }
+    for _ in 0..40 { _ = world.step() }
+    for story in model.stories_of(world.held[0]) {
+      for write in story.writes.filter(each => not story.is_changed_by(each.field, each.event)) {
+        stars.add(story.source_of(write.field).id == write.event.id)
+      }
+    }
+  }
+
+  expect stars.size == 2
 }
 
 // Nearly all of these edits reach one field, and each leaves its mark there. Some tests always

@@ -126,6 +126,14 @@ pub fn Story.source_of(self, field: Str) -> Event {
   writes.max_by(write => (write.event.time, write.event.author))?.event else @entry
 }
 
+// Returns whether the field's text differs just before and just after the event's turn.
+pub fn Story.is_changed_by(self, field: Str, event: Event) -> Bool {
+  turn = (event.time, event.author)
+  before = @writes.filter(write => (write.event.time, write.event.author) < turn)
+  after = @writes.filter(write => (write.event.time, write.event.author) <= turn)
+  text_in(replay(@entered, before), field) != text_in(replay(@entered, after), field)
+}
+
 pub fn catalog_of(held: [Event]) -> Map<RecordName, Row> {
   Map.of(stories_of(held), story => (story.name, story.row()))
 }

@@ -29,7 +29,7 @@ pub fn table_of(held: [Event]) -> Text {
   aligned(rows)
 }
 
-pub fn trace_of(story: Story, field: Str, held: [Event]) -> Text {
+pub fn trace_of(story: Story, field: Str, held: [Event], is_short: Bool = false) -> Text {
   var rows: List<List<Text>> = [
     [
       marked(story, field, story.entry, held),
@@ -38,7 +38,10 @@ pub fn trace_of(story: Story, field: Str, held: [Event]) -> Text {
   ]
 
   var previous: Event? = none  // The last correction so far.
+  var left_out = 0
   for event in model.in_order(held) {
+    is_listed =
+      not is_short or story.is_changed_by(field, event) or story.source_of(field).id == event.id
     match event.action {
       :correct(correction) if correction.record == story.name and correction.field == field => {
         var words = "corrected by hand to {quoted(correction.text)}"
@@ -46,9 +49,15 @@ pub fn trace_of(story: Story, field: Str, held: [Event]) -> Text {
           words.add(", over the concurrent {event_title(other, held)}")
         }
 
-        rows.push([marked(story, field, event, held), words])
+        if is_listed {
+          rows.push([marked(story, field, event, held), words])
+        } else {
+          left_out += 1
+        }
+
         previous = event
       }
+      :bulk(bulk) if bulk.field == field and not is_listed => left_out += 1
       :bulk(bulk) if bulk.field == field => {
         rows.push([marked(story, field, event, held), bulk_words(bulk)])
         rows.push(["", "  {reason(story, field, event, held)}"])
@@ -57,7 +66,14 @@ pub fn trace_of(story: Story, field: Str, held: [Event]) -> Text {
     }
   }
 
-  "{record_title(story)} {field} = {quoted(model.text_in(story.row(), field))}\n{aligned(rows)}"
+  heading = "{record_title(story)} {field} = {quoted(model.text_in(story.row(), field))}"
+  ending = if left_out > 0 {
+    "    and {left_out.with_commas()} more that changed nothing\n"
+  } else {
+    ""
+  }
+
+  "{heading}\n{aligned(rows)}{ending}"
 }
 
 fn marked(story: Story, field: Str, event: Event, held: [Event]) -> Text {

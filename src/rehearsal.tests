@@ -133,15 +133,21 @@ fn Rehearsal.show(edit self) {
   }
 }
 
+// The short trace comes first, so the full one would show anything that it had changed.
 fn Rehearsal.trace(edit self, id: NodeId) {
-  @script.add("trace {nodes[id]}\n")
-  @output.add("trace at {nodes[id]}\n")
   held = @peers[id].held
-  for story in model.stories_of(held) {
-    for field in printout.fields_of(story) { @output.add(printout.trace_of(story, field, held)) }
-  }
+  stories = model.stories_of(held)
+  for (command, heading) in [("why", "short trace"), ("trace", "trace")] {
+    @script.add("{command} {nodes[id]}\n")
+    @output.add("{heading} at {nodes[id]}\n")
+    for story in stories {
+      for field in printout.fields_of(story) {
+        @output.add(printout.trace_of(story, field, held, is_short: command == "why"))
+      }
+    }
 
-  @output.add("\n")
+    @output.add("\n")
+  }
 }
 
 fn Rehearsal.edits(edit self, id: NodeId) {
