@@ -7,7 +7,7 @@ import ./record { Record }
 pub type Origin = correction(Size) | bulk(Size)
 
 // `written` is the text that it put in the field, if it put any.
-pub data Event { stamp: Stamp, origin: Origin, written: Str? }
+pub data Event { stamp: read Stamp, origin: Origin, written: Str? }
 
 // Lists them in the agreed order. `bulk_edits` must be those that the record was worked out from.
 pub fn of_field(record: Record, name: Str, bulk_edits: [Stamped<BulkEdit>]) -> List<Event> {
@@ -36,6 +36,7 @@ pub fn of_field(record: Record, name: Str, bulk_edits: [Stamped<BulkEdit>]) -> L
 // that it found, since a trace must always name the operation that the text comes from.
 pub fn shortened(events: [Event], entered: Str, source: Stamp) -> List<Event> {
   var kept = List<Event>(), found = entered
+  kept.reserve(events.size)
   for event in events {
     left = event.written else found
     if left != found or event.stamp == source { kept.push(event) }

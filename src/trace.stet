@@ -3,7 +3,7 @@ import printf
 import unicode
 import ./bulk { BulkEdit }
 import ./catalog { Catalog }
-import ./events
+import ./events { Event }
 import ./field { Field, Write }
 import ./operation { Stamp, Stamped }
 import ./record { Outcome, Record }
@@ -20,9 +20,8 @@ pub fn of_field(nodes: [Text], record: Record, name: Str, catalog: Catalog, form
   blank = Field("")
   field = record.fields.get(name) else blank
   source = record.source(name)
-  var listed = events.of_field(record, name, catalog.bulk_edits)
-  total = listed.size
-  if form is :short { listed = events.shortened(listed, field.entered, source) }
+  all = events.of_field(record, name, catalog.bulk_edits)
+  listed: [Event] = if form is :short { events.shortened(all, field.entered, source) } else { all }
 
   var rows = List<List<Text>>()
   rows.push([marked_title(nodes, record.entered_at, source), "entered {quoted(field.entered)}"])
@@ -41,7 +40,7 @@ pub fn of_field(nodes: [Text], record: Record, name: Str, catalog: Catalog, form
   }
 
   heading = "{report.record_title(nodes, record.name)} {name} = {quoted(field.text())}"
-  "{heading}\n{unicode.format_table(rows, [])}{describe_left_out(total - listed.size)}"
+  "{heading}\n{unicode.format_table(rows, [])}{describe_left_out(all.size - listed.size)}"
 }
 
 fn describe_left_out(count: Int) -> Text {
