@@ -35,13 +35,46 @@ pub fn of_field(record: Record, name: Str, bulk_edits: [Stamped<BulkEdit>]) -> L
 // Keeps the events that changed the text. It also keeps `source`, which may have written the text
 // that it found, since a trace must always name the operation that the text comes from.
 pub fn shortened(events: [Event], entered: Str, source: Stamp) -> List<Event> {
+  claim result == worth_listing(events, entered, source)
+
+  // No change is hidden, and neither is the star.
+  claim every at, event in events {
+    if changes_text(events, at, entered) or event.stamp == source { result.has(event) }
+  }
+
+  // Someone who reads only what's kept ends up with the same text.
+  claim text_after(result, entered) == text_after(events, entered)
+
   var kept = List<Event>(), found = entered
   kept.reserve(events.size)
-  for event in events {
+  for done, event in events {
+    invariant found == text_after(events[..done], entered) and found == text_after(kept, entered)
+    invariant kept == worth_listing(events[..done], entered, source)
+    invariant every at in 0..done {
+      if changes_text(events, at, entered) or events[at].stamp == source { kept.has(events[at]) }
+    }
+
     left = event.written else found
     if left != found or event.stamp == source { kept.push(event) }
     found = left
   }
 
   kept
+}
+
+spec fn worth_listing(events: [Event], entered: [u8], source: Stamp) -> List<Event> {
+  last = events.last() else return []
+  at = events.size - 1
+  earlier = worth_listing(events[..at], entered, source)
+  if changes_text(events, at, entered) or last.stamp == source { earlier + [last] } else { earlier }
+}
+
+spec fn changes_text(events: [Event], at: Int, entered: [u8]) -> Bool {
+  0 <= at < events.size
+    and text_after(events[..at], entered) != text_after(events[..at + 1], entered)
+}
+
+spec fn text_after(events: [Event], entered: [u8]) -> List<u8> {
+  last = events.last() else return entered
+  last.written else text_after(events[..events.size - 1], entered)
 }

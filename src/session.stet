@@ -16,6 +16,9 @@ pub fn Session.new(nodes: [Text], seed: u64) -> Session {
 
 // Returns what the step prints.
 pub fn Session.run(edit self, step: Step) -> Text {
+  // Neither `trace` nor `why` changes anything, even if it's refused.
+  claim if step.command is :trace(_, _, _, _) { identical(self, old self) }
+
   @carry_out(step.command) catch e {
     message = match e {
       NodeDown(down) => "{@nodes[down.id]} is down"
