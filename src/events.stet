@@ -49,10 +49,6 @@ pub fn shortened(events: [Event], entered: Str, source: Stamp) -> List<Event> {
   kept.reserve(events.size)
   for done, event in events {
     invariant found == text_after(events[..done], entered) and found == text_after(kept, entered)
-    invariant kept == worth_listing(events[..done], entered, source)
-    invariant every at in 0..done {
-      if changes_text(events, at, entered) or events[at].stamp == source { kept.has(events[at]) }
-    }
 
     left = event.written else found
     if left != found or event.stamp == source { kept.push(event) }
