@@ -47,11 +47,24 @@ Words are quoted as in a shell, and `#` begins a comment. Messages only move dur
 | `settle` | Runs until all the nodes that can reach each other hold the same operations. |
 | `show`, `show bo` | Prints the catalog of every node, or of one. Nodes that agree share a table. |
 | `trace ann`, `trace ann bo/coin-1`, `trace ann bo/coin-1 place` | Traces each field that a node holds, or one record, or one field. |
+| `why ann`, `why ann bo/coin-1`, `why ann bo/coin-1 place` | Prints a short trace of the same fields, without the operations that changed nothing. |
 | `edits ann`, `edits ann bo#3` | Lists a node's bulk edits, with how many records undoing each would change, or one edit with those records. |
 
 A field's name can't have `!`, `<` or `>`, so `where place!=` and `where year<=1950` are misspelled lines. A node refuses a bulk edit that tests a field against blank text, as in `where plce=`, unless that edit changes the field or the node holds an operation that enters, corrects or bulk edits it.
 
 It exits with 1 for a line that's wrong or refused, with 2 if the script or the options can't be read, and with 3 if output was lost.
+
+## A short trace
+After 200 renames of places, `why ann bo/coin place` prints:
+
+    short trace at ann
+    bo/coin place = "Mumbai"
+        bo#1     entered "Bombay"
+      * ann#200  bulk set place="Mumbai" where place="Bombay"
+                   gave "Mumbai", though ann hadn't seen this record
+        and 199 more that changed nothing
+
+It lists the entry, and each hand correction or bulk edit that changed the text at its turn, even if that was later overwritten. The rest are counted. **The starred row is always listed,** even if it's a `set` or a correction that found the text already so, since that's the operation that the text comes from.
 
 ## Bulk edits made at the same time
 A condition ignores the bulk edits that its author hadn't seen, so Bo's `bulk set coast=west where place=Bombay` still works while Ann renames Bombay. The edits that match then make their changes in the agreed order, each to the text that it finds. So of two `set`s of one field, the later stands.
@@ -78,6 +91,8 @@ Each operation has a version vector, which says what its author had seen, and a 
 
 100,000 records and 100 bulk edits take about 5 seconds. Each crash replays the node's whole journal, so the same run with `crash=5` takes minutes. Concurrent bulk edits that test the very field that they all change take two or three times as long as others. It's more if a cataloger keeps testing that field while a backlog of edits to it arrives, since each such test replays the edits that come after the newly arrived ones. Undoing thousands of such edits, last first, is slow too.
 
+`why` takes about as long as `trace` if it leaves nothing out, and about a tenth as long if it leaves out nearly everything.
+
 `edits ann` takes up to about twice as long as `show ann`, with one exception. If the records' texts all differ, and each is changed by most of 100 replacements that act on one another's text, each of those may have to be left out in turn (src/lasting.stet says when not). That has taken 50 times as long. Naming one edit never has that cost.
 
 ## What's proved
@@ -96,6 +111,8 @@ A mistake in src/rules.stet could be shared by the code, so src/promises.stet al
 
 src/preview.stet proves that if an edit is undone straight after its records are listed, just those records change, in that field alone, from and to the very texts that were listed. Finding the edit by its name, and printing the list in order, are only tested.
 
+src/events.stet proves that, given a field's operations and the text that each wrote, a short trace keeps just those that changed the text or have the star, in the same order, and that these alone end in the same text. Finding those operations and texts, wording the rows and printing the count are only tested. src/session.stet proves that neither `why` nor `trace` changes any node, disk or message, even when it's refused.
+
 These hold for a node:
 - It refuses an action just if it's down, the label is taken, it doesn't hold the record, the action is a bulk edit that tests an unknown field against blank text, or it's an undo of anything but a bulk edit that the node holds and holds no undo of. A refused action changes nothing on any node or disk, or in the network. Unless its disk fails, it saves any other action under its own name, with a stamp that says just what it held.
 - It only takes an operation once it has saved it, and then never forgets it. It only sends what it holds, and from a peer it saves only what was sent, unaltered.
@@ -113,5 +130,5 @@ The proofs start at an action and stop at a record's text. They say nothing of a
 - That a node takes a peer's bulk edit whatever fields it tests, and a peer's undo of an edit that's already undone.
 - The counts that `edits` gives when no edit is named, which take shortcuts. They're compared with the model's, with the proved lists, and with leaving each edit out in turn.
 - That a field which only an undone edit gave a record is gone from its row, and which undo a trace names.
-- Reading scripts, with the rules for names, and printing tables and traces, with the reason that a trace gives for each operation, the text that it quotes, and when it says "wins". Random scripts are run through `main`, and what they print, apart from `settle`'s line, is compared with a plain model's (src/model.tests, src/printout.tests, src/rehearsal.tests).
+- Reading scripts, with the rules for names, and printing tables and traces, full or short, with the reason that a trace gives for each operation, the text that it quotes, and when it says "wins". Random scripts are run through `main`, and what they print, apart from `settle`'s line, is compared with a plain model's (src/model.tests, src/printout.tests, src/rehearsal.tests).
 - That the rule for `replace` really avoids New New York, even when the replacement is made twice, which node goes first in a tie, and the order of rows and columns.
