@@ -96,30 +96,34 @@ Each operation has a version vector, which says what its author had seen, and a 
 `edits ann` takes up to about twice as long as `show ann`, with one exception. If the records' texts all differ, and each is changed by most of 100 replacements that act on one another's text, each of those may have to be left out in turn (src/lasting.stet says when not). That has taken 50 times as long. Naming one edit never has that cost.
 
 ## What's proved
-These hold for the catalog of any node, whatever operations it has:
+The proofs start once a script's line has been read, and stop before anything is printed. They say nothing of a run that panics or runs out of memory. Below, "later" means later in the agreed order, which also ranks operations that were made at the same time.
+
+**The catalog,** on any node, whatever operations it holds (src/catalog.stet):
 - It lists each record that was entered, once, and no others.
-- Every bulk edit gets its turn at every record, in the agreed order. It makes its change, to the text at that turn, just if the node holds no undo of it, the record meets its condition, whoever entered it hadn't seen the edit, and the field has no concurrent hand correction. src/rules.stet says this exactly, with which text a condition is judged on and what `=`, `~`, `set` and `replace` mean, and each field is proved to have the text that it gives.
-- Nodes with the same operations list the same records, with identical text in every field.
+- Nodes with the same operations list the same records, with identical text in every field. That they all get those operations in the end is only tested.
 - The agreed order has each operation once, after all that its author had seen. That rests on a check at run time (below).
+- Every bulk edit gets its turn at every record, in that order. It changes the text that it finds just if the record meets its condition, whoever entered the record hadn't seen the edit, the field has no concurrent hand correction, and the node holds no undo of the edit.
 
-A mistake in src/rules.stet could be shared by the code, so src/promises.stet also proves, in other terms:
-- A bulk edit changes a record that matched as it was entered, if its cataloger hadn't seen the edit, it isn't undone, and nothing else was aimed at the fields that the edit reads or writes. A colleague's bulk edit that its author hadn't seen can't prevent that, unless it changes the same field.
-- A condition is judged on the record as it would stand with only its entry, the corrections by those who hadn't seen the edit, and the bulk edits and undos that its author had seen. So no other bulk edit or undo has a say in whether it reaches the record. This assumes that whoever had seen an operation had seen all that its author had. That's proved of each stamp at the node that makes it, and only tested of a whole log.
-- A field's text never comes from a bulk edit that the record's cataloger had seen before entering it, or from one that the node holds an undo of.
-- A hand correction only gives way to a later one, or to a bulk edit whose author had seen it.
-- The operation that's chosen for a trace's star is that record's entry, or a correction or bulk edit of that field. Unless it's a replacement, it spells out the very text that the field has.
+The last of those is proved against src/rules.stet, which says exactly what a condition, `set` and `replace` mean. The code could share a mistake with that file, so src/promises.stet also proves these, in other terms:
+- A bulk edit changes a record that matched as it was entered, if its cataloger hadn't seen the edit, it isn't undone, and nothing else was aimed at the fields that it tests or changes. A bulk edit that its author hadn't seen can't prevent that, unless it changes the same field.
+- A condition is judged on just the record's entry, the corrections by those who hadn't seen the edit, and the bulk edits and undos that its author had seen. This assumes that whoever has seen an operation has seen all that its author had. That's proved when a node makes an operation, but only tested once operations have passed between nodes.
+- The last operation to write a field is never a bulk edit that's undone, or one that the record's cataloger had seen before entering it.
+- A hand correction only gives way to a later correction, which may be a concurrent one, or to a bulk edit whose author had seen it.
+- A trace's star goes to the record's entry, or to a correction or bulk edit of that field. Unless that's a replacement, it spells out the very text that the field has.
 
-src/preview.stet proves that if an edit is undone straight after its records are listed, just those records change, in that field alone, from and to the very texts that were listed. Finding the edit by its name, and printing the list in order, are only tested.
+**Undoing** (src/preview.stet):
+- If you undo an edit straight after `edits` lists its records, just those records change, in that field alone, from and to the texts that were listed. Finding the edit by its name, listing each record once and in order, and the counts are only tested.
 
-src/events.stet proves that, given a field's operations and the text that each wrote, a short trace keeps just those that changed the text or have the star, in the same order, and that these alone end in the same text. Finding those operations and texts, wording the rows and printing the count are only tested. src/session.stet proves that neither `why` nor `trace` changes any node, disk or message, even when it's refused.
+**Short traces** (src/events.stet, src/session.stet):
+- Of the operations that are found for a field, `why` keeps just those that changed its text or have the star, in the same order. Finding those operations and the text that each wrote, and counting the rest, are only tested.
+- Neither `why` nor `trace` changes any node, disk or message, even when it's refused.
 
-These hold for a node:
-- It refuses an action just if it's down, the label is taken, it doesn't hold the record, the action is a bulk edit that tests an unknown field against blank text, or it's an undo of anything but a bulk edit that the node holds and holds no undo of. A refused action changes nothing on any node or disk, or in the network. Unless its disk fails, it saves any other action under its own name, with a stamp that says just what it held.
-- It only takes an operation once it has saved it, and then never forgets it. It only sends what it holds, and from a peer it saves only what was sent, unaltered.
-- All that a running node holds is on its simulated disk, and no step of the simulation takes anything off a disk. A restarted node holds just what its disk does.
-- Asked by a peer that's behind, it replies, and starts with an operation that the peer lacks and has the whole past of.
-
-The proofs start at an action and stop at a record's text. They say nothing of a run that panics or runs out of memory.
+**A node** (src/node.stet, src/cluster.stet):
+- It refuses an action just if the node is down, the label is taken, it doesn't hold the record, a bulk edit tests an unknown field against blank text, or an undo names anything but a bulk edit that it holds and that isn't undone there. A refused action changes no node, disk or message.
+- Unless the power fails, it saves any other action under its own name, with an exact record of what it had seen.
+- It saves each operation before it shows or sends it, and nothing ever leaves its disk. After a restart, it holds just what its disk does.
+- It only sends operations that it holds, and saves a peer's just as they arrived. That the simulated network doesn't alter them on the way is only tested.
+- When a peer that's behind asks, it replies with at least one operation that the peer lacks and can add at once.
 
 ## What's checked at run time
 - Each time that a node adds an operation, it checks that it holds all that the author had seen, and that the operation's time is later. It drops a peer's operation that fails this, and panics at one from its own disk.
