@@ -1,7 +1,7 @@
 # Notes
 
 ## Open questions about the spec
-- **Should `why` list the starred operation when it left the text as it found it?** A `set` or a correction gets the star even if the text was already so. The ticket for `why` leaves out all that changed nothing, but then the short trace wouldn't name the operation that the text comes from, as rule 7 requires. It could end with a bulk edit whose undo would change nothing. So that one row is listed, with its star, and isn't counted. To drop it, rule 7 would have to be limited to the full trace.
+None.
 
 ## Rules that must always hold
 1. Unless it's undone, a bulk edit reaches every matching record whose cataloger hadn't seen it, even one that was entered offline at the same time.

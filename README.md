@@ -64,7 +64,7 @@ After 200 renames of places, `why ann bo/coin place` prints:
                    gave "Mumbai", though ann hadn't seen this record
         and 199 more that changed nothing
 
-It lists the entry, and each hand correction or bulk edit that changed the text at its turn, even if that was later overwritten. The rest are counted. **The starred row is always listed,** even if it's a `set` or a correction that found the text already so, since that's the operation that the text comes from.
+It lists the entry, and each hand correction or bulk edit that changed the text at its turn, even if that was later overwritten. The rest are counted. **The starred row is always listed, and isn't counted,** even if it's a `set` or a correction that found the text already so, since that's the operation that the text comes from.
 
 ## Bulk edits made at the same time
 A condition ignores the bulk edits that its author hadn't seen, so Bo's `bulk set coast=west where place=Bombay` still works while Ann renames Bombay. The edits that match then make their changes in the agreed order, each to the text that it finds. So of two `set`s of one field, the later stands.

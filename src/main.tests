@@ -1172,3 +1172,29 @@ test "each way to fail has its exit code" with scenarios {
     expect run_command("--seed -1").exit_code == 2
   })
 }
+
+test "why lists the second of two concurrent renames, for its star" with scenarios {
+  text = """
+    nodes ann bo
+    ann: enter vase place=Bombay
+    wait 20
+    ann: bulk set place=Chennai where place=Madras
+    ann: bulk set place=Mumbai where place=Bombay
+    bo: bulk set place=Kolkata where place=Calcutta
+    bo: bulk set place=Mumbai where place=Bombay
+    wait 20
+    why ann
+    """
+  with_tool(() => {
+    expect output_of(text) == """
+      short trace at ann
+      ann/vase place = "Mumbai"
+          ann#1  entered "Bombay"
+          ann#3  bulk set place="Mumbai" where place="Bombay"
+                   gave "Mumbai"
+        * bo#2   bulk set place="Mumbai" where place="Bombay"
+                   gave "Mumbai"
+          and 2 more that changed nothing
+      """
+  })
+}
