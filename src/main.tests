@@ -1198,3 +1198,32 @@ test "why lists the second of two concurrent renames, for its star" with scenari
       """
   })
 }
+
+// Expects the line to stop a script before its earlier lines print anything.
+fn expect_misspelled(line: Str, message: Str) {
+  text = """
+    nodes ann
+    ann: enter vase "place=Hsi'an" lot=1
+    ann: enter jar place=Goa lot=2
+    show
+    {line}
+    show
+    """
+  with_tool(() => {
+    expect run_command("", input: text) == refused("line 5: {message}")
+  })
+}
+
+test "apostrophes don't swallow a condition" with scenarios {
+  expect_misspelled(
+    "ann: bulk set place=Xi'an where place=Hsi'an",
+    "a quote opens inside the word place=Xi'an: quote the whole text, or put a backslash before the quote",
+  )
+}
+
+test "a # doesn't swallow a condition" with scenarios {
+  expect_misspelled(
+    "ann: bulk set lot=No #5 where place=Goa",
+    "this line can't end in a comment: quote the text that has the #, or give the comment its own line",
+  )
+}
