@@ -117,3 +117,80 @@ test "texts, labels and nodes' names can have !, < and >" {
   )
   expect mistake("nodes <a>!\n{line}") == "none"
 }
+
+// Returns every text of up to `count` pieces.
+fn texts_of(pieces: [Str], count: Size) -> List<Text> {
+  var texts: List<Text> = [""]
+  if count > 0 {
+    for shorter in texts_of(pieces, count - 1) {
+      texts.append(pieces.map(piece => "{piece}{shorter}"))
+    }
+  }
+
+  texts
+}
+
+// Returns none if the line is misspelled.
+fn bulk_edit(words: Str) -> BulkEdit? {
+  parsed = command("ann: bulk {words}") catch _ { return none }
+  :perform(_, :bulk(bulk)) = parsed else panic("the line is a bulk edit")
+  bulk
+}
+
+test "whatever follows a text's first letter, a bulk edit keeps its condition or is misspelled" {
+  texts = texts_of(["a", "'", "\"", "$", "#", " "], 3)
+  for given in texts {
+    for tested in texts {
+      bulk = bulk_edit("set t=x{given} where u=y{tested}") else continue
+      expect bulk.condition.map(test => test.field) == ["u"]
+    }
+  }
+}
+
+// Returns each way to quote or escape the whole text.
+fn quotings(text: Str) -> List<Text> {
+  doubled = text.replace(`\`, `\\`)
+  var ways: List<Text> = [
+    `"` + doubled.replace(`"`, `\"`) + `"`,
+    `$'` + doubled.replace(`'`, `\'`) + `'`,
+    text.char_list().map(c => "\\{c}").join(""),
+  ]
+  if not text.has('\'') { ways.push("'{text}'") }
+  ways
+}
+
+test "any text that's quoted or escaped is read exactly" {
+  for text in texts_of(["a", "'", "\"", "$", "#", " ", "\\", "=", "~"], 3) {
+    condition: List<Test> = [
+      Test { field: "u", comparison: :equals, text },
+      Test { field: "v", comparison: :contains, text },
+      Test { field: "w", comparison: :equals, text },
+    ]
+    for typed in quotings(text) {
+      for whole_test in quotings("w={text}") {
+        expect bulk_edit("set t={typed} where u={typed} and v~{typed}\tand {whole_test}")
+          == BulkEdit { condition, field: "t", change: :set(text) }
+      }
+    }
+  }
+}
+
+test "a quote can't open or close inside a word, on any line" {
+  quoted = each(`'b'`, `"b"`, `$'b'`)
+  word = each("a{quoted}", "{quoted}c", "{quoted}{quoted}", "{quoted}#", "\\${quoted}")
+  line =
+    each("nodes {word}", "nodes a\na: enter x t={word}", "nodes a\na: bulk set t= where t~{word}")
+  expect mistake(line).contains("inside the word")
+}
+
+test "a line that enters, corrects or bulk edits can't end in a comment" {
+  line =
+    each("enter x", "enter x*2 t=", "correct a/x t=1", "bulk set t=1 where t=2", "bulk replace")
+  expect mistake("nodes a\na: {line}{each(" #", "\t#5", " # Why.")}")
+    .starts_with("2: this line can't end in a comment")
+}
+
+test "any other line can end in a comment" {
+  line = each("ann: undo bo#3", "faults loss=1", "offline bo", "wait 1", "show", "edits bo bo#3")
+  expect command("{line} # It's \"so\\") == command(line)
+}
