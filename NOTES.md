@@ -19,6 +19,7 @@ None.
 13. Every operation that changed a field's text is in its short trace, in the order and words of the full trace.
 14. The operations that a short trace lists and counts add up to those of the full trace.
 15. `why` changes nothing.
+16. A script with a misspelled line, such as one of README.md's slips in typing, runs no line.
 
 ## Other rules
 - The agreed order is by Lamport time. In a tie, the node that's listed first in `nodes` goes first.
@@ -40,7 +41,7 @@ None.
 - Text is compared exactly, with no regard for words: replacing Siam also changes Siamese.
 - If a replacement contains what it replaces, any text that already reads that way is left alone, even where it overlaps itself. So replacing York with New York never gives New New York, replacing I with II leaves III, and making such a replacement twice is the same as once.
 - A replacement that would change nothing traces as "no match", and never gets the star. A `set` or a correction gets it even if the text was already so.
-- A node refuses a label that it has used, a correction to a record that it doesn't hold, and any action or trace while it's down. That stops the script, after what it has already printed. A misspelled line stops it before anything runs.
+- A node refuses a label that it has used, a correction to a record that it doesn't hold, and any action or trace while it's down. That stops the script, after what it has already printed.
 - A node also refuses a bulk edit that tests an unknown field against blank (that is, empty) text, by `=` or `~`, and names the first such field. A field is known if the edit changes it, or if an operation that the node holds enters, corrects or bulk edits it, even with blank text or no effect. Being tested doesn't make it known. An edit from a peer is never refused for this.
 - A node refuses an undo of an operation that it doesn't hold, that isn't a bulk edit, or that it already holds an undo of. `edits` is refused in the same way, and while the node is down, but may name an undone edit.
 - An operation's name is a node's name, the word's last `#`, and a number from 1, which may have leading zeros. Any other word there makes a misspelled line, as does a number too large for a signed 64-bit integer.

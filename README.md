@@ -26,7 +26,7 @@ In that example, Ann renames Bombay while Bo is offline, entering coins and corr
 `ann#3` is Ann's third operation, and the star marks the one that the text comes from.
 
 ## Scripts
-Words are quoted as in a shell, and `#` begins a comment. Messages only move during `wait` and `settle`.
+Words are quoted as in a shell, and a `#` at a word's start begins a comment, within the limits under "Slips in typing". Messages only move during `wait` and `settle`.
 
 | Line | What it does |
 |-|-|
@@ -53,6 +53,14 @@ Words are quoted as in a shell, and `#` begins a comment. Messages only move dur
 A field's name can't have `!`, `<` or `>`, so `where place!=` and `where year<=1950` are misspelled lines. A node refuses a bulk edit that tests a field against blank text, as in `where plce=`, unless that edit changes the field or the node holds an operation that enters, corrects or bulk edits it.
 
 It exits with 1 for a line that's wrong or refused, with 2 if the script or the options can't be read, and with 3 if output was lost.
+
+## Slips in typing
+A misspelled line stops the script before anything runs, with the line's number. These rules make a line misspelled where a slip would otherwise change its meaning, and their messages say how to mend it. A character that's inside quotes, escaped by a backslash, or in a permitted comment is never the slip.
+
+| Rule | Misspelled | Mended |
+|-|-|-|
+| A quote (`'`, `"` or `$'`) may open only at a word's start or straight after `=` or `~`, and must close at the word's end. | `place=Xi'an` | `place="Xi'an"` or `place=Xi\'an` |
+| A line that enters, corrects or bulk edits can't end in a comment. Other lines can. | `lot=No #5` | `lot="No #5"` |
 
 ## A short trace
 After 200 renames of places, `why ann bo/coin place` prints:

@@ -1,8 +1,8 @@
 // Reads the script that drives a simulation. README.md describes its lines.
-import shlex
 import ./bulk { BulkEdit, Change, Comparison, Test }
 import ./network { NetworkFaults, Percent }
 import ./operation { Action, Correction, Entry, FieldText, NodeId, OperationName, RecordName }
+import ./spelling { Line, Mistake }
 import ./trace { Form }
 
 pub data Script { nodes: List<Text>, steps: List<Step> }
@@ -26,13 +26,10 @@ pub type Command =
 
 pub data ScriptError { line_number: Size, message: Text }
 
-// What's wrong with a line, before its number is attached.
-data Mistake { message: Text }
-
 pub fn parse(text: Str) -> Script {
   var script = Script { nodes: [], steps: [] }
   for index, line in text.lines() {
-    script.add_line(index + 1, line) catch mistake {
+    script.add_line(index + 1, Line(line)) catch mistake {
       fail ScriptError { line_number: index + 1, message: mistake.message }
     }
   }
@@ -40,15 +37,23 @@ pub fn parse(text: Str) -> Script {
   script
 }
 
-fn Script.add_line(edit self, line_number: Size, line: Str) {
-  words = shlex.split(line, skip_comments: true)
-    else fail Mistake { message: "a quote or a backslash is left open" }
+fn Script.add_line(edit self, line_number: Size, line: Line) {
+  words = line.words
   if words.is_empty() { return }
+  if line.has_comment and writes_text(words) {
+    mend = "quote the text that has the #, or give the comment its own line"
+    fail Mistake { message: "this line can't end in a comment: {mend}" }
+  }
+
   if @nodes.is_empty() {
     @nodes = parse_node_names(words)
   } else {
     @steps.push(Step { line_number, command: @parse_command(words) })
   }
+}
+
+fn writes_text(words: [Text]) -> Bool {
+  words is [node, "enter" | "correct" | "bulk", ..] and node.ends_with(":")
 }
 
 fn expected(form: Str) -> Mistake { Mistake { message: "expected {form}" } }

@@ -193,4 +193,5 @@ test "a line that enters, corrects or bulk edits can't end in a comment" {
 test "any other line can end in a comment" {
   line = each("ann: undo bo#3", "faults loss=1", "offline bo", "wait 1", "show", "edits bo bo#3")
   expect command("{line} # It's \"so\\") == command(line)
+  expect mistake("nodes bulk # A node.\nshow bulk # Its catalog.") == "none"
 }

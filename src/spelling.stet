@@ -1,0 +1,68 @@
+// Splits a line into words as a shell does, but refuses the slips in typing that would silently
+// give it another meaning.
+import shlex
+
+pub data Line { words: List<Text>, has_comment: Bool }
+
+// What's wrong with a line, before its number is attached.
+pub data Mistake { message: Text }
+
+const blanks = ascii_set(" \t")
+const ordinary = ascii_set_where(c => c is '!'..='~' and c is not '\'' | '"' | '$' | '\\')
+
+pub fn Line.new(text: Str) -> Line {
+  var at = text.bytes.skip(0, blanks)
+  while at < text.size and text[at] != '#' {
+    at = text.bytes.skip(at + first_word(text[at..]).size, blanks)
+  }
+
+  words = shlex.split(text[..at]) else fail left_open()
+  Line { words, has_comment: at < text.size }
+}
+
+fn left_open() -> Mistake { Mistake { message: "a quote or a backslash is left open" } }
+
+// Returns the word as it was typed, with its quotes and backslashes.
+fn first_word(text: Str) -> Str {
+  var at = text.bytes.skip(0, ordinary)
+  while not is_word_end(text, at) {
+    if opening_quote(text[at..]) is some(quote) { return quoted_word(text, at, quote) }
+    if text[at] == '\\' { at += 1 }
+    (_, size) = text.bytes.decode_char(at) else fail left_open()
+    at = text.bytes.skip(at + size, ordinary)
+  }
+
+  text[..at]
+}
+
+fn is_word_end(text: Str, at: Size) -> Bool { at == text.size or blanks.has(text[at]) }
+
+table Quote | opening: Str | closing: u8 | has_escapes: Bool {
+  single    | "'"          | '\''        | false
+  double    | "\""         | '"'         | true
+  dollar    | "$'"         | '\''        | true
+}
+
+fn opening_quote(text: Str) -> Quote? {
+  Quote.all.first_where(quote => text.starts_with(quote.opening))
+}
+
+// Returns the text's first word, in which a quote opens at `start`.
+fn quoted_word(text: Str, start: Size, quote: Quote) -> Str {
+  if start > 0 and text[start - 1] is not '=' | '~' { fail misplaced_quote("opens", text, start) }
+  var at = start + quote.opening.size
+  loop {
+    byte = text.get(at) else fail left_open()
+    at += if byte == '\\' and quote.has_escapes { 2 } else { 1 }
+    if byte == quote.closing { break }
+  }
+
+  if not is_word_end(text, at) { fail misplaced_quote("closes", text, at) }
+  text[..at]
+}
+
+fn misplaced_quote(verb: Str, text: Str, at: Size) -> Mistake {
+  word = if text.bytes[at..].find_in(blanks) is some(more) { text[..at + more] } else { text }
+  mend = "quote the whole text, or put a backslash before the quote"
+  Mistake { message: "a quote {verb} inside the word {word}: {mend}" }
+}
