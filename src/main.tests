@@ -1227,3 +1227,10 @@ test "a # doesn't swallow a condition" with scenarios {
     "this line can't end in a comment: quote the text that has the #, or give the comment its own line",
   )
 }
+
+test "no-break spaces don't swallow a condition" with scenarios {
+  expect_misspelled(
+    "ann: bulk set note=x\u{a0}where\u{a0}place=Goa",
+    "U+00A0 isn't a plain space: type one in its place, or quote the text that has it",
+  )
+}
