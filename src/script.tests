@@ -195,3 +195,28 @@ test "any other line can end in a comment" {
   expect command("{line} # It's \"so\\") == command(line)
   expect mistake("nodes bulk # A node.\nshow bulk # Its catalog.") == "none"
 }
+
+// All of Unicode's whitespace, but for a plain space, a tab and the LF that ends a line.
+const odd_spaces =
+  "\u{b}\u{c}\r\u{85}\u{a0}\u{1680}\u{2000}\u{2001}\u{2002}\u{2003}\u{2004}\u{2005}"
+    + "\u{2006}\u{2007}\u{2008}\u{2009}\u{200a}\u{2028}\u{2029}\u{202f}\u{205f}\u{3000}"
+
+// Expects the character to be a slip wherever it's bare, and nowhere else.
+fn expect_slip(slip: Char, message: Str) {
+  for line in ["", "show a", "a: enter x t=1", "a: bulk replace x with y in t where u=z"] {
+    for at in 0..=line.size {
+      expect mistake("nodes a\n{line[..at]}{slip}{line[at..]}\r\n").contains(message)
+    }
+  }
+
+  expect mistake("nodes a{slip}b").contains(message)
+  expect mistake("nodes a\na: bulk set t='x'{slip}where u=z").contains(message)
+  expect mistake("nodes a #{slip}\r\n#{slip}\r\na: enter x t='1'\r\n") == "none"
+  for typed in quotings("{slip}") {
+    expect bulk_edit("set t={typed} where u=z")?.change == :set("{slip}")
+  }
+}
+
+test "any whitespace but a plain space or a tab is a slip" {
+  expect_slip(each(odd_spaces.char_list()), "isn't a plain space")
+}
