@@ -27,6 +27,7 @@ fn first_word(text: Str) -> Str {
   var at = text.bytes.skip(0, ordinary)
   while not is_word_end(text, at) {
     if opening_quote(text[at..]) is some(quote) { return quoted_word(text, at, quote) }
+    refuse_look_alike(text, at)
     if text[at] == '\\' { at += 1 }
     (_, size) = text.bytes.decode_char(at) else fail left_open()
     at = text.bytes.skip(at + size, ordinary)
@@ -36,6 +37,15 @@ fn first_word(text: Str) -> Str {
 }
 
 fn is_word_end(text: Str, at: Size) -> Bool { at == text.size or blanks.has(text[at]) }
+
+// Fails if the character at `at`, which is part of a word, only looks like a space.
+fn refuse_look_alike(text: Str, at: Size) {
+  (c, _) = text.bytes.decode_char(at) else panic("a character starts here")
+  if c.is_space() {
+    mend = "type one in its place, or quote the text that has it"
+    fail Mistake { message: "U+{Int(c).hex(4).upper_ascii()} isn't a plain space: {mend}" }
+  }
+}
 
 table Quote | opening: Str | closing: u8 | has_escapes: Bool {
   single    | "'"          | '\''        | false
@@ -57,8 +67,9 @@ fn quoted_word(text: Str, start: Size, quote: Quote) -> Str {
     if byte == quote.closing { break }
   }
 
-  if not is_word_end(text, at) { fail misplaced_quote("closes", text, at) }
-  text[..at]
+  if is_word_end(text, at) { return text[..at] }
+  refuse_look_alike(text, at)
+  fail misplaced_quote("closes", text, at)
 }
 
 fn misplaced_quote(verb: Str, text: Str, at: Size) -> Mistake {
