@@ -1234,3 +1234,38 @@ test "no-break spaces don't swallow a condition" with scenarios {
     "U+00A0 isn't a plain space: type one in its place, or quote the text that has it",
   )
 }
+
+test "a bulk edit reaches a record whose accent was typed separately" with scenarios {
+  text = """
+    nodes ann bo
+    offline bo
+    bo: enter jar place=Bogota\u{301}
+    ann: enter vase place=Bogotá
+    ann: enter cup place=Bogota
+    ann: bulk set country=Colombia where place=Bogotá
+    ann: bulk replace Bogota with Bacata\u{301} in place
+    online bo
+    wait 20
+    show
+    trace ann bo/jar
+    """
+  with_tool(() => {
+    expect output_of(text) == """
+      catalog at ann, bo (5 operations)
+      record    place   country
+      ann/vase  Bogotá  Colombia
+      ann/cup   Bacatá
+      bo/jar    Bogotá  Colombia
+
+      trace at ann
+      bo/jar place = "Bogotá"
+        * bo#1   entered "Bogotá"
+          ann#4  bulk replace "Bogota" with "Bacatá" in place
+                   no match: place was "Bogotá"
+      bo/jar country = "Colombia"
+          bo#1   entered ""
+        * ann#3  bulk set country="Colombia" where place="Bogotá"
+                   gave "Colombia", though ann hadn't seen this record
+      """
+  })
+}
