@@ -1,4 +1,5 @@
 // These tests run the real main on a simulated machine.
+import random
 import server/scenarios { CommandResult, run_command }
 import ./rehearsal { Rehearsal }
 
@@ -1267,5 +1268,59 @@ test "a bulk edit reaches a record whose accent was typed separately" with scena
         * ann#3  bulk set country="Colombia" where place="Bogotá"
                    gave "Colombia", though ann hadn't seen this record
       """
+  })
+}
+
+// Each % is an accented letter. They're in every kind of name and text that a script has.
+const accented = """
+  nodes '%a' '%b'
+  '%a:' enter '%' '%=%' 't=x%y'
+  '%b:' enter '%*2' '%=%' 't=%'
+  offline '%a'
+  partition '%b'
+  online '%a' '%b'
+  crash '%a' after 9
+  crash '%a'
+  restart '%a'
+  settle
+  '%b:' correct '%a/%' '%=%%'
+  '%a:' bulk set '%2=%' where '%=%' and 't~%'
+  '%a:' bulk replace '%' with '(%)' in '%'
+  '%b:' bulk set 't=%'
+  '%b:' undo '%b#4'
+  settle
+  show '%a'
+  trace '%a' '%a/%' '%'
+  why '%b' '%b/%-1'
+  edits '%b' '%a#3'
+  """
+
+test "a script prints the same, even in an error, however each accent is typed" (seed: u64)
+    with scenarios {
+  (ending, exit_code) = each(
+    ("", 0),
+    ("show '%c'", 1),
+    ("wait '%'", 1),
+    ("'%a:' enter '%'", 1),
+    ("'%a:' enter x '%=' '%='", 1),
+  )
+  template = "{accented}\n{ending}"
+  ways: List<Text> = [
+    "ệ",
+    "ê\u{323}",
+    "ẹ\u{302}",
+    "e\u{323}\u{302}",
+    "e\u{302}\u{323}",
+    `\xc3\xaa\xcc\xa3`,
+  ]
+  var rng = random.new(seed), typed = ""
+  for c in template.replace(" '", " $'").replace("\n'", "\n$'").chars {
+    if c == '%' { typed.add(ways[rng.below(ways.size)]) } else { typed.push_char(c) }
+  }
+
+  with_tool(() => {
+    composed = run_command("", input: template.replace("%", "ệ"))
+    expect composed.exit_code == exit_code and (composed.stdout + composed.stderr).contains("ệ")
+    expect run_command("", input: typed) == composed
   })
 }

@@ -220,3 +220,19 @@ fn expect_slip(slip: Char, message: Str) {
 test "any whitespace but a plain space or a tab is a slip" {
   expect_slip(each(odd_spaces.char_list()), "isn't a plain space")
 }
+
+test "two spellings of a node's name are one name" {
+  expect mistake("nodes é e\u{301}") == "1: two nodes are called é"
+}
+
+test "a text is composed, however it's quoted, and other look-alikes are kept" {
+  (text, composed) = each(("e\u{301}", "é"), ("\u{1112}\u{1161}\u{11ab}", "한"), ("ﬁ²Ａ’", "ﬁ²Ａ’"))
+  expect bulk_edit("set t={each(quotings(text))}")?.change == :set(composed)
+}
+
+// Composing the whole word would turn = and U+0338 into ≠.
+test "a text isn't composed with the sign before it" {
+  condition: List<Test> = [Test { field: "u", comparison: :equals, text: "\u{338}" }]
+  expect bulk_edit("set t='\u{338}=' where u=\u{338}")
+    == BulkEdit { condition, field: "t", change: :set("\u{338}=") }
+}
