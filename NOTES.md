@@ -20,6 +20,7 @@ None.
 14. The operations that a short trace lists and counts add up to those of the full trace.
 15. `why` changes nothing.
 16. A script with a misspelled line, such as one of README.md's slips in typing, runs no line.
+17. Two scripts whose names and texts differ only in how their accents were typed print the same thing.
 
 ## Other rules
 - The agreed order is by Lamport time. In a tie, the node that's listed first in `nodes` goes first.
@@ -38,7 +39,8 @@ None.
 - A row of a short trace may say "over the concurrent" of a correction that's left out.
 - A correction protects its field even if it leaves the text as it was. Text that was only entered has no such protection.
 - A field that a record lacks counts as blank, so `where place=` matches it and `set` adds it.
-- Text is compared exactly, with no regard for words: replacing Siam also changes Siamese.
+- Once composed, text is compared exactly, with no regard for words: replacing Siam also changes Siamese.
+- A word is cut at its `=` or `~` before it's composed, so that sign never merges with a U+0338 after it to make ≠. The text that a replacement leaves isn't composed again.
 - If a replacement contains what it replaces, any text that already reads that way is left alone, even where it overlaps itself. So replacing York with New York never gives New New York, replacing I with II leaves III, and making such a replacement twice is the same as once.
 - A replacement that would change nothing traces as "no match", and never gets the star. A `set` or a correction gets it even if the text was already so.
 - A node refuses a label that it has used, a correction to a record that it doesn't hold, and any action or trace while it's down. That stops the script, after what it has already printed.

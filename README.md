@@ -52,6 +52,8 @@ Words are quoted as in a shell, and a `#` at a word's start begins a comment, wi
 
 A field's name can't have `!`, `<` or `>`, so `where place!=` and `where year<=1950` are misspelled lines. A node refuses a bulk edit that tests a field against blank text, as in `where plce=`, unless that edit changes the field or the node holds an operation that enters, corrects or bulk edits it.
 
+Every name and text is taken in Unicode's composed form (NFC), and printed so. So `where place=Bogotá` matches however either accent was typed, and `replace Bogota` finds nothing in that text.
+
 It exits with 1 for a line that's wrong or refused, with 2 if the script or the options can't be read, and with 3 if output was lost.
 
 ## Slips in typing

@@ -1,4 +1,8 @@
 // Reads the script that drives a simulation. README.md describes its lines.
+//
+// Each name and text is composed (NFC) once it has been cut from its word. Any sooner, an escape
+// could still hide an accent, and a text's first character could merge with the = before it.
+import unicode { nfc }
 import ./bulk { BulkEdit, Change, Comparison, Test }
 import ./network { NetworkFaults, Percent }
 import ./operation { Action, Correction, Entry, FieldText, NodeId, OperationName, RecordName }
@@ -30,7 +34,7 @@ pub fn parse(text: Str) -> Script {
   var script = Script { nodes: [], steps: [] }
   for index, line in text.lines() {
     script.add_line(index + 1, Line(line)) catch mistake {
-      fail ScriptError { line_number: index + 1, message: mistake.message }
+      fail ScriptError { line_number: index + 1, message: nfc(mistake.message) }
     }
   }
 
@@ -62,8 +66,9 @@ fn parse_node_names(words: [Text]) -> List<Text> {
   ["nodes", _, ..] = words else fail expected("the script to begin with: nodes NAME...")
   var names = List<Text>()
   for word in words[1..] {
-    if names.has(word) { fail Mistake { message: "two nodes are called {word}" } }
-    names.push(parse_name(word))
+    name = parse_name(word)
+    if names.has(name) { fail Mistake { message: "two nodes are called {name}" } }
+    names.push(name)
   }
 
   names
@@ -142,7 +147,7 @@ fn parse_bulk_edit(words: [Text]) -> BulkEdit {
     }
     ["replace", outdated, "with", current, "in", field, ..] => {
       if outdated.is_empty() { fail expected("some text to replace") }
-      change = Change.replace(outdated, current)
+      change = Change.replace(nfc(outdated), nfc(current))
       condition = parse_condition(words[6..])
       BulkEdit { condition, field: parse_field_name(field, field), change }
     }
@@ -165,7 +170,7 @@ fn parse_condition(words: [Text]) -> List<Test> {
 fn parse_test(word: Str) -> Test {
   for comparison in Comparison.all {
     if word.cut_text(comparison.symbol) is (field, some(text)) and is_name(field) {
-      return Test { field: parse_field_name(field, word), comparison, text }
+      return Test { field: parse_field_name(field, word), comparison, text: nfc(text) }
     }
   }
 
@@ -184,7 +189,7 @@ fn parse_fields(words: [Text]) -> List<FieldText> {
 
 fn parse_assignment(word: Str) -> FieldText {
   (field, some(text)) = word.cut('=') else fail expected("NAME=VALUE, but found '{word}'")
-  FieldText { field: parse_field_name(field, word), text }
+  FieldText { field: parse_field_name(field, word), text: nfc(text) }
 }
 
 // A fault that isn't named is turned off.
@@ -217,8 +222,7 @@ fn parse_count(word: Str) -> u32 {
 }
 
 fn Script.node(self, name: Str) -> NodeId {
-  @nodes.find_where(each => each == name)
-    else fail Mistake { message: "no node is called '{name}'" }
+  @nodes.find(nfc(name)) else fail Mistake { message: "no node is called '{name}'" }
 }
 
 fn Script.record_name(self, word: Str) -> RecordName {
@@ -229,7 +233,7 @@ fn Script.record_name(self, word: Str) -> RecordName {
 // A node's name may have a `#` of its own.
 fn Script.operation_name(self, word: Str) -> OperationName {
   if word.cut_last('#') is (node, some(digits))
-      and @nodes.find_where(each => each == node) is some(author)
+      and @nodes.find(nfc(node)) is some(author)
       and digits.parse_digits(10) is some(number)
       and number >= 1 {
     return OperationName { author, number }
@@ -241,7 +245,7 @@ fn Script.operation_name(self, word: Str) -> OperationName {
 // Without this rule, `place!=` and `year<=1950` would test fields called `place!` and `year<`.
 // `word` is the whole word that the name is part of.
 fn parse_field_name(name: Str, word: Str) -> Text {
-  if name.bytes.any(byte => byte is '!' | '<' | '>') {
+  if nfc(name).bytes.any(byte => byte is '!' | '<' | '>') {
     fail expected("a name with no !, < or >, but found '{word}'")
   }
 
@@ -253,7 +257,7 @@ fn parse_name(word: Str) -> Text {
     fail expected("a name with no spaces or =~/:*, but found '{word}'")
   }
 
-  word
+  nfc(word)
 }
 
 fn is_name(word: Str) -> Bool {

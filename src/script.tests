@@ -213,7 +213,7 @@ fn expect_slip(slip: Char, message: Str) {
   expect mistake("nodes a\na: bulk set t='x'{slip}where u=z").contains(message)
   expect mistake("nodes a #{slip}\r\n#{slip}\r\na: enter x t='1'\r\n") == "none"
   for typed in quotings("{slip}") {
-    expect bulk_edit("set t={typed} where u=z")?.change == :set("{slip}")
+    expect bulk_edit("set t={typed} where u=z")?.change == :set(nfc("{slip}"))
   }
 }
 
