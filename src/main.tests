@@ -1324,3 +1324,42 @@ test "a script prints the same, even in an error, however each accent is typed" 
     expect run_command("", input: typed) == composed
   })
 }
+
+test "a test with two signs is misspelled" with scenarios {
+  (start, word) =
+    each(("", "place==Goa"), ("", "place~=Go"), ("", "place=~Go"), ("lot=2 and ", "place==Goa"))
+  expect_misspelled(
+    "ann: bulk set lot=3 where {start}{word}",
+    "the test {word} has two signs: keep just one = or ~, or quote the text",
+  )
+}
+
+test "a test in curly quotes is misspelled" with scenarios {
+  expect_misspelled(
+    "ann: bulk set lot=3 where place=“Goa”",
+    `“ is a curly quote: type a straight " in its place, or quote the text that has it`,
+  )
+}
+
+test "what's quoted, escaped or in a permitted comment is no slip" with scenarios {
+  text = """
+    nodes ann # Ann's “own”\u{a0}node
+    # It's a comment.
+    ann: enter vase "place=Hsi'an" date=~1900 lot=#4
+    ann: enter jar place=Hsi\\'an date=1850 lot='12" jar'
+    ann: enter cup place=Xi’an date=1900 lot="“A”\u{a0}set"
+    ann: bulk set place="Xi'an" where place="Hsi'an"
+    ann: bulk set lot="No #5" where date="~1900"
+    ann: bulk replace '12"' with "12 inch" in lot
+    show # all of them
+    """
+  with_tool(() => {
+    expect output_of(text) == """
+      catalog at ann (6 operations)
+      record    place  date   lot
+      ann/vase  Xi'an  ~1900  No #5
+      ann/jar   Xi'an  1850   12 inch jar
+      ann/cup   Xi’an  1900   “A”\u{a0}set
+      """
+  })
+}
