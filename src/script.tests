@@ -236,3 +236,39 @@ test "a text isn't composed with the sign before it" {
   expect bulk_edit("set t='\u{338}=' where u=\u{338}")
     == BulkEdit { condition, field: "t", change: :set("\u{338}=") }
 }
+
+test "a curly double quote is a slip" { expect_slip(each('“', '”'), "is a curly quote") }
+
+test "a test's bare text is read exactly, or is misspelled if it begins with a sign" {
+  (start, end) = each(
+    ("set t=1 where", ""),
+    ("set t=1 where", "and v='=' and w=1"),
+    ("replace where with and in t where v=1 and", ""),
+  )
+  (typed, field) = each(("u", "u"), (`u\'`, "u'"), ("e\u{301}", "é"))
+  comparison = each(Comparison.all)
+  for text in texts_of(["a", "=", "~", "‘", "’"], 3) {
+    parsed = bulk_edit("{start} {typed}{comparison.symbol}{text} {end}")
+    if text.starts_with("=") or text.starts_with("~") {
+      expect parsed is none
+    } else {
+      expect parsed is some(bulk) and bulk.condition.has(Test { field, comparison, text })
+    }
+  }
+}
+
+test "a second sign is a slip even if what's beside it is quoted or escaped" {
+  word = each(`u=="a"`, `u~=$'a'`, `u=~\a`, `u\==a`)
+  expect bulk_edit("set t=1 where {word}") is none
+}
+
+test "any text but a test's can begin with a sign" {
+  line = each(
+    "enter x t=~1 where==1",
+    "correct a/x t==1",
+    "bulk set t=~1",
+    "bulk set t==1 where u=1",
+    "bulk replace a==b with ~~ in t where u=1",
+  )
+  expect mistake("nodes a\na: {line}") == "none"
+}
