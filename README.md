@@ -64,6 +64,8 @@ A misspelled line stops the script before anything runs, with the line's number.
 | A quote (`'`, `"` or `$'`) may open only at a word's start or straight after `=` or `~`, and must close at the word's end. | `place=Xi'an` | `place="Xi'an"` or `place=Xi\'an` |
 | A line that enters, corrects or bulk edits can't end in a comment. Other lines can. | `lot=No #5` | `lot="No #5"` |
 | The only whitespace in a line is a plain space or a tab. It may end in LF or CR LF. | a no-break space beside `where` | a plain space |
+| A test's text can't begin with `=` or `~`. Entering or setting `date=~1900` is allowed. | `where place==Goa`, `where date=~1900` | `where place=Goa`, `where date="~1900"` |
+| No line can have a curly double quote. Curly apostrophes are plain letters. | `place=“Goa”` | `place="Goa"` |
 
 ## A short trace
 After 200 renames of places, `why ann bo/coin place` prints:

@@ -52,12 +52,20 @@ fn Script.add_line(edit self, line_number: Size, line: Line) {
   if @nodes.is_empty() {
     @nodes = parse_node_names(words)
   } else {
-    @steps.push(Step { line_number, command: @parse_command(words) })
+    command = @parse_command(words)
+    for word in typed_condition(line, command) { spelling.refuse_second_sign(word) }
+    @steps.push(Step { line_number, command })
   }
 }
 
 fn writes_text(words: [Text]) -> Bool {
   words is [node, "enter" | "correct" | "bulk", ..] and node.ends_with(":")
+}
+
+// A condition ends its line, and has a `where` or an `and` before each test.
+fn typed_condition(line: Line, command: Command) -> [Str] {
+  test_count = if command is :perform(_, :bulk(bulk)) { bulk.condition.size } else { 0 }
+  line.typed.last_items(2 * test_count)
 }
 
 fn expected(form: Str) -> Mistake { Mistake { message: "expected {form}" } }

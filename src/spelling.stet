@@ -2,22 +2,38 @@
 // give it another meaning.
 import shlex
 
-pub data Line { words: List<Text>, has_comment: Bool }
+pub data Line {
+  words: List<Text>,
+  typed: List<Str>,  // The same words, still with their quotes and backslashes.
+  has_comment: Bool,
+}
 
 // What's wrong with a line, before its number is attached.
 pub data Mistake { message: Text }
 
 const blanks = ascii_set(" \t")
+const signs = ascii_set("=~")
 const ordinary = ascii_set_where(c => c is '!'..='~' and c is not '\'' | '"' | '$' | '\\')
 
 pub fn Line.new(text: Str) -> Line {
-  var at = text.bytes.skip(0, blanks)
+  var typed = List<Str>(), at = text.bytes.skip(0, blanks)
   while at < text.size and text[at] != '#' {
-    at = text.bytes.skip(at + first_word(text[at..]).size, blanks)
+    word = first_word(text[at..])
+    typed.push(word)
+    at = text.bytes.skip(at + word.size, blanks)
   }
 
   words = shlex.split(text[..at]) else fail left_open()
-  Line { words, has_comment: at < text.size }
+  Line { words, typed, has_comment: at < text.size }
+}
+
+// Fails if the test's text, as it was typed, begins with a bare = or ~.
+pub fn refuse_second_sign(test: Str) {
+  if opening_quote(test) is not none { return }  // No other quote can open before the first sign.
+  if test.bytes.find_in(signs) is some(at) and test.get(at + 1) is some(next) and signs.has(next) {
+    mend = "keep just one = or ~, or quote the text"
+    fail Mistake { message: "the test {test} has two signs: {mend}" }
+  }
 }
 
 fn left_open() -> Mistake { Mistake { message: "a quote or a backslash is left open" } }
@@ -38,12 +54,17 @@ fn first_word(text: Str) -> Str {
 
 fn is_word_end(text: Str, at: Size) -> Bool { at == text.size or blanks.has(text[at]) }
 
-// Fails if the character at `at`, which is part of a word, only looks like a space.
+// Fails if the character at `at`, which is part of a word, only looks like a space or a quote.
 fn refuse_look_alike(text: Str, at: Size) {
   (c, _) = text.bytes.decode_char(at) else panic("a character starts here")
   if c.is_space() {
     mend = "type one in its place, or quote the text that has it"
     fail Mistake { message: "U+{Int(c).hex(4).upper_ascii()} isn't a plain space: {mend}" }
+  }
+
+  if c is '“' | '”' {
+    mend = `type a straight " in its place, or quote the text that has it`
+    fail Mistake { message: "{c} is a curly quote: {mend}" }
   }
 }
 
@@ -59,7 +80,7 @@ fn opening_quote(text: Str) -> Quote? {
 
 // Returns the text's first word, in which a quote opens at `start`.
 fn quoted_word(text: Str, start: Size, quote: Quote) -> Str {
-  if start > 0 and text[start - 1] is not '=' | '~' { fail misplaced_quote("opens", text, start) }
+  if start > 0 and not signs.has(text[start - 1]) { fail misplaced_quote("opens", text, start) }
   var at = start + quote.opening.size
   loop {
     byte = text.get(at) else fail left_open()
