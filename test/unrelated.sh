@@ -51,4 +51,12 @@ try() {
 code=0
 try 100000 30 100 '##########' ' and the ' '@ with "@ (#)"'
 try 100000 30 100 '##########' ' and the ' '@ with W#X'
+
+# Other ways to replace a term, terms of several words, long descriptions, and a large thesaurus.
+try 20000 30 100 '##########' ', ' '@ with "#: @"'
+try 20000 30 100 '##########' ' ' '" @ " with " @ (#) "'
+try 20000 30 100 '##########' ' and the ' '@ with ""'
+try 20000 30 100 '## ###### ##' ', ' '"@" with "@ (#)"'
+try 500 300 300 '##########' ' and the ' '@ with W#X'
+try 500 30 10000 '##########' ' and the ' '@ with W#X'
 exit "$code"
