@@ -30,6 +30,11 @@ pub fn Exposure.is_sure_to_last(self, change: Change, final_text: Str) -> Bool {
   not @can_see_either or not @can_alter_outdated and not final_text.contains(outdated)
 }
 
+// Returns what `is_sure_to_last` will probably say, before the final text is known.
+pub fn Exposure.is_likely_to_last(self, change: Change) -> Bool {
+  change is :replace(_, current) and @is_sure_to_last(change, current)
+}
+
 // A replacement that lengthens a name also looks for the current one, to leave that alone.
 fn can_see(from: [u8], to: [u8], text: [u8]) -> Bool {
   can_overlap(from, text) or to.contains(from) and can_overlap(to, text)

@@ -4,6 +4,7 @@ part proofs/preview
 
 import ./bulk { BulkEdit }
 import ./catalog { Catalog, bulk_edits_rise, follows_rules, is_rising }
+import ./footprints { Footprints }
 import ./lasting { Exposure }
 import ./log { OperationLog }
 import ./operation { Correction, Entry, Operation, OperationName, RecordName, Stamp, Stamped }
@@ -67,8 +68,16 @@ fn difference(catalog: Catalog, name: RecordName, undone: Size, others: [Size]) 
 // Returns how many records undoing each bulk edit would change. Records with the same chain are
 // only worked out once.
 pub fn counts(catalog: Catalog) -> List<Size> {
-  var counts = List.filled(catalog.bulk_edits.size, Size(0)), exposures = Map<Size, Exposure>()
-  for chain, record_count in chains(catalog) {
+  var counts = List.filled(catalog.bulk_edits.size, Size(0))
+  var exposures = List<Exposure?>.filled(catalog.bulk_edits.size, none)
+  record_counts = chains(catalog)
+
+  // Comparing every two edits beforehand saves following footprints, but only pays for many chains.
+  if record_counts.size >= catalog.bulk_edits.size {
+    for at in 0..exposures.size { _ = exposure_of(at, catalog.bulk_edits, edit exposures) }
+  }
+
+  for chain, record_count in record_counts {
     for at in chain.decisive_edits(catalog.bulk_edits, edit exposures) {
       counts[at] += record_count
     }
@@ -131,24 +140,31 @@ fn Chain.text(self, bulk_edits: [Stamped<BulkEdit>]) -> Text {
 }
 
 // Returns each edit without which the chain would end in another text. `exposures` keeps those that
-// have been worked out, by the edit's position.
+// have been worked out, by the edit's position. An edit is only left out in a replay if neither its
+// footprint nor its exposure shows that it lasts.
 fn Chain.decisive_edits(
   self,
   bulk_edits: [Stamped<BulkEdit>],
-  edit exposures: Map<Size, Exposure>,
+  edit exposures: [Exposure?],
 ) -> List<Size> {
-  var texts: List<Text> = [@typed]  // What each edit finds, and then the final text.
+  // These are what each edit finds, and then the final text.
+  var texts: List<Frozen<Text>> = [Frozen.of(@typed)]
+  var footprints = Footprints()
   for step, at in @edits {
-    texts.push(bulk_edits[at].body.change.applied_to(texts[step]) else texts[step])
+    change = bulk_edits[at].body.change
+    is_likely_to_last = exposures[at] is some(exposure) and exposure.is_likely_to_last(change)
+    changed = footprints.apply(step, change, texts[step], is_followed: not is_likely_to_last)
+    texts.push(if take changed is some(text) { Frozen.of(text) } else { texts[step] })
   }
 
   last_set = @edits.find_last_where(at => bulk_edits[at].body.change is :set(_)) else 0
+  undisturbed = footprints.lasting_steps()
   var decisive = List<Size>()
   for step, at in @edits {
     if step < last_set or texts[step] == texts[step + 1] { continue }
-    bulk = bulk_edits[at].body
-    exposure = exposures.get_or_insert_by(at, () => Exposure(bulk, bulk_edits[at + 1..]))
-    if exposure.is_sure_to_last(bulk.change, texts[@edits.size])
+    if undisturbed.has(step)
+        or exposure_of(at, bulk_edits, edit exposures)
+          .is_sure_to_last(bulk_edits[at].body.change, texts[@edits.size])
         or not rejoins(texts[step], @edits[step + 1..], texts[step + 1..], bulk_edits) {
       decisive.push(at)
     }
@@ -157,16 +173,27 @@ fn Chain.decisive_edits(
   decisive
 }
 
+fn exposure_of(at: Size, bulk_edits: [Stamped<BulkEdit>], edit exposures: [Exposure?]) -> Exposure {
+  exposure = exposures[at] else Exposure(bulk_edits[at].body, bulk_edits[at + 1..])
+  exposures[at] = exposure
+  exposure
+}
+
 // Returns whether the edits end in the same text from `start` as they really did. `texts` has what
 // each really found, and then the final text. Once the two agree, the rest needn't be replayed.
-fn rejoins(start: Str, edits: [Size], texts: [Text], bulk_edits: [Stamped<BulkEdit>]) -> Bool {
+fn rejoins(
+  start: Str,
+  edits: [Size],
+  texts: [Frozen<Text>],
+  bulk_edits: [Stamped<BulkEdit>],
+) -> Bool {
   var text: Text = start
   for step, at in edits {
-    if text == texts[step] { return true }
+    if text == texts[step].value { return true }
     if bulk_edits[at].body.change.applied_to(text) is some(changed) { text = changed }
   }
 
-  text == texts[edits.size]
+  text == texts[edits.size].value
 }
 
 // If I undo an edit straight after its records are listed, just those records change, in that field

@@ -66,6 +66,14 @@ test "the counts are those that replaying every text without each edit gives" (s
   }
 }
 
+test "the counts are exact where there are more edits than texts" (seed: u64) {
+  var rng = random.new(seed)
+  for _ in 0..10 {
+    texts = List.filled_by(3, _ => letters(edit rng, rng.below(20)))
+    expect_plain_counts(texts, List.filled_by(4 + rng.below(6), _ => random_change(edit rng)))
+  }
+}
+
 test "a replacement doesn't count where later ones make up for it" {
   expect counts(catalog_of(["Siam"], [:replace("Siam", "Goa"), :replace("Goa", "Siam")])) == [0, 1]
   expect counts(catalog_of(["Siam"], [:replace("Siam", "Goa"), :set("Poona")])) == [0, 1]
