@@ -15,8 +15,10 @@ data Options {
 
 Options is cli.Cli { script as "SCRIPT", seed as "--seed N" }
 
-// The whole script is parsed first, so a misspelled line stops it before anything is printed.
 fn run(text: Str, seed: u64) {
+  // No line runs unless the whole script was read without a mistake.
+  claim before Session.run(_, _) { script.parse(text) returned _ }
+
   parsed = script.parse(text)
   var session = Session(parsed.nodes, seed)
   for step in parsed.steps {
