@@ -46,6 +46,7 @@ None.
 - A node refuses a label that it has used, a correction to a record that it doesn't hold, and any action or trace while it's down. That stops the script, after what it has already printed.
 - A node also refuses a bulk edit that tests an unknown field against blank (that is, empty) text, by `=` or `~`, and names the first such field. A field is known if the edit changes it, or if an operation that the node holds enters, corrects or bulk edits it, even with blank text or no effect. Being tested doesn't make it known. An edit from a peer is never refused for this.
 - A node refuses an undo of an operation that it doesn't hold, that isn't a bulk edit, or that it already holds an undo of. `edits` is refused in the same way, and while the node is down, but may name an undone edit.
+- Whitespace is what Unicode calls White_Space, so a CR with no LF after it is a slip, even at the script's end. A quote may open after any `=` or `~`, even one that's escaped or inside a text.
 - An operation's name is a node's name, the word's last `#`, and a number from 1, which may have leading zeros. Any other word there makes a misspelled line, as does a number too large for a signed 64-bit integer.
 - Names of nodes, labels and fields can't be empty, or have spaces, control characters or any of `=~/:*`. A field's name can't have `!`, `<` or `>` either. A line with such a name is misspelled.
 - A `faults` line turns off the faults that it doesn't name. A percentage is at most 99, so that `settle` ends.

@@ -67,6 +67,16 @@ A misspelled line stops the script before anything runs, with the line's number.
 | A test's text can't begin with `=` or `~`. Entering or setting `date=~1900` is allowed. | `where place==Goa`, `where date=~1900` | `where place=Goa`, `where date="~1900"` |
 | No line can have a curly double quote. Curly apostrophes are plain letters. | `place=“Goa”` | `place="Goa"` |
 
+**Slips that these can't catch:**
+- Two apostrophes that happen to be where quotes may go. `bulk set era='20s where maker=Jones'` gives every record the era "20s where maker=Jones". A closing quote that's typed after the condition swallows it too.
+- A condition that's joined to the text by something that isn't whitespace, such as a zero-width space (U+200B), or by escaped spaces.
+- Anything inside quotes. `where "place==Goa"` looks for "=Goa", and a no-break space in `"Old Goa"` doesn't match a plain one.
+- Other marks used as quotes. In `where place=‘Goa’` or `where place=«Goa»` they're part of the text, as is the `>` in `where year=>1950`.
+- A misspelled text or field in a test, the wrong case, or a look-alike such as `’` for `'` or a Cyrillic letter for a Latin one. These match nothing.
+- A replacement that puts a lone accent after a letter. Its result isn't composed, so it won't match the single letter.
+
+`edits` shows how many records a bulk edit accounts for, and `undo` takes it back.
+
 ## A short trace
 After 200 renames of places, `why ann bo/coin place` prints:
 
@@ -111,6 +121,9 @@ Each operation has a version vector, which says what its author had seen, and a 
 ## What's proved
 The proofs start once a script's line has been read, and stop before anything is printed. They say nothing of a run that panics or runs out of memory. Below, "later" means later in the agreed order, which also ranks operations that were made at the same time.
 
+**A script** (src/main.stet):
+- None of its lines runs if reading it found a mistake. Finding the mistakes is only tested.
+
 **The catalog,** on any node, whatever operations it holds (src/catalog.stet):
 - It lists each record that was entered, once, and no others.
 - Nodes with the same operations list the same records, with identical text in every field. That they all get those operations in the end is only tested.
@@ -147,5 +160,5 @@ The last of those is proved against src/rules.stet, which says exactly what a co
 - That a node takes a peer's bulk edit whatever fields it tests, and a peer's undo of an edit that's already undone.
 - The counts that `edits` gives when no edit is named, which take shortcuts. They're compared with the model's, with the proved lists, and with leaving each edit out in turn.
 - That a field which only an undone edit gave a record is gone from its row, and which undo a trace names.
-- Reading scripts, with the rules for names, and printing tables and traces, full or short, with the reason that a trace gives for each operation, the text that it quotes, and when it says "wins". Random scripts are run through `main`, and what they print, apart from `settle`'s line, is compared with a plain model's (src/model.tests, src/printout.tests, src/rehearsal.tests).
+- Reading scripts, with the rules for names, slips in typing and accents, and printing tables and traces, full or short, with the reason that a trace gives for each operation, the text that it quotes, and when it says "wins". Random scripts are run through `main`, and what they print, apart from `settle`'s line, is compared with a plain model's (src/model.tests, src/printout.tests, src/rehearsal.tests).
 - That the rule for `replace` really avoids New New York, even when the replacement is made twice, which node goes first in a tie, and the order of rows and columns.

@@ -13,6 +13,8 @@ pub data Mistake { message: Text }
 
 const blanks = ascii_set(" \t")
 const signs = ascii_set("=~")
+
+// In a word, these need no closer look.
 const ordinary = ascii_set_where(c => c is '!'..='~' and c is not '\'' | '"' | '$' | '\\')
 
 pub fn Line.new(text: Str) -> Line {
