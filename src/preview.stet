@@ -11,6 +11,9 @@ import ./operation { Correction, Entry, Operation, OperationName, RecordName, St
 import ./record { Record }
 import ./rules { ByHand, Written }
 
+// Comparing two edits takes about as long as checking one against this many places in a text.
+const places_per_comparison = 50
+
 // A record whose text would change, in the edit's field.
 pub data Difference { record: RecordName, now: Text, if_undone: Text }
 
@@ -72,8 +75,9 @@ pub fn counts(catalog: Catalog) -> List<Size> {
   var exposures = List<Exposure?>.filled(catalog.bulk_edits.size, none)
   record_counts = chains(catalog)
 
-  // Comparing every two edits beforehand saves following footprints, but only pays for many chains.
-  if record_counts.size >= catalog.bulk_edits.size {
+  // Comparing every two edits beforehand saves following footprints, but only pays for much text.
+  text_size = record_counts.map((chain, _) => chain.typed.size).sum(size => Int(size))
+  if text_size >= places_per_comparison * catalog.bulk_edits.size {
     for at in 0..exposures.size { _ = exposure_of(at, catalog.bulk_edits, edit exposures) }
   }
 

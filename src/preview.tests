@@ -66,10 +66,13 @@ test "the counts are those that replaying every text without each edit gives" (s
   }
 }
 
-test "the counts are exact where there are more edits than texts" (seed: u64) {
+test "the counts are exact with little text or much, which take different shortcuts" (seed: u64) {
   var rng = random.new(seed)
   for _ in 0..10 {
-    texts = List.filled_by(3, _ => letters(edit rng, rng.below(20)))
+    texts = List.filled_by(
+      [3, 2 * places_per_comparison][rng.below(2)],
+      _ => letters(edit rng, rng.below(20)),
+    )
     expect_plain_counts(texts, List.filled_by(4 + rng.below(6), _ => random_change(edit rng)))
   }
 }
