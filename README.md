@@ -116,7 +116,7 @@ Each operation has a version vector, which says what its author had seen, and a 
 
 `why` takes about as long as `trace` if it leaves nothing out, and about a tenth as long if it leaves out nearly everything.
 
-`edits ann` takes up to about twice as long as `show ann`. On replacements that don't find or alter one another's text, it has taken from 1.3 to 2.6 times as long, the most where nothing separates the terms. There's one exception. If the records' texts all differ, and each is changed by most of 100 replacements that act on one another's text, each of those may have to be left out in turn (src/lasting.stet and src/footprints.stet say when not). That has taken 50 times as long. Naming one edit never has that cost.
+`edits ann` takes up to about twice as long as `show ann`. On replacements that don't find or alter one another's text, it has taken from 1.3 to 2.6 times as long, the most where nothing separates the terms. There's one exception. If the records' texts all differ, and each is changed by most of 100 replacements that act on one another's text, each of those may have to be left out in turn (src/lasting.stet and src/footprints.stet say when not). That has taken 50 times as long. So too for a single text that 20,000 replacements change, each building on the last, which took 7 seconds. Naming one edit never has that cost.
 
 ## What's proved
 The proofs start once a script's line has been read, and stop before anything is printed. They say nothing of a run that panics or runs out of memory. Below, "later" means later in the agreed order, which also ranks operations that were made at the same time.
