@@ -54,6 +54,8 @@ A field's name can't have `!`, `<` or `>`, so `where place!=` and `where year<=1
 
 Every name and text is taken in Unicode's composed form (NFC), and printed so. So `where place=Bogotá` matches however either accent was typed, and `replace Bogota` finds nothing in that text.
 
+A node refuses a label that it has used, a correction to a record that it doesn't hold, and any action, trace or `edits` while it's down. A refusal stops the script, after what it has already printed.
+
 It exits with 1 for a line that's wrong or refused, with 2 if the script or the options can't be read, and with 3 if output was lost.
 
 ## Slips in typing
