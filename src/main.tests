@@ -3,6 +3,8 @@ import random
 import server/scenarios { CommandResult, run_command }
 import ./rehearsal { Rehearsal }
 
+with scenarios
+
 const museum = """
   nodes ann bo cy
   ann: enter vase title="Blue vase" place=Bombay
@@ -19,13 +21,24 @@ const museum = """
   settle
   """
 
-fn with_tool(scene: fn()) {
-  scenarios.run(main, autostart: false, files: [("museum", "{museum}\nshow")], scene)
+// Starts a fresh machine, on which the scene can call `run_command`. A test should start only one,
+// since `stet test --thorough` only damages the inputs on its first.
+fn with_tool(files: [(Str, [u8])] = [], scene: fn()) {
+  scenarios.run(main, autostart: false, files: files, scene)
 }
 
-// Returns what a script prints, apart from the lines about settling.
-fn output_of(text: Str, seed: Int = 1) -> Text {
-  outcome = run_command("--seed {seed}", input: text)
+// Runs the script on a machine of its own. To try several, use `each` or `with_tool`.
+fn run_script(text: Str, seed: Int = 1) -> CommandResult {
+  var outcome: CommandResult? = none
+  with_tool(() => { outcome = run_command("--seed {seed}", input: text) })
+  outcome else panic("the scene has run")
+}
+
+// Runs a script that should succeed, and returns what it prints, apart from the lines about
+// settling.
+fn output_of(text: Str, seed: Int = 1) -> Text { printed_by(run_script(text, seed)) }
+
+fn printed_by(outcome: CommandResult) -> Text {
   expect outcome.exit_code == 0 and outcome.stderr == ""
   without_settling(outcome.stdout)
 }
@@ -34,27 +47,26 @@ fn without_settling(output: Str) -> Text {
   output.split_text("\n\n").filter(part => not part.starts_with("settled")).join("\n\n").trim()
 }
 
-test "the spec's story ends the same way, whatever the faults" with scenarios {
-  with_tool(() => {
-    expect output_of("{museum}\nshow", seed: each(1..=5)) == """
-      catalog at ann, bo, cy (7 operations)
-      record     title      place   date
-      ann/vase   Blue vase  Mumbai
-      ann/jar               Poona
-      bo/coin-1             Mumbai
-      bo/coin-2             Mumbai
-      cy/map                Bombay  1909
-      """
-  })
+test "the spec's story ends the same way, whatever the faults" {
+  expect output_of("{museum}\nshow", seed: each(1..=5)) == """
+    catalog at ann, bo, cy (7 operations)
+    record     title      place   date
+    ann/vase   Blue vase  Mumbai
+    ann/jar               Poona
+    bo/coin-1             Mumbai
+    bo/coin-2             Mumbai
+    cy/map                Bombay  1909
+    """
 }
 
 test "a random script prints just the tables and traces that the model does" (
   script_seed: u64,
   fault_seed: u32,
-) with scenarios {
+) {
   rehearsal = Rehearsal(script_seed, 50)
   with_tool(() => {
-    expect output_of(rehearsal.script, seed: fault_seed) == rehearsal.output.trim()
+    expect printed_by(run_command("--seed {fault_seed}", input: rehearsal.script))
+      == rehearsal.output.trim()
     for refusal in rehearsal.refusals {
       outcome = run_command("--seed {fault_seed}", input: refusal.script)
       expect outcome.exit_code == 1 and outcome.stderr.contains("no field {refusal.field},")
@@ -67,34 +79,31 @@ test "some random scripts meet a refusal" {
   expect any seed in 0..40 { not Rehearsal(u64(seed), 50).refusals.is_empty() }
 }
 
-test "a trace says why each bulk edit did or didn't reach a field" with scenarios {
+test "a trace says why each bulk edit did or didn't reach a field" {
   traces = "trace cy bo/coin-2\ntrace cy ann/jar\ntrace ann cy/map place"
-  with_tool(() => {
-    expect output_of("{museum}\n{traces}") == """
-      trace at cy
-      bo/coin-2 place = "Mumbai"
-          bo#2   entered "Bombay"
-        * ann#3  bulk set place="Mumbai" where place="Bombay"
-                   gave "Mumbai", though ann hadn't seen this record
+  expect output_of("{museum}\n{traces}") == """
+    trace at cy
+    bo/coin-2 place = "Mumbai"
+        bo#2   entered "Bombay"
+      * ann#3  bulk set place="Mumbai" where place="Bombay"
+                 gave "Mumbai", though ann hadn't seen this record
 
-      trace at cy
-      ann/jar place = "Poona"
-          ann#2  entered "Bombay"
-          ann#3  bulk set place="Mumbai" where place="Bombay"
-                   skipped: the concurrent hand correction bo#3 wins
-        * bo#3   corrected by hand to "Poona"
+    trace at cy
+    ann/jar place = "Poona"
+        ann#2  entered "Bombay"
+        ann#3  bulk set place="Mumbai" where place="Bombay"
+                 skipped: the concurrent hand correction bo#3 wins
+      * bo#3   corrected by hand to "Poona"
 
-      trace at ann
-      cy/map place = "Bombay"
-        * cy#1   entered "Bombay"
-          ann#3  bulk set place="Mumbai" where place="Bombay"
-                   skipped: cy had seen it before entering this record
-      """
-  })
+    trace at ann
+    cy/map place = "Bombay"
+      * cy#1   entered "Bombay"
+        ann#3  bulk set place="Mumbai" where place="Bombay"
+                 skipped: cy had seen it before entering this record
+    """
 }
 
-test "a trace covers every field, with rival corrections and edits that don't match"
-    with scenarios {
+test "a trace covers every field, with rival corrections and edits that don't match" {
   text = """
     nodes a b
     a: enter x t='say "hi"'
@@ -108,30 +117,28 @@ test "a trace covers every field, with rival corrections and edits that don't ma
     trace b
     trace b a/x v
     """
-  with_tool(() => {
-    expect output_of(text) == """
-      trace at b
-      a/x t = "say \\"bye\\""
-          a#1  entered "say \\"hi\\""
-        * a#3  bulk replace "hi" with "bye" in t
-                 gave "say \\"bye\\""
-          a#4  bulk replace "hi" with "ho" in t
-                 no match: t was "say \\"bye\\""
-      a/x u = "2"
-          a#1  entered ""
-          a#2  corrected by hand to "1"
-        * b#1  corrected by hand to "2", over the concurrent a#2
+  expect output_of(text) == """
+    trace at b
+    a/x t = "say \\"bye\\""
+        a#1  entered "say \\"hi\\""
+      * a#3  bulk replace "hi" with "bye" in t
+               gave "say \\"bye\\""
+        a#4  bulk replace "hi" with "ho" in t
+               no match: t was "say \\"bye\\""
+    a/x u = "2"
+        a#1  entered ""
+        a#2  corrected by hand to "1"
+      * b#1  corrected by hand to "2", over the concurrent a#2
 
-      trace at b
-      a/x v = ""
-        * a#1  entered ""
-          a#5  bulk set v="3" where t~"bye" and u="1"
-                 no match: u was "2"
-      """
-  })
+    trace at b
+    a/x v = ""
+      * a#1  entered ""
+        a#5  bulk set v="3" where t~"bye" and u="1"
+               no match: u was "2"
+    """
 }
 
-test "a trace only says that a correction wins if it has the star" with scenarios {
+test "a trace only says that a correction wins if it has the star" {
   text = """
     nodes ann bo
     ann: enter vase place=Goa
@@ -144,25 +151,23 @@ test "a trace only says that a correction wins if it has the star" with scenario
     wait 20
     trace ann
     """
-  with_tool(() => {
-    expect output_of(text) == """
-      trace at ann
-      ann/vase place = "Bombay"
-          ann#1  entered "Goa"
-          ann#3  corrected by hand to "Poona"
-        * bo#1   corrected by hand to "Bombay", over the concurrent ann#3
-          bo#2   bulk set place="Mumbai" where place="Bombay"
-                   skipped: the concurrent hand correction ann#3 stopped it
-      ann/jar place = "Surat"
-          ann#2  entered "Bombay"
-        * ann#4  corrected by hand to "Surat"
-          bo#2   bulk set place="Mumbai" where place="Bombay"
-                   skipped: the concurrent hand correction ann#4 wins
-      """
-  })
+  expect output_of(text) == """
+    trace at ann
+    ann/vase place = "Bombay"
+        ann#1  entered "Goa"
+        ann#3  corrected by hand to "Poona"
+      * bo#1   corrected by hand to "Bombay", over the concurrent ann#3
+        bo#2   bulk set place="Mumbai" where place="Bombay"
+                 skipped: the concurrent hand correction ann#3 stopped it
+    ann/jar place = "Surat"
+        ann#2  entered "Bombay"
+      * ann#4  corrected by hand to "Surat"
+        bo#2   bulk set place="Mumbai" where place="Bombay"
+                 skipped: the concurrent hand correction ann#4 wins
+    """
 }
 
-test "a correction no longer wins once someone has seen it and changed the field" with scenarios {
+test "a correction no longer wins once someone has seen it and changed the field" {
   text = """
     nodes a b
     a: enter x t=1
@@ -171,15 +176,13 @@ test "a correction no longer wins once someone has seen it and changed the field
     b: bulk set t=3
     settle
     """
-  later = each("correct a/x t=2", "bulk set t=4")
-  with_tool(() => {
-    expect output_of("{text}\ntrace a").contains("correction a#2 wins")
-    expect output_of("{text}\na: {later}\ntrace a").contains("correction a#2 stopped it")
-  })
+  (later, verdict) =
+    each(("", "wins"), ("a: correct a/x t=2", "stopped it"), ("a: bulk set t=4", "stopped it"))
+  expect output_of("{text}\n{later}\ntrace a").contains("correction a#2 {verdict}")
 }
 
-test "a seed repeats a run, and another gives other faults" with scenarios {
-  with_tool(() => {
+test "a seed repeats a run, and another gives other faults" {
+  with_tool(files: [("museum", "{museum}\nshow")], () => {
     first = run_command("museum --seed 7")
     expect first.exit_code == 0 and first == run_command("museum --seed 7")
     expect first != run_command("museum --seed 8")
@@ -197,8 +200,7 @@ fn tally_after(lines: Str) -> Tally {
 }
 
 // The other tests want the same catalog whatever fails, so they would pass if nothing ever did.
-test "losses and crashes really happen, at the script's rates, until they're turned off"
-    with scenarios {
+test "losses and crashes really happen, at the script's rates, until they're turned off" {
   faulty = "faults loss=30 crash=5\nwait 2000"
   with_tool(() => {
     tally = tally_after(faulty)
@@ -209,7 +211,7 @@ test "losses and crashes really happen, at the script's rates, until they're tur
   })
 }
 
-test "repeats and delays really happen" with scenarios {
+test "repeats and delays really happen" {
   with_tool(() => {
     expect tally_after("a: enter x") == Tally { ticks: 2, messages: 6, lost: 0, crashes: 0 }
 
@@ -219,71 +221,64 @@ test "repeats and delays really happen" with scenarios {
   })
 }
 
-test "wait moves messages by one step in each tick" with scenarios {
-  start = "nodes a b\na: enter x"
-  with_tool(() => {
-    expect output_of("{start}\nwait 1\nshow b") == "catalog at b (0 operations)\nno records"
-    expect output_of("{start}\nwait 2\nshow b") == "catalog at b (1 operation)\nrecord\na/x"
-  })
+test "wait moves messages by one step in each tick" {
+  (ticks, printed) = each(
+    (1, "catalog at b (0 operations)\nno records"),
+    (2, "catalog at b (1 operation)\nrecord\na/x"),
+  )
+  expect output_of("nodes a b\na: enter x\nwait {ticks}\nshow b") == printed
 }
 
-test "a random crash can interrupt a batch that's being saved" with scenarios {
-  start = "nodes a b\na: enter x*20"
-  with_tool(() => {
-    expect output_of("{start}\nwait 2\nshow b").count("a/x-") == 20
-    expect output_of("{start}\nfaults crash=99\nwait 2\nshow b").count("a/x-") <= 8
-  })
+test "a random crash can interrupt a batch that's being saved" {
+  crash = each(0, 99)
+  saved = output_of("nodes a b\na: enter x*20\nfaults crash={crash}\nwait 2\nshow b").count("a/x-")
+  expect if crash == 0 { saved == 20 } else { saved <= 8 }
 }
 
-test "random crashes don't displace a planned one" with scenarios {
-  with_tool(() => {
-    expect output_of("nodes a\nfaults crash=99\ncrash a after 1\nwait 50\na: enter x*3")
-      == "a lost power during the entry of x-2, which may or may not be saved"
-  })
+test "random crashes don't displace a planned one" {
+  expect output_of("nodes a\nfaults crash=99\ncrash a after 1\nwait 50\na: enter x*3")
+    == "a lost power during the entry of x-2, which may or may not be saved"
 }
 
-test "show keeps apart the nodes that hold different operations" with scenarios {
-  with_tool(() => {
-    expect output_of("nodes a b c d\npartition a c\ncrash d\na: enter x t=1\nsettle\nshow") == """
-      d is down
+test "show keeps apart the nodes that hold different operations" {
+  expect output_of("nodes a b c d\npartition a c\ncrash d\na: enter x t=1\nsettle\nshow") == """
+    d is down
 
-      catalog at a, c (1 operation)
-      record  t
-      a/x     1
+    catalog at a, c (1 operation)
+    record  t
+    a/x     1
 
-      catalog at b (0 operations)
-      no records
-      """
-    expect output_of("nodes a b\noffline a b\na: enter x\nwait 9\nshow b")
-      == "catalog at b (0 operations)\nno records"
-  })
+    catalog at b (0 operations)
+    no records
+    """
 }
 
-test "a power cut stops a run of entries, and the seed decides if the last is saved"
-    with scenarios {
+test "nodes that are offline can't reach each other either" {
+  expect output_of("nodes a b\noffline a b\na: enter x\nwait 9\nshow b")
+    == "catalog at b (0 operations)\nno records"
+}
+
+test "a power cut stops a run of entries, and the seed decides if the last is saved" {
   text = "nodes a\ncrash a after 2\na: enter x*9\nshow\nrestart a\nshow"
   notice = "a lost power during the entry of x-3, which may or may not be saved\n\na is down\n\n"
-  with_tool(() => {
-    expect output_of(text, seed: 1)
-      == "{notice}catalog at a (3 operations)\nrecord\na/x-1\na/x-2\na/x-3"
-    expect output_of(text, seed: 2) == "{notice}catalog at a (2 operations)\nrecord\na/x-1\na/x-2"
-  })
+  (seed, catalog) = each(
+    (1, "catalog at a (3 operations)\nrecord\na/x-1\na/x-2\na/x-3"),
+    (2, "catalog at a (2 operations)\nrecord\na/x-1\na/x-2"),
+  )
+  expect output_of(text, seed) == "{notice}{catalog}"
 }
 
-test "a power cut names the correction, bulk edit or undo that it interrupts" with scenarios {
-  start = "nodes a\na: enter x\ncrash a after 0"
-  with_tool(() => {
-    expect output_of("{start}\na: correct a/x t=1")
-      == "a lost power during a correction to a/x, which may or may not be saved"
-    expect output_of("{start}\na: bulk set t=1")
-      == "a lost power during a bulk edit of t, which may or may not be saved"
-    expect output_of("nodes a\na: bulk set t=1\ncrash a after 0\na: undo a#1")
-      == "a lost power during the undo of a#1, which may or may not be saved"
-  })
+test "a power cut names the correction, bulk edit or undo that it interrupts" {
+  (earlier, action, work) = each(
+    ("enter x", "correct a/x t=1", "a correction to a/x"),
+    ("enter x", "bulk set t=1", "a bulk edit of t"),
+    ("bulk set t=1", "undo a#1", "the undo of a#1"),
+  )
+  expect output_of("nodes a\na: {earlier}\ncrash a after 0\na: {action}")
+    == "a lost power during {work}, which may or may not be saved"
 }
 
-test "a restarted node still refuses a used label, and still knows what it had seen"
-    with scenarios {
+test "a restarted node still refuses a used label, and still knows what it had seen" {
   text = """
     nodes a b
     b: enter x place=Bombay
@@ -298,27 +293,25 @@ test "a restarted node still refuses a used label, and still knows what it had s
     show a
     """
   with_tool(() => {
-    expect output_of(text).ends_with("b/x     Mumbai\nb/y     Bombay")
+    expect printed_by(run_command("", input: text)).ends_with("b/x     Mumbai\nb/y     Bombay")
     expect run_command("", input: "{text}\nb: enter x").stderr
       == "bulk-edits: line 12: b/x already exists\n"
   })
 }
 
-test "text can't forge a row of the table or a line of a trace" with scenarios {
-  with_tool(() => {
-    expect output_of("nodes a\na: enter x t='1\r2\t3'\nshow\ntrace a") == """
-      catalog at a (1 operation)
-      record  t
-      a/x     1\u{FFFD}2\u{FFFD}3
+test "text can't forge a row of the table or a line of a trace" {
+  expect output_of("nodes a\na: enter x t='1\r2\t3'\nshow\ntrace a") == """
+    catalog at a (1 operation)
+    record  t
+    a/x     1\u{FFFD}2\u{FFFD}3
 
-      trace at a
-      a/x t = "1\u{FFFD}2\u{FFFD}3"
-        * a#1  entered "1\u{FFFD}2\u{FFFD}3"
-      """
-  })
+    trace at a
+    a/x t = "1\u{FFFD}2\u{FFFD}3"
+      * a#1  entered "1\u{FFFD}2\u{FFFD}3"
+    """
 }
 
-test "concurrent replacements both take effect, and the same one doesn't repeat" with scenarios {
+test "concurrent replacements both take effect, and the same one doesn't repeat" {
   text = """
     nodes a b c
     a: bulk replace York with "New York" in route
@@ -328,12 +321,10 @@ test "concurrent replacements both take effect, and the same one doesn't repeat"
     settle
     show
     """
-  with_tool(() => {
-    expect output_of(text).ends_with("c/x     Thailand to New York")
-  })
+  expect output_of(text).ends_with("c/x     Thailand to New York")
 }
 
-test "a concurrent rename doesn't cancel a bulk edit of another field" with scenarios {
+test "a concurrent rename doesn't cancel a bulk edit of another field" {
   text = """
     nodes ann bo
     ann: bulk set place=Mumbai where place=Bombay
@@ -343,23 +334,20 @@ test "a concurrent rename doesn't cancel a bulk edit of another field" with scen
     show
     trace ann bo/coin coast
     """
-  with_tool(() => {
-    expect output_of(text) == """
-      catalog at ann, bo (3 operations)
-      record   place   coast
-      bo/coin  Mumbai  west
+  expect output_of(text) == """
+    catalog at ann, bo (3 operations)
+    record   place   coast
+    bo/coin  Mumbai  west
 
-      trace at ann
-      bo/coin coast = "west"
-          bo#1  entered ""
-        * bo#2  bulk set coast="west" where place="Bombay"
-                  gave "west"
-      """
-  })
+    trace at ann
+    bo/coin coast = "west"
+        bo#1  entered ""
+      * bo#2  bulk set coast="west" where place="Bombay"
+                gave "west"
+    """
 }
 
-test "the later of two concurrent sets stands, and two replacements both take effect"
-    with scenarios {
+test "the later of two concurrent sets stands, and two replacements both take effect" {
   text = """
     nodes ann bo
     ann: enter vase place=Bombay title="Siam and Ceylon"
@@ -371,26 +359,24 @@ test "the later of two concurrent sets stands, and two replacements both take ef
     wait 20
     trace ann
     """
-  with_tool(() => {
-    expect output_of(text) == """
-      trace at ann
-      ann/vase place = "Bombaim"
-          ann#1  entered "Bombay"
-          ann#2  bulk set place="Mumbai" where place="Bombay"
-                   gave "Mumbai"
-        * bo#1   bulk set place="Bombaim" where place="Bombay"
-                   gave "Bombaim"
-      ann/vase title = "Thailand and Sri Lanka"
-          ann#1  entered "Siam and Ceylon"
-          ann#3  bulk replace "Siam" with "Thailand" in title
-                   gave "Thailand and Ceylon"
-        * bo#2   bulk replace "Ceylon" with "Sri Lanka" in title where title~"Siam"
-                   gave "Thailand and Sri Lanka"
-      """
-  })
+  expect output_of(text) == """
+    trace at ann
+    ann/vase place = "Bombaim"
+        ann#1  entered "Bombay"
+        ann#2  bulk set place="Mumbai" where place="Bombay"
+                 gave "Mumbai"
+      * bo#1   bulk set place="Bombaim" where place="Bombay"
+                 gave "Bombaim"
+    ann/vase title = "Thailand and Sri Lanka"
+        ann#1  entered "Siam and Ceylon"
+        ann#3  bulk replace "Siam" with "Thailand" in title
+                 gave "Thailand and Ceylon"
+      * bo#2   bulk replace "Ceylon" with "Sri Lanka" in title where title~"Siam"
+                 gave "Thailand and Sri Lanka"
+    """
 }
 
-test "concurrent moves between two shelves swap them" with scenarios {
+test "concurrent moves between two shelves swap them" {
   text = """
     nodes ann bo
     ann: enter vase shelf=A
@@ -402,26 +388,23 @@ test "concurrent moves between two shelves swap them" with scenarios {
     show
     trace bo ann/vase
     """
-  with_tool(() => {
-    expect output_of(text) == """
-      catalog at ann, bo (4 operations)
-      record    shelf
-      ann/vase  B
-      ann/jar   A
+  expect output_of(text) == """
+    catalog at ann, bo (4 operations)
+    record    shelf
+    ann/vase  B
+    ann/jar   A
 
-      trace at bo
-      ann/vase shelf = "B"
-          ann#1  entered "A"
-        * ann#3  bulk set shelf="B" where shelf="A"
-                   gave "B"
-          bo#1   bulk set shelf="A" where shelf="B"
-                   no match: shelf was "A"
-      """
-  })
+    trace at bo
+    ann/vase shelf = "B"
+        ann#1  entered "A"
+      * ann#3  bulk set shelf="B" where shelf="A"
+                 gave "B"
+        bo#1   bulk set shelf="A" where shelf="B"
+                 no match: shelf was "A"
+    """
 }
 
-test "a condition counts a replacement that its author saw work, though a rival forestalled it"
-    with scenarios {
+test "a condition counts a replacement that its author saw work, though a rival forestalled it" {
   text = """
     nodes ann bo cy
     ann: bulk set place=Mumbai where place=Bombay
@@ -434,25 +417,23 @@ test "a condition counts a replacement that its author saw work, though a rival 
     show
     trace cy cy/coin place
     """
-  with_tool(() => {
-    expect output_of(text) == """
-      catalog at ann, bo, cy (6 operations)
-      record   place   coast
-      cy/coin  Mumbai  west
-      cy/jar   Poona
+  expect output_of(text) == """
+    catalog at ann, bo, cy (6 operations)
+    record   place   coast
+    cy/coin  Mumbai  west
+    cy/jar   Poona
 
-      trace at cy
-      cy/coin place = "Mumbai"
-          cy#1   entered "Bombay"
-        * ann#1  bulk set place="Mumbai" where place="Bombay"
-                   gave "Mumbai", though ann hadn't seen this record
-          bo#1   bulk replace "Bombay" with "Bombaim" in place
-                   no match: place was "Mumbai"
-      """
-  })
+    trace at cy
+    cy/coin place = "Mumbai"
+        cy#1   entered "Bombay"
+      * ann#1  bulk set place="Mumbai" where place="Bombay"
+                 gave "Mumbai", though ann hadn't seen this record
+        bo#1   bulk replace "Bombay" with "Bombaim" in place
+                 no match: place was "Mumbai"
+    """
 }
 
-test "two concurrent replacements both act, even if they're the same" with scenarios {
+test "two concurrent replacements both act, even if they're the same" {
   text = """
     nodes a b
     a: enter x price=1000
@@ -462,10 +443,10 @@ test "two concurrent replacements both act, even if they're the same" with scena
     settle
     show
     """
-  with_tool(() => { expect output_of(text).ends_with("a/x     10") })
+  expect output_of(text).ends_with("a/x     10")
 }
 
-test "a current name is left alone where it overlaps itself" with scenarios {
+test "a current name is left alone where it overlaps itself" {
   text = """
     nodes a b
     a: enter x title="George I and George III" code=baab
@@ -475,12 +456,10 @@ test "a current name is left alone where it overlaps itself" with scenarios {
     settle
     show
     """
-  with_tool(() => {
-    expect output_of(text).ends_with("a/x     George II and George III  babab")
-  })
+  expect output_of(text).ends_with("a/x     George II and George III  babab")
 }
 
-test "a replacement that leaves the text alone doesn't get the star" with scenarios {
+test "a replacement that leaves the text alone doesn't get the star" {
   text = """
     nodes a b
     a: enter x place="New York"
@@ -488,18 +467,16 @@ test "a replacement that leaves the text alone doesn't get the star" with scenar
     settle
     trace a
     """
-  with_tool(() => {
-    expect output_of(text) == """
-      trace at a
-      a/x place = "New York"
-        * a#1  entered "New York"
-          b#1  bulk replace "York" with "New York" in place
-                 no match: place was "New York"
-      """
-  })
+  expect output_of(text) == """
+    trace at a
+    a/x place = "New York"
+      * a#1  entered "New York"
+        b#1  bulk replace "York" with "New York" in place
+               no match: place was "New York"
+    """
 }
 
-test "an undo restores the text, keeps corrections and spares late records" with scenarios {
+test "an undo restores the text, keeps corrections and spares late records" {
   text = """
     nodes ann bo
     ann: enter cat title="Siamese cat"
@@ -515,35 +492,33 @@ test "an undo restores the text, keeps corrections and spares late records" with
     trace bo ann/cat
     edits bo ann#4
     """
-  with_tool(() => {
-    expect output_of(text) == """
-      edits at ann
-      ann#4  bulk replace "Siam" with "Thailand" in title
-               undoing it would change 1 record
-      record   now                if undone
-      ann/cat  "Thailandese cat"  "Siamese cat"
+  expect output_of(text) == """
+    edits at ann
+    ann#4  bulk replace "Siam" with "Thailand" in title
+             undoing it would change 1 record
+    record   now                if undone
+    ann/cat  "Thailandese cat"  "Siamese cat"
 
-      catalog at ann, bo (7 operations)
-      record    title
-      ann/cat   Siamese cat
-      ann/flag  Flag of Thailand
-      ann/map   Map of Thailand, 1950
-      bo/bowl   Siamese bowl
+    catalog at ann, bo (7 operations)
+    record    title
+    ann/cat   Siamese cat
+    ann/flag  Flag of Thailand
+    ann/map   Map of Thailand, 1950
+    bo/bowl   Siamese bowl
 
-      trace at bo
-      ann/cat title = "Siamese cat"
-        * ann#1  entered "Siamese cat"
-          ann#4  bulk replace "Siam" with "Thailand" in title
-                   undone by ann#6
+    trace at bo
+    ann/cat title = "Siamese cat"
+      * ann#1  entered "Siamese cat"
+        ann#4  bulk replace "Siam" with "Thailand" in title
+                 undone by ann#6
 
-      edits at bo
-      ann#4  bulk replace "Siam" with "Thailand" in title
-               undone by ann#6
-      """
-  })
+    edits at bo
+    ann#4  bulk replace "Siam" with "Thailand" in title
+             undone by ann#6
+    """
 }
 
-test "a condition counts an undone edit unless its author had seen the undo" with scenarios {
+test "a condition counts an undone edit unless its author had seen the undo" {
   text = """
     nodes ann bo
     ann: enter vase place=Bombay
@@ -558,33 +533,30 @@ test "a condition counts an undone edit unless its author had seen the undo" wit
     trace bo ann/vase room
     edits bo
     """
-  with_tool(() => {
-    expect output_of(text) == """
-      catalog at ann, bo (6 operations)
-      record    place   coast  shelf
-      ann/vase  Bombay  west   2
+  expect output_of(text) == """
+    catalog at ann, bo (6 operations)
+    record    place   coast  shelf
+    ann/vase  Bombay  west   2
 
-      trace at bo
-      ann/vase room = ""
-        * ann#1  entered ""
-          ann#4  bulk set room="1" where place="Mumbai"
-                   no match: place was "Bombay"
+    trace at bo
+    ann/vase room = ""
+      * ann#1  entered ""
+        ann#4  bulk set room="1" where place="Mumbai"
+                 no match: place was "Bombay"
 
-      edits at bo
-      ann#2  bulk set place="Mumbai" where place="Bombay"
-               undone by ann#3
-      bo#1   bulk set coast="west" where place="Mumbai"
-               undoing it would change 1 record
-      ann#4  bulk set room="1" where place="Mumbai"
-               undoing it would change 0 records
-      ann#5  bulk set shelf="2" where place="Bombay"
-               undoing it would change 1 record
-      """
-  })
+    edits at bo
+    ann#2  bulk set place="Mumbai" where place="Bombay"
+             undone by ann#3
+    bo#1   bulk set coast="west" where place="Mumbai"
+             undoing it would change 1 record
+    ann#4  bulk set room="1" where place="Mumbai"
+             undoing it would change 0 records
+    ann#5  bulk set shelf="2" where place="Bombay"
+             undoing it would change 1 record
+    """
 }
 
-test "concurrent undos act as one, and later edits change the text that they now find"
-    with scenarios {
+test "concurrent undos act as one, and later edits change the text that they now find" {
   text = """
     nodes ann bo
     ann: enter map title="Siam and Ceylon"
@@ -600,28 +572,26 @@ test "concurrent undos act as one, and later edits change the text that they now
     wait 20
     trace ann
     """
-  with_tool(() => {
-    expect output_of(text) == """
-      edits at bo
-      ann#2  bulk replace "Siam" with "Thailand" in title
-               undoing it would change 1 record
-      record   now                       if undone
-      ann/map  "THAILAND and Sri Lanka"  "Siam and Sri Lanka"
+  expect output_of(text) == """
+    edits at bo
+    ann#2  bulk replace "Siam" with "Thailand" in title
+             undoing it would change 1 record
+    record   now                       if undone
+    ann/map  "THAILAND and Sri Lanka"  "Siam and Sri Lanka"
 
-      trace at ann
-      ann/map title = "Siam and Sri Lanka"
-          ann#1  entered "Siam and Ceylon"
-          ann#2  bulk replace "Siam" with "Thailand" in title
-                   undone by ann#5
-        * ann#3  bulk replace "Ceylon" with "Sri Lanka" in title where title~"Thailand"
-                   gave "Siam and Sri Lanka"
-          ann#4  bulk replace "Thailand" with "THAILAND" in title
-                   no match: title was "Siam and Sri Lanka"
-      """
-  })
+    trace at ann
+    ann/map title = "Siam and Sri Lanka"
+        ann#1  entered "Siam and Ceylon"
+        ann#2  bulk replace "Siam" with "Thailand" in title
+                 undone by ann#5
+      * ann#3  bulk replace "Ceylon" with "Sri Lanka" in title where title~"Thailand"
+                 gave "Siam and Sri Lanka"
+        ann#4  bulk replace "Thailand" with "THAILAND" in title
+                 no match: title was "Siam and Sri Lanka"
+    """
 }
 
-test "edits counts a record just if that one edit decides its text" with scenarios {
+test "edits counts a record just if that one edit decides its text" {
   text = """
     nodes ann bo
     edits ann
@@ -638,44 +608,40 @@ test "edits counts a record just if that one edit decides its text" with scenari
     edits ann ann#3
     edits bo
     """
-  with_tool(() => {
-    expect output_of(text) == """
-      edits at ann
-      no bulk edits
+  expect output_of(text) == """
+    edits at ann
+    no bulk edits
 
-      edits at ann
-      bo#1  bulk set place="Mumbai" where place="Bombay"
-              undoing it would change 0 records
+    edits at ann
+    bo#1  bulk set place="Mumbai" where place="Bombay"
+            undoing it would change 0 records
 
-      edits at ann
-      ann#3  bulk set place="Mumbai" where place="Bombay"
-               undoing it would change 3 records
-      record     now       if undone
-      ann/vase   "Mumbai"  "Bombay"
-      bo/coin-1  "Mumbai"  "Bombay"
-      bo/coin-2  "Mumbai"  "Bombay"
+    edits at ann
+    ann#3  bulk set place="Mumbai" where place="Bombay"
+             undoing it would change 3 records
+    record     now       if undone
+    ann/vase   "Mumbai"  "Bombay"
+    bo/coin-1  "Mumbai"  "Bombay"
+    bo/coin-2  "Mumbai"  "Bombay"
 
-      edits at bo
-      ann#3  bulk set place="Mumbai" where place="Bombay"
-               undoing it would change 2 records
-      bo#1   bulk set place="Mumbai" where place="Bombay"
-               undoing it would change 0 records
-      """
-  })
+    edits at bo
+    ann#3  bulk set place="Mumbai" where place="Bombay"
+             undoing it would change 2 records
+    bo#1   bulk set place="Mumbai" where place="Bombay"
+             undoing it would change 0 records
+    """
 }
 
-test "edits leaves out a record that would only lose a blank field" with scenarios {
-  with_tool(() => {
-    expect output_of("nodes a\na: enter x\na: bulk set t=\nedits {each("a", "a a#2")}")
-      .ends_with("undoing it would change 0 records")
-  })
+test "edits leaves out a record that would only lose a blank field" {
+  expect output_of("nodes a\na: enter x\na: bulk set t=\nedits {each("a", "a a#2")}")
+    .ends_with("undoing it would change 0 records")
 }
 
 fn refused(message: Str) -> CommandResult {
   CommandResult { exit_code: 1, stderr: "bulk-edits: {message}\n" }
 }
 
-test "a condition with != stops the script before anything runs" with scenarios {
+test "a condition with != stops the script before anything runs" {
   text = """
     nodes ann
     ann: enter vase place=Goa status=ok
@@ -683,13 +649,11 @@ test "a condition with != stops the script before anything runs" with scenarios 
     ann: bulk set status=placed where place!=
     show
     """
-  with_tool(() => {
-    expect run_command("", input: text)
-      == refused("line 4: expected a name with no !, < or >, but found 'place!='")
-  })
+  expect run_script(text)
+    == refused("line 4: expected a name with no !, < or >, but found 'place!='")
 }
 
-test "a blank test of an unknown field stops the script after what it has printed" with scenarios {
+test "a blank test of an unknown field stops the script after what it has printed" {
   text = """
     nodes ann
     ann: enter vase place=Goa status=ok
@@ -697,16 +661,13 @@ test "a blank test of an unknown field stops the script after what it has printe
     ann: bulk set status=unplaced where {each("plce=", "plce~", "place=Goa and plce=")}
     show
     """
-  with_tool(() => {
-    expect run_command("", input: text) == CommandResult {
-      ..refused("line 4: this node knows no field plce, so it won't test it against blank text"),
-      stdout: "catalog at ann (1 operation)\nrecord    place  status\nann/vase  Goa    ok\n\n",
-    }
-  })
+  expect run_script(text) == CommandResult {
+    ..refused("line 4: this node knows no field plce, so it won't test it against blank text"),
+    stdout: "catalog at ann (1 operation)\nrecord    place  status\nann/vase  Goa    ok\n\n",
+  }
 }
 
-test "a blank test can name a known field or the edit's own, and other tests can name any"
-    with scenarios {
+test "a blank test can name a known field or the edit's own, and other tests can name any" {
   text = """
     nodes ann bo
     ann: enter vase title="<Vase>!" maker=
@@ -717,42 +678,36 @@ test "a blank test can name a known field or the edit's own, and other tests can
     wait 20
     show
     """
-  with_tool(() => {
-    expect output_of(text) == """
-      catalog at ann, bo (5 operations)
-      record    title    maker  status     room   metal
-      ann/vase  <Vase>!         anonymous  store
-      bo/coin                   anonymous  vault  gold
-      """
-  })
+  expect output_of(text) == """
+    catalog at ann, bo (5 operations)
+    record    title    maker  status     room   metal
+    ann/vase  <Vase>!         anonymous  store
+    bo/coin                   anonymous  vault  gold
+    """
 }
 
-test "a field is known once the node holds an operation that's aimed at it, even after a restart"
-    with scenarios {
+test "a field is known once the node holds an operation that's aimed at it, even after a restart" {
   aimed = each(
     "enter y t=",
     "correct b/x t=",
     "bulk set t=1 where u=nothing",
     "bulk replace nothing with 1 in t",
   )
-  start = "nodes a b\nb: enter x\nb: {aimed}"
-  tested = "a: bulk set v=1 where t="
-  with_tool(() => {
-    expect run_command("", input: "{start}\n{tested}").stderr.contains("no field t,")
-    expect output_of("{start}\nsettle\n{tested}") == ""
-    expect output_of("{start}\nsettle\ncrash a\nrestart a\n{tested}") == ""
-  })
+  (between, is_known) = each(("", false), ("settle", true), ("settle\ncrash a\nrestart a", true))
+  text = "nodes a b\nb: enter x\nb: {aimed}\n{between}\na: bulk set v=1 where t="
+  if is_known {
+    expect output_of(text) == ""
+  } else {
+    expect run_script(text).stderr.contains("no field t,")
+  }
 }
 
-test "testing a field doesn't make it known" with scenarios {
-  with_tool(() => {
-    expect run_command("", input: "nodes a\na: bulk set v=1 where t=1\na: bulk set v=1 where t=")
-      == refused("line 3: this node knows no field t, so it won't test it against blank text")
-  })
+test "testing a field doesn't make it known" {
+  expect run_script("nodes a\na: bulk set v=1 where t=1\na: bulk set v=1 where t=")
+    == refused("line 3: this node knows no field t, so it won't test it against blank text")
 }
 
-test "an undone edit's field is gone but stays known, and the edit can be made again"
-    with scenarios {
+test "an undone edit's field is gone but stays known, and the edit can be made again" {
   text = """
     nodes ann
     ann: enter vase place=Goa
@@ -782,13 +737,11 @@ test "an undone edit's field is gone but stays known, and the edit can be made a
       * ann#5  bulk set status="lost"
                  gave "lost"
     """
-  with_tool(() => {
-    expect run_command("", input: text)
-      == CommandResult { ..refused("line 10: ann#2 is already undone"), stdout: "{printed}\n\n" }
-  })
+  expect run_script(text)
+    == CommandResult { ..refused("line 10: ann#2 is already undone"), stdout: "{printed}\n\n" }
 }
 
-test "a node can't undo an edit that only its peer holds" with scenarios {
+test "a node can't undo an edit that only its peer holds" {
   text = """
     nodes ann bo
     bo: bulk set place=Mumbai where place=Bombay
@@ -800,15 +753,13 @@ test "a node can't undo an edit that only its peer holds" with scenarios {
     bo#1  bulk set place="Mumbai" where place="Bombay"
             undoing it would change 0 records
     """
-  with_tool(() => {
-    expect run_command("", input: text) == CommandResult {
-      ..refused("line 4: this node has no operation bo#1"),
-      stdout: "{printed}\n\n",
-    }
-  })
+  expect run_script(text) == CommandResult {
+    ..refused("line 4: this node has no operation bo#1"),
+    stdout: "{printed}\n\n",
+  }
 }
 
-test "an undo can't be undone" with scenarios {
+test "an undo can't be undone" {
   text = """
     nodes ann
     ann: bulk set place=Mumbai where place=Bombay
@@ -821,13 +772,11 @@ test "an undo can't be undone" with scenarios {
     ann#1  bulk set place="Mumbai" where place="Bombay"
              undone by ann#2
     """
-  with_tool(() => {
-    expect run_command("", input: text)
-      == CommandResult { ..refused("line 5: ann#2 isn't a bulk edit"), stdout: "{printed}\n\n" }
-  })
+  expect run_script(text)
+    == CommandResult { ..refused("line 5: ann#2 isn't a bulk edit"), stdout: "{printed}\n\n" }
 }
 
-test "a refused undo names the operation, unless the node is down" with scenarios {
+test "a refused undo names the operation, unless the node is down" {
   (lines, message) = each(
     ("b: undo a#2", "line 4: this node has no operation a#2"),
     ("a: undo a#5000000000", "line 4: this node has no operation a#5000000000"),
@@ -837,13 +786,10 @@ test "a refused undo names the operation, unless the node is down" with scenario
     ("wait 9\nb: undo a#2\nwait 9\na: undo a#2", "line 7: a#2 is already undone"),
     ("crash a\na: undo a#9", "line 5: a is down"),
   )
-  with_tool(() => {
-    expect run_command("", input: "nodes a b\na: enter x\na: bulk set t=1\n{lines}\nshow")
-      == refused(message)
-  })
+  expect run_script("nodes a b\na: enter x\na: bulk set t=1\n{lines}\nshow") == refused(message)
 }
 
-test "edits is refused as an undo is" with scenarios {
+test "edits is refused as an undo is" {
   (lines, message) = each(
     ("edits b a#2", "line 4: this node has no operation a#2"),
     ("edits a a#1", "line 4: a#1 isn't a bulk edit"),
@@ -851,26 +797,21 @@ test "edits is refused as an undo is" with scenarios {
     ("crash a\nedits a a#2", "line 5: a is down"),
     ("crash a\nedits a", "line 5: a is down"),
   )
-  with_tool(() => {
-    expect run_command("", input: "nodes a b\na: enter x\na: bulk set t=1\n{lines}\nshow")
-      == refused(message)
-  })
+  expect run_script("nodes a b\na: enter x\na: bulk set t=1\n{lines}\nshow") == refused(message)
 }
 
-test "a misspelled undo stops the script before anything runs" with scenarios {
+test "a misspelled undo stops the script before anything runs" {
   text = """
     nodes ann
     ann: bulk set place=Mumbai where place=Bombay
     show
     ann: undo ann#0
     """
-  with_tool(() => {
-    expect run_command("", input: text)
-      == refused("line 4: expected a node's name, # and a number from 1, but found 'ann#0'")
-  })
+  expect run_script(text)
+    == refused("line 4: expected a node's name, # and a number from 1, but found 'ann#0'")
 }
 
-test "a short trace counts the edits that don't match, and the full one lists them" with scenarios {
+test "a short trace counts the edits that don't match, and the full one lists them" {
   text = """
     nodes ann bo
     offline bo
@@ -884,31 +825,29 @@ test "a short trace counts the edits that don't match, and the full one lists th
     why ann bo/coin place
     trace ann bo/coin place
     """
-  with_tool(() => {
-    expect output_of(text) == """
-      short trace at ann
-      bo/coin place = "Mumbai"
-          bo#1   entered "Bombay"
-        * ann#2  bulk set place="Mumbai" where place="Bombay"
-                   gave "Mumbai", though ann hadn't seen this record
-          and 3 more that changed nothing
+  expect output_of(text) == """
+    short trace at ann
+    bo/coin place = "Mumbai"
+        bo#1   entered "Bombay"
+      * ann#2  bulk set place="Mumbai" where place="Bombay"
+                 gave "Mumbai", though ann hadn't seen this record
+        and 3 more that changed nothing
 
-      trace at ann
-      bo/coin place = "Mumbai"
-          bo#1   entered "Bombay"
-          ann#1  bulk set place="Chennai" where place="Madras"
-                   no match: place was "Bombay"
-        * ann#2  bulk set place="Mumbai" where place="Bombay"
-                   gave "Mumbai", though ann hadn't seen this record
-          ann#3  bulk set place="Kolkata" where place="Calcutta"
-                   no match: place was "Mumbai"
-          ann#4  bulk replace "Siam" with "Thailand" in place
-                   no match: place was "Mumbai"
-      """
-  })
+    trace at ann
+    bo/coin place = "Mumbai"
+        bo#1   entered "Bombay"
+        ann#1  bulk set place="Chennai" where place="Madras"
+                 no match: place was "Bombay"
+      * ann#2  bulk set place="Mumbai" where place="Bombay"
+                 gave "Mumbai", though ann hadn't seen this record
+        ann#3  bulk set place="Kolkata" where place="Calcutta"
+                 no match: place was "Mumbai"
+        ann#4  bulk replace "Siam" with "Thailand" in place
+                 no match: place was "Mumbai"
+    """
 }
 
-test "a short trace covers every field, and aligns just the rows that it lists" with scenarios {
+test "a short trace covers every field, and aligns just the rows that it lists" {
   text = """
     nodes bo annabel
     bo: enter vase title="Blue vase" place=Goa
@@ -920,36 +859,33 @@ test "a short trace covers every field, and aligns just the rows that it lists" 
     why bo
     why annabel bo/vase
     """
-  with_tool(() => {
-    expect output_of(text) == """
-      short trace at bo
-      bo/vase title = "Blue vase"
-        * bo#1  entered "Blue vase"
-          and 1 more that changed nothing
-      bo/vase place = "Goa"
-        * bo#1  entered "Goa"
-          and 1 more that changed nothing
-      bo/cat title = "Thai cat"
-          bo#2       entered "Siam cat"
-        * annabel#2  bulk replace "Siam" with "Thai" in title
-                       gave "Thai cat"
-      bo/cat place = "Bangkok"
-        * bo#2  entered "Bangkok"
-          and 1 more that changed nothing
+  expect output_of(text) == """
+    short trace at bo
+    bo/vase title = "Blue vase"
+      * bo#1  entered "Blue vase"
+        and 1 more that changed nothing
+    bo/vase place = "Goa"
+      * bo#1  entered "Goa"
+        and 1 more that changed nothing
+    bo/cat title = "Thai cat"
+        bo#2       entered "Siam cat"
+      * annabel#2  bulk replace "Siam" with "Thai" in title
+                     gave "Thai cat"
+    bo/cat place = "Bangkok"
+      * bo#2  entered "Bangkok"
+        and 1 more that changed nothing
 
-      short trace at annabel
-      bo/vase title = "Blue vase"
-        * bo#1  entered "Blue vase"
-          and 1 more that changed nothing
-      bo/vase place = "Goa"
-        * bo#1  entered "Goa"
-          and 1 more that changed nothing
-      """
-  })
+    short trace at annabel
+    bo/vase title = "Blue vase"
+      * bo#1  entered "Blue vase"
+        and 1 more that changed nothing
+    bo/vase place = "Goa"
+      * bo#1  entered "Goa"
+        and 1 more that changed nothing
+    """
 }
 
-test "a short trace leaves out a write of the same text, but not a change that was overwritten"
-    with scenarios {
+test "a short trace leaves out a write of the same text, but not a change that was overwritten" {
   text = """
     nodes ann
     ann: enter jar place=Bombay
@@ -961,23 +897,20 @@ test "a short trace leaves out a write of the same text, but not a change that w
     ann: bulk set place=Bombay where place=Poona
     why ann ann/jar place
     """
-  with_tool(() => {
-    expect output_of(text) == """
-      short trace at ann
-      ann/jar place = "Bombay"
-          ann#1  entered "Bombay"
-          ann#3  bulk replace "Bombay" with "Mumbai" in place
-                   gave "Mumbai"
-          ann#5  corrected by hand to "Poona"
-        * ann#7  bulk set place="Bombay" where place="Poona"
-                   gave "Bombay"
-          and 3 more that changed nothing
-      """
-  })
+  expect output_of(text) == """
+    short trace at ann
+    ann/jar place = "Bombay"
+        ann#1  entered "Bombay"
+        ann#3  bulk replace "Bombay" with "Mumbai" in place
+                 gave "Mumbai"
+        ann#5  corrected by hand to "Poona"
+      * ann#7  bulk set place="Bombay" where place="Poona"
+                 gave "Bombay"
+        and 3 more that changed nothing
+    """
 }
 
-test "a short trace lists rival corrections, and counts the edits that were skipped"
-    with scenarios {
+test "a short trace lists rival corrections, and counts the edits that were skipped" {
   text = """
     nodes ann bo cy
     ann: enter jar place=Bombay
@@ -992,22 +925,20 @@ test "a short trace lists rival corrections, and counts the edits that were skip
     wait 20
     why bo
     """
-  with_tool(() => {
-    expect output_of(text) == """
-      short trace at bo
-      ann/jar place = "Pune"
-          ann#1  entered "Bombay"
-          bo#1   corrected by hand to "Poona"
-        * cy#1   corrected by hand to "Pune", over the concurrent bo#1
-          and 1 more that changed nothing
-      cy/map place = "Bombay"
-        * cy#2  entered "Bombay"
-          and 1 more that changed nothing
-      """
-  })
+  expect output_of(text) == """
+    short trace at bo
+    ann/jar place = "Pune"
+        ann#1  entered "Bombay"
+        bo#1   corrected by hand to "Poona"
+      * cy#1   corrected by hand to "Pune", over the concurrent bo#1
+        and 1 more that changed nothing
+    cy/map place = "Bombay"
+      * cy#2  entered "Bombay"
+        and 1 more that changed nothing
+    """
 }
 
-test "a short trace counts an undone edit, on a node that holds the undo" with scenarios {
+test "a short trace counts an undone edit, on a node that holds the undo" {
   text = """
     nodes ann bo
     ann: enter cat title="Siamese cat"
@@ -1019,28 +950,25 @@ test "a short trace counts an undone edit, on a node that holds the undo" with s
     why ann
     why bo
     """
-  with_tool(() => {
-    expect output_of(text) == """
-      short trace at ann
-      ann/cat title = "Siamese kitten"
-          ann#1  entered "Siamese cat"
-        * ann#3  bulk replace "cat" with "kitten" in title
-                   gave "Siamese kitten"
-          and 1 more that changed nothing
+  expect output_of(text) == """
+    short trace at ann
+    ann/cat title = "Siamese kitten"
+        ann#1  entered "Siamese cat"
+      * ann#3  bulk replace "cat" with "kitten" in title
+                 gave "Siamese kitten"
+        and 1 more that changed nothing
 
-      short trace at bo
-      ann/cat title = "Thailandese kitten"
-          ann#1  entered "Siamese cat"
-          ann#2  bulk replace "Siam" with "Thailand" in title
-                   gave "Thailandese cat"
-        * ann#3  bulk replace "cat" with "kitten" in title
-                   gave "Thailandese kitten"
-      """
-  })
+    short trace at bo
+    ann/cat title = "Thailandese kitten"
+        ann#1  entered "Siamese cat"
+        ann#2  bulk replace "Siam" with "Thailand" in title
+                 gave "Thailandese cat"
+      * ann#3  bulk replace "cat" with "kitten" in title
+                 gave "Thailandese kitten"
+    """
 }
 
-test "a short trace covers a field that a bulk edit added, or a missing one that's named"
-    with scenarios {
+test "a short trace covers a field that a bulk edit added, or a missing one that's named" {
   text = """
     nodes ann bo
     ann: enter vase place=Mumbai
@@ -1052,32 +980,30 @@ test "a short trace covers a field that a bulk edit added, or a missing one that
     why bo
     show ann
     """
-  with_tool(() => {
-    expect output_of(text) == """
-      short trace at ann
-      ann/vase place = "Mumbai"
-        * ann#1  entered "Mumbai"
-      ann/vase coast = "west"
-          ann#1  entered ""
-        * ann#3  bulk set coast="west" where place="Mumbai"
-                   gave "west"
-          and 1 more that changed nothing
+  expect output_of(text) == """
+    short trace at ann
+    ann/vase place = "Mumbai"
+      * ann#1  entered "Mumbai"
+    ann/vase coast = "west"
+        ann#1  entered ""
+      * ann#3  bulk set coast="west" where place="Mumbai"
+                 gave "west"
+        and 1 more that changed nothing
 
-      short trace at ann
-      ann/vase era = ""
-        * ann#1  entered ""
-          and 1 more that changed nothing
+    short trace at ann
+    ann/vase era = ""
+      * ann#1  entered ""
+        and 1 more that changed nothing
 
-      short trace at bo
+    short trace at bo
 
-      catalog at ann (4 operations)
-      record    place   coast
-      ann/vase  Mumbai  west
-      """
-  })
+    catalog at ann (4 operations)
+    record    place   coast
+    ann/vase  Mumbai  west
+    """
 }
 
-test "a short trace keeps the starred row, even if it found the text already so" with scenarios {
+test "a short trace keeps the starred row, even if it found the text already so" {
   text = """
     nodes ann
     ann: enter jar place=Bombay title=Jar
@@ -1087,24 +1013,22 @@ test "a short trace keeps the starred row, even if it found the text already so"
     ann: bulk set title=Jar
     why ann
     """
-  with_tool(() => {
-    expect output_of(text) == """
-      short trace at ann
-      ann/jar place = "Mumbai"
-          ann#1  entered "Bombay"
-          ann#2  bulk set place="Mumbai"
-                   gave "Mumbai"
-        * ann#3  corrected by hand to "Mumbai"
-      ann/jar title = "Jar"
-          ann#1  entered "Jar"
-        * ann#5  bulk set title="Jar"
-                   gave "Jar"
-          and 1 more that changed nothing
-      """
-  })
+  expect output_of(text) == """
+    short trace at ann
+    ann/jar place = "Mumbai"
+        ann#1  entered "Bombay"
+        ann#2  bulk set place="Mumbai"
+                 gave "Mumbai"
+      * ann#3  corrected by hand to "Mumbai"
+    ann/jar title = "Jar"
+        ann#1  entered "Jar"
+      * ann#5  bulk set title="Jar"
+                 gave "Jar"
+        and 1 more that changed nothing
+    """
 }
 
-test "a row of a short trace may name a correction that's left out" with scenarios {
+test "a row of a short trace may name a correction that's left out" {
   text = """
     nodes ann bo
     ann: enter jar place=Goa
@@ -1114,67 +1038,65 @@ test "a row of a short trace may name a correction that's left out" with scenari
     wait 20
     why ann
     """
-  with_tool(() => {
-    expect output_of(text) == """
-      short trace at ann
-      ann/jar place = "Poona"
-          ann#1  entered "Goa"
-        * bo#1   corrected by hand to "Poona", over the concurrent ann#2
-          and 1 more that changed nothing
-      """
-  })
+  expect output_of(text) == """
+    short trace at ann
+    ann/jar place = "Poona"
+        ann#1  entered "Goa"
+      * bo#1   corrected by hand to "Poona", over the concurrent ann#2
+        and 1 more that changed nothing
+    """
 }
 
-test "a short trace's count has commas from 1,000 up" with scenarios {
+test "a short trace's count has commas from 1,000 up" {
   (count, printed) = each((999, "999"), (1000, "1,000"))
   edits = "a: bulk set t=2 where t=1\n".repeat(count)
-  with_tool(() => {
-    expect output_of("nodes a\na: enter x t=0\n{edits}why a") == """
-      short trace at a
-      a/x t = "0"
-        * a#1  entered "0"
-          and {printed} more that changed nothing
-      """
-  })
+  expect output_of("nodes a\na: enter x t=0\n{edits}why a") == """
+    short trace at a
+    a/x t = "0"
+      * a#1  entered "0"
+        and {printed} more that changed nothing
+    """
 }
 
-test "why is refused as a trace is, after what the script has printed" with scenarios {
-  start = "nodes ann bo\nann: enter vase place=Goa"
+test "why is refused as a trace is, after what the script has printed" {
+  text = "nodes ann bo\nann: enter vase place=Goa\nwhy ann ann/vase place\nwhy bo ann/vase\nshow"
   printed = """
     short trace at ann
     ann/vase place = "Goa"
       * ann#1  entered "Goa"
     """
-  with_tool(() => {
-    expect run_command("", input: "{start}\nwhy ann ann/vase place\nwhy bo ann/vase\nshow")
-      == CommandResult {
-        ..refused("line 4: this node has no record ann/vase"),
-        stdout: "{printed}\n\n",
-      }
-
-    expect run_command("", input: "{start}\ncrash ann\nwhy ann") == refused("line 4: ann is down")
-  })
+  expect run_script(text) == CommandResult {
+    ..refused("line 4: this node has no record ann/vase"),
+    stdout: "{printed}\n\n",
+  }
 }
 
-test "each way to fail has its exit code" with scenarios {
+test "why is refused while the node is down" {
+  expect run_script("nodes ann bo\nann: enter vase place=Goa\ncrash ann\nwhy ann")
+    == refused("line 4: ann is down")
+}
+
+test "a line that's wrong or refused exits with 1" {
+  (text, message) = each(
+    ("nodes a\nshow\nshow b", "line 3: no node is called 'b'"),
+    ("nodes a\ncrash a\na: enter x", "line 3: a is down"),
+    ("nodes a\na: enter x-2\na: enter x*2", "line 3: a/x-2 already exists"),
+    ("nodes a b\na: enter x\nb: correct a/x t=1", "line 3: this node has no record a/x"),
+    ("nodes a\ntrace a a/x", "line 2: this node has no record a/x"),
+    ("nodes a\ncrash a\ntrace a", "line 3: a is down"),
+  )
+  expect run_script(text) == refused(message)
+}
+
+test "a missing script or a wrong option exits with 2" {
   with_tool(() => {
-    expect run_command("", input: "nodes a\nshow\nshow b")
-      == refused("line 3: no node is called 'b'")
-    expect run_command("", input: "nodes a\ncrash a\na: enter x") == refused("line 3: a is down")
-    expect run_command("", input: "nodes a\na: enter x-2\na: enter x*2")
-      == refused("line 3: a/x-2 already exists")
-    expect run_command("", input: "nodes a b\na: enter x\nb: correct a/x t=1")
-      == refused("line 3: this node has no record a/x")
-    expect run_command("", input: "nodes a\ntrace a a/x")
-      == refused("line 2: this node has no record a/x")
-    expect run_command("", input: "nodes a\ncrash a\ntrace a") == refused("line 3: a is down")
     expect run_command("x")
       == CommandResult { exit_code: 2, stderr: "bulk-edits: \"x\": no such file or folder\n" }
     expect run_command("--seed -1").exit_code == 2
   })
 }
 
-test "why lists the second of two concurrent renames, for its star" with scenarios {
+test "why lists the second of two concurrent renames, for its star" {
   text = """
     nodes ann bo
     ann: enter vase place=Bombay
@@ -1186,18 +1108,16 @@ test "why lists the second of two concurrent renames, for its star" with scenari
     wait 20
     why ann
     """
-  with_tool(() => {
-    expect output_of(text) == """
-      short trace at ann
-      ann/vase place = "Mumbai"
-          ann#1  entered "Bombay"
-          ann#3  bulk set place="Mumbai" where place="Bombay"
-                   gave "Mumbai"
-        * bo#2   bulk set place="Mumbai" where place="Bombay"
-                   gave "Mumbai"
-          and 2 more that changed nothing
-      """
-  })
+  expect output_of(text) == """
+    short trace at ann
+    ann/vase place = "Mumbai"
+        ann#1  entered "Bombay"
+        ann#3  bulk set place="Mumbai" where place="Bombay"
+                 gave "Mumbai"
+      * bo#2   bulk set place="Mumbai" where place="Bombay"
+                 gave "Mumbai"
+        and 2 more that changed nothing
+    """
 }
 
 // Expects the line to stop a script before its earlier lines print anything.
@@ -1210,33 +1130,31 @@ fn expect_misspelled(line: Str, message: Str) {
     {line}
     show
     """
-  with_tool(() => {
-    expect run_command("", input: text) == refused("line 5: {message}")
-  })
+  expect run_script(text) == refused("line 5: {message}")
 }
 
-test "apostrophes don't swallow a condition" with scenarios {
+test "apostrophes don't swallow a condition" {
   expect_misspelled(
     "ann: bulk set place=Xi'an where place=Hsi'an",
     "a quote opens inside the word place=Xi'an: quote the whole text, or put a backslash before the quote",
   )
 }
 
-test "a # doesn't swallow a condition" with scenarios {
+test "a # doesn't swallow a condition" {
   expect_misspelled(
     "ann: bulk set lot=No #5 where place=Goa",
     "this line can't end in a comment: quote the text that has the #, or give the comment its own line",
   )
 }
 
-test "no-break spaces don't swallow a condition" with scenarios {
+test "no-break spaces don't swallow a condition" {
   expect_misspelled(
     "ann: bulk set note=x\u{a0}where\u{a0}place=Goa",
     "U+00A0 isn't a plain space: type one in its place, or quote the text that has it",
   )
 }
 
-test "a bulk edit reaches a record whose accent was typed separately" with scenarios {
+test "a bulk edit reaches a record whose accent was typed separately" {
   text = """
     nodes ann bo
     offline bo
@@ -1250,25 +1168,23 @@ test "a bulk edit reaches a record whose accent was typed separately" with scena
     show
     trace ann bo/jar
     """
-  with_tool(() => {
-    expect output_of(text) == """
-      catalog at ann, bo (5 operations)
-      record    place   country
-      ann/vase  Bogotá  Colombia
-      ann/cup   Bacatá
-      bo/jar    Bogotá  Colombia
+  expect output_of(text) == """
+    catalog at ann, bo (5 operations)
+    record    place   country
+    ann/vase  Bogotá  Colombia
+    ann/cup   Bacatá
+    bo/jar    Bogotá  Colombia
 
-      trace at ann
-      bo/jar place = "Bogotá"
-        * bo#1   entered "Bogotá"
-          ann#4  bulk replace "Bogota" with "Bacatá" in place
-                   no match: place was "Bogotá"
-      bo/jar country = "Colombia"
-          bo#1   entered ""
-        * ann#3  bulk set country="Colombia" where place="Bogotá"
-                   gave "Colombia", though ann hadn't seen this record
-      """
-  })
+    trace at ann
+    bo/jar place = "Bogotá"
+      * bo#1   entered "Bogotá"
+        ann#4  bulk replace "Bogota" with "Bacatá" in place
+                 no match: place was "Bogotá"
+    bo/jar country = "Colombia"
+        bo#1   entered ""
+      * ann#3  bulk set country="Colombia" where place="Bogotá"
+                 gave "Colombia", though ann hadn't seen this record
+    """
 }
 
 // Each % is an accented letter. They're in every kind of name and text that a script has.
@@ -1295,8 +1211,7 @@ const accented = """
   edits '%b' '%a#3'
   """
 
-test "a script prints the same, even in an error, however each accent is typed" (seed: u64)
-    with scenarios {
+test "a script prints the same, even in an error, however each accent is typed" (seed: u64) {
   (ending, exit_code) = each(
     ("", 0),
     ("show '%c'", 1),
@@ -1325,7 +1240,7 @@ test "a script prints the same, even in an error, however each accent is typed" 
   })
 }
 
-test "a test with two signs is misspelled" with scenarios {
+test "a test with two signs is misspelled" {
   (start, word) =
     each(("", "place==Goa"), ("", "place~=Go"), ("", "place=~Go"), ("lot=2 and ", "place==Goa"))
   expect_misspelled(
@@ -1334,14 +1249,14 @@ test "a test with two signs is misspelled" with scenarios {
   )
 }
 
-test "a test in curly quotes is misspelled" with scenarios {
+test "a test in curly quotes is misspelled" {
   expect_misspelled(
     "ann: bulk set lot=3 where place=“Goa”",
     `“ is a curly quote: type a straight " in its place, or quote the text that has it`,
   )
 }
 
-test "what's quoted, escaped or in a permitted comment is no slip" with scenarios {
+test "what's quoted, escaped or in a permitted comment is no slip" {
   text = """
     nodes ann # Ann's “own”\u{a0}node
     # It's a comment.
@@ -1353,13 +1268,11 @@ test "what's quoted, escaped or in a permitted comment is no slip" with scenario
     ann: bulk replace '12"' with "12 inch" in lot
     show # all of them
     """
-  with_tool(() => {
-    expect output_of(text) == """
-      catalog at ann (6 operations)
-      record    place  date   lot
-      ann/vase  Xi'an  ~1900  No #5
-      ann/jar   Xi'an  1850   12 inch jar
-      ann/cup   Xi’an  1900   “A”\u{a0}set
-      """
-  })
+  expect output_of(text) == """
+    catalog at ann (6 operations)
+    record    place  date   lot
+    ann/vase  Xi'an  ~1900  No #5
+    ann/jar   Xi'an  1850   12 inch jar
+    ann/cup   Xi’an  1900   “A”\u{a0}set
+    """
 }
