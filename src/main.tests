@@ -1,11 +1,12 @@
-// These tests run the real main on a simulated machine.
+// These tests run the real main on a simulated machine. Those for one subject are in end_to_end/,
+// and share the helpers here.
 import random
 import server/scenarios { CommandResult, run_command }
 import ./rehearsal { Rehearsal }
 
 with scenarios
 
-const museum = """
+pub const museum = """
   nodes ann bo cy
   ann: enter vase title="Blue vase" place=Bombay
   ann: enter jar place=Bombay
@@ -23,12 +24,12 @@ const museum = """
 
 // Starts a fresh machine, on which the scene can call `run_command`. A test should start only one,
 // since `stet test --thorough` only damages the inputs on its first.
-fn with_tool(files: [(Str, [u8])] = [], scene: fn()) {
+pub fn with_tool(files: [(Str, [u8])] = [], scene: fn()) {
   scenarios.run(main, autostart: false, files: files, scene)
 }
 
 // Runs the script on a machine of its own. To try several, use `each` or `with_tool`.
-fn run_script(text: Str, seed: Int = 1) -> CommandResult {
+pub fn run_script(text: Str, seed: Int = 1) -> CommandResult {
   var outcome: CommandResult? = none
   with_tool(() => { outcome = run_command("--seed {seed}", input: text) })
   outcome else panic("the scene has run")
@@ -36,15 +37,19 @@ fn run_script(text: Str, seed: Int = 1) -> CommandResult {
 
 // Runs a script that should succeed, and returns what it prints, apart from the lines about
 // settling.
-fn output_of(text: Str, seed: Int = 1) -> Text { printed_by(run_script(text, seed)) }
+pub fn output_of(text: Str, seed: Int = 1) -> Text { printed_by(run_script(text, seed)) }
 
-fn printed_by(outcome: CommandResult) -> Text {
+pub fn printed_by(outcome: CommandResult) -> Text {
   expect outcome.exit_code == 0 and outcome.stderr == ""
   without_settling(outcome.stdout)
 }
 
 fn without_settling(output: Str) -> Text {
   output.split_text("\n\n").filter(part => not part.starts_with("settled")).join("\n\n").trim()
+}
+
+pub fn refused(message: Str) -> CommandResult {
+  CommandResult { exit_code: 1, stderr: "bulk-edits: {message}\n" }
 }
 
 test "the spec's story ends the same way, whatever the faults" {
@@ -181,65 +186,6 @@ test "a correction no longer wins once someone has seen it and changed the field
   expect output_of("{text}\n{later}\ntrace a").contains("correction a#2 {verdict}")
 }
 
-test "a seed repeats a run, and another gives other faults" {
-  with_tool(files: [("museum", "{museum}\nshow")], () => {
-    first = run_command("museum --seed 7")
-    expect first.exit_code == 0 and first == run_command("museum --seed 7")
-    expect first != run_command("museum --seed 8")
-  })
-}
-
-data Tally { ticks: Int, messages: Int, lost: Int, crashes: Int }
-
-// Runs these lines on two nodes, settles them, and returns the numbers that `settle` prints.
-fn tally_after(lines: Str) -> Tally {
-  printed = run_command("", input: "nodes a b\n{lines}\nsettle").stdout
-  numbers = printed.replace(",", "").words().filter_map(word => word.to_int())
-  [ticks, messages, lost, crashes] = numbers else panic("settle prints four numbers")
-  Tally { ticks, messages, lost, crashes }
-}
-
-// The other tests want the same catalog whatever fails, so they would pass if nothing ever did.
-test "losses and crashes really happen, at the script's rates, until they're turned off" {
-  faulty = "faults loss=30 crash=5\nwait 2000"
-  with_tool(() => {
-    tally = tally_after(faulty)
-    expect tally.ticks == 2000 and tally.messages == 4000
-    expect 1100 < tally.lost < 1300 and 160 < tally.crashes < 240
-    expect tally_after("{faulty}\nfaults\nwait 500")
-      == Tally { ..tally, ticks: 2500, messages: 5000 }
-  })
-}
-
-test "repeats and delays really happen" {
-  with_tool(() => {
-    expect tally_after("a: enter x") == Tally { ticks: 2, messages: 6, lost: 0, crashes: 0 }
-
-    // Each of b's two requests arrives twice, and so gets two replies.
-    expect tally_after("faults duplicate=99\na: enter x").messages == 8
-    expect tally_after("faults delay=1000\na: enter x").ticks > 20
-  })
-}
-
-test "wait moves messages by one step in each tick" {
-  (ticks, printed) = each(
-    (1, "catalog at b (0 operations)\nno records"),
-    (2, "catalog at b (1 operation)\nrecord\na/x"),
-  )
-  expect output_of("nodes a b\na: enter x\nwait {ticks}\nshow b") == printed
-}
-
-test "a random crash can interrupt a batch that's being saved" {
-  crash = each(0, 99)
-  saved = output_of("nodes a b\na: enter x*20\nfaults crash={crash}\nwait 2\nshow b").count("a/x-")
-  expect if crash == 0 { saved == 20 } else { saved <= 8 }
-}
-
-test "random crashes don't displace a planned one" {
-  expect output_of("nodes a\nfaults crash=99\ncrash a after 1\nwait 50\na: enter x*3")
-    == "a lost power during the entry of x-2, which may or may not be saved"
-}
-
 test "show keeps apart the nodes that hold different operations" {
   expect output_of("nodes a b c d\npartition a c\ncrash d\na: enter x t=1\nsettle\nshow") == """
     d is down
@@ -253,52 +199,6 @@ test "show keeps apart the nodes that hold different operations" {
     """
 }
 
-test "nodes that are offline can't reach each other either" {
-  expect output_of("nodes a b\noffline a b\na: enter x\nwait 9\nshow b")
-    == "catalog at b (0 operations)\nno records"
-}
-
-test "a power cut stops a run of entries, and the seed decides if the last is saved" {
-  text = "nodes a\ncrash a after 2\na: enter x*9\nshow\nrestart a\nshow"
-  notice = "a lost power during the entry of x-3, which may or may not be saved\n\na is down\n\n"
-  (seed, catalog) = each(
-    (1, "catalog at a (3 operations)\nrecord\na/x-1\na/x-2\na/x-3"),
-    (2, "catalog at a (2 operations)\nrecord\na/x-1\na/x-2"),
-  )
-  expect output_of(text, seed) == "{notice}{catalog}"
-}
-
-test "a power cut names the correction, bulk edit or undo that it interrupts" {
-  (earlier, action, work) = each(
-    ("enter x", "correct a/x t=1", "a correction to a/x"),
-    ("enter x", "bulk set t=1", "a bulk edit of t"),
-    ("bulk set t=1", "undo a#1", "the undo of a#1"),
-  )
-  expect output_of("nodes a\na: {earlier}\ncrash a after 0\na: {action}")
-    == "a lost power during {work}, which may or may not be saved"
-}
-
-test "a restarted node still refuses a used label, and still knows what it had seen" {
-  text = """
-    nodes a b
-    b: enter x place=Bombay
-    a: bulk set place=Mumbai where place=Bombay
-    settle
-    offline b
-    crash b
-    restart b
-    b: enter y place=Bombay
-    online b
-    settle
-    show a
-    """
-  with_tool(() => {
-    expect printed_by(run_command("", input: text)).ends_with("b/x     Mumbai\nb/y     Bombay")
-    expect run_command("", input: "{text}\nb: enter x").stderr
-      == "bulk-edits: line 12: b/x already exists\n"
-  })
-}
-
 test "text can't forge a row of the table or a line of a trace" {
   expect output_of("nodes a\na: enter x t='1\r2\t3'\nshow\ntrace a") == """
     catalog at a (1 operation)
@@ -309,154 +209,6 @@ test "text can't forge a row of the table or a line of a trace" {
     a/x t = "1\u{FFFD}2\u{FFFD}3"
       * a#1  entered "1\u{FFFD}2\u{FFFD}3"
     """
-}
-
-test "concurrent replacements both take effect, and the same one doesn't repeat" {
-  text = """
-    nodes a b c
-    a: bulk replace York with "New York" in route
-    b: bulk replace York with "New York" in route
-    b: bulk replace Siam with Thailand in route
-    c: enter x route="Siam to York"
-    settle
-    show
-    """
-  expect output_of(text).ends_with("c/x     Thailand to New York")
-}
-
-test "a concurrent rename doesn't cancel a bulk edit of another field" {
-  text = """
-    nodes ann bo
-    ann: bulk set place=Mumbai where place=Bombay
-    bo: enter coin place=Bombay
-    bo: bulk set coast=west where place=Bombay
-    wait 20
-    show
-    trace ann bo/coin coast
-    """
-  expect output_of(text) == """
-    catalog at ann, bo (3 operations)
-    record   place   coast
-    bo/coin  Mumbai  west
-
-    trace at ann
-    bo/coin coast = "west"
-        bo#1  entered ""
-      * bo#2  bulk set coast="west" where place="Bombay"
-                gave "west"
-    """
-}
-
-test "the later of two concurrent sets stands, and two replacements both take effect" {
-  text = """
-    nodes ann bo
-    ann: enter vase place=Bombay title="Siam and Ceylon"
-    wait 20
-    ann: bulk set place=Mumbai where place=Bombay
-    ann: bulk replace Siam with Thailand in title
-    bo: bulk set place=Bombaim where place=Bombay
-    bo: bulk replace Ceylon with "Sri Lanka" in title where title~Siam
-    wait 20
-    trace ann
-    """
-  expect output_of(text) == """
-    trace at ann
-    ann/vase place = "Bombaim"
-        ann#1  entered "Bombay"
-        ann#2  bulk set place="Mumbai" where place="Bombay"
-                 gave "Mumbai"
-      * bo#1   bulk set place="Bombaim" where place="Bombay"
-                 gave "Bombaim"
-    ann/vase title = "Thailand and Sri Lanka"
-        ann#1  entered "Siam and Ceylon"
-        ann#3  bulk replace "Siam" with "Thailand" in title
-                 gave "Thailand and Ceylon"
-      * bo#2   bulk replace "Ceylon" with "Sri Lanka" in title where title~"Siam"
-                 gave "Thailand and Sri Lanka"
-    """
-}
-
-test "concurrent moves between two shelves swap them" {
-  text = """
-    nodes ann bo
-    ann: enter vase shelf=A
-    ann: enter jar shelf=B
-    wait 20
-    ann: bulk set shelf=B where shelf=A
-    bo: bulk set shelf=A where shelf=B
-    wait 20
-    show
-    trace bo ann/vase
-    """
-  expect output_of(text) == """
-    catalog at ann, bo (4 operations)
-    record    shelf
-    ann/vase  B
-    ann/jar   A
-
-    trace at bo
-    ann/vase shelf = "B"
-        ann#1  entered "A"
-      * ann#3  bulk set shelf="B" where shelf="A"
-                 gave "B"
-        bo#1   bulk set shelf="A" where shelf="B"
-                 no match: shelf was "A"
-    """
-}
-
-test "a condition counts a replacement that its author saw work, though a rival forestalled it" {
-  text = """
-    nodes ann bo cy
-    ann: bulk set place=Mumbai where place=Bombay
-    bo: bulk replace Bombay with Bombaim in place
-    bo: bulk set coast=west where place=Bombaim
-    cy: enter coin place=Bombay
-    cy: enter jar place=Bombay
-    cy: correct cy/jar place=Poona
-    wait 40
-    show
-    trace cy cy/coin place
-    """
-  expect output_of(text) == """
-    catalog at ann, bo, cy (6 operations)
-    record   place   coast
-    cy/coin  Mumbai  west
-    cy/jar   Poona
-
-    trace at cy
-    cy/coin place = "Mumbai"
-        cy#1   entered "Bombay"
-      * ann#1  bulk set place="Mumbai" where place="Bombay"
-                 gave "Mumbai", though ann hadn't seen this record
-        bo#1   bulk replace "Bombay" with "Bombaim" in place
-                 no match: place was "Mumbai"
-    """
-}
-
-test "two concurrent replacements both act, even if they're the same" {
-  text = """
-    nodes a b
-    a: enter x price=1000
-    settle
-    a: bulk replace 00 with 0 in price where price=1000
-    b: bulk replace 00 with 0 in price where price=1000
-    settle
-    show
-    """
-  expect output_of(text).ends_with("a/x     10")
-}
-
-test "a current name is left alone where it overlaps itself" {
-  text = """
-    nodes a b
-    a: enter x title="George I and George III" code=baab
-    a: bulk replace I with II in title
-    a: bulk replace ab with bab in code
-    b: bulk replace ab with bab in code
-    settle
-    show
-    """
-  expect output_of(text).ends_with("a/x     George II and George III  babab")
 }
 
 test "a replacement that leaves the text alone doesn't get the star" {
@@ -635,10 +387,6 @@ test "edits counts a record just if that one edit decides its text" {
 test "edits leaves out a record that would only lose a blank field" {
   expect output_of("nodes a\na: enter x\na: bulk set t=\nedits {each("a", "a a#2")}")
     .ends_with("undoing it would change 0 records")
-}
-
-fn refused(message: Str) -> CommandResult {
-  CommandResult { exit_code: 1, stderr: "bulk-edits: {message}\n" }
 }
 
 test "a condition with != stops the script before anything runs" {
