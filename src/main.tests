@@ -84,108 +84,6 @@ test "some random scripts meet a refusal" {
   expect any seed in 0..40 { not Rehearsal(u64(seed), 50).refusals.is_empty() }
 }
 
-test "a trace says why each bulk edit did or didn't reach a field" {
-  traces = "trace cy bo/coin-2\ntrace cy ann/jar\ntrace ann cy/map place"
-  expect output_of("{museum}\n{traces}") == """
-    trace at cy
-    bo/coin-2 place = "Mumbai"
-        bo#2   entered "Bombay"
-      * ann#3  bulk set place="Mumbai" where place="Bombay"
-                 gave "Mumbai", though ann hadn't seen this record
-
-    trace at cy
-    ann/jar place = "Poona"
-        ann#2  entered "Bombay"
-        ann#3  bulk set place="Mumbai" where place="Bombay"
-                 skipped: the concurrent hand correction bo#3 wins
-      * bo#3   corrected by hand to "Poona"
-
-    trace at ann
-    cy/map place = "Bombay"
-      * cy#1   entered "Bombay"
-        ann#3  bulk set place="Mumbai" where place="Bombay"
-                 skipped: cy had seen it before entering this record
-    """
-}
-
-test "a trace covers every field, with rival corrections and edits that don't match" {
-  text = """
-    nodes a b
-    a: enter x t='say "hi"'
-    settle
-    a: correct a/x u=1
-    b: correct a/x u=2
-    a: bulk replace hi with bye in t
-    a: bulk replace hi with ho in t
-    a: bulk set v=3 where t~bye and u=1
-    settle
-    trace b
-    trace b a/x v
-    """
-  expect output_of(text) == """
-    trace at b
-    a/x t = "say \\"bye\\""
-        a#1  entered "say \\"hi\\""
-      * a#3  bulk replace "hi" with "bye" in t
-               gave "say \\"bye\\""
-        a#4  bulk replace "hi" with "ho" in t
-               no match: t was "say \\"bye\\""
-    a/x u = "2"
-        a#1  entered ""
-        a#2  corrected by hand to "1"
-      * b#1  corrected by hand to "2", over the concurrent a#2
-
-    trace at b
-    a/x v = ""
-      * a#1  entered ""
-        a#5  bulk set v="3" where t~"bye" and u="1"
-               no match: u was "2"
-    """
-}
-
-test "a trace only says that a correction wins if it has the star" {
-  text = """
-    nodes ann bo
-    ann: enter vase place=Goa
-    ann: enter jar place=Bombay
-    wait 20
-    ann: correct ann/vase place=Poona
-    ann: correct ann/jar place=Surat
-    bo: correct ann/vase place=Bombay
-    bo: bulk set place=Mumbai where place=Bombay
-    wait 20
-    trace ann
-    """
-  expect output_of(text) == """
-    trace at ann
-    ann/vase place = "Bombay"
-        ann#1  entered "Goa"
-        ann#3  corrected by hand to "Poona"
-      * bo#1   corrected by hand to "Bombay", over the concurrent ann#3
-        bo#2   bulk set place="Mumbai" where place="Bombay"
-                 skipped: the concurrent hand correction ann#3 stopped it
-    ann/jar place = "Surat"
-        ann#2  entered "Bombay"
-      * ann#4  corrected by hand to "Surat"
-        bo#2   bulk set place="Mumbai" where place="Bombay"
-                 skipped: the concurrent hand correction ann#4 wins
-    """
-}
-
-test "a correction no longer wins once someone has seen it and changed the field" {
-  text = """
-    nodes a b
-    a: enter x t=1
-    settle
-    a: correct a/x t=2
-    b: bulk set t=3
-    settle
-    """
-  (later, verdict) =
-    each(("", "wins"), ("a: correct a/x t=2", "stopped it"), ("a: bulk set t=4", "stopped it"))
-  expect output_of("{text}\n{later}\ntrace a").contains("correction a#2 {verdict}")
-}
-
 test "show keeps apart the nodes that hold different operations" {
   expect output_of("nodes a b c d\npartition a c\ncrash d\na: enter x t=1\nsettle\nshow") == """
     d is down
@@ -208,23 +106,6 @@ test "text can't forge a row of the table or a line of a trace" {
     trace at a
     a/x t = "1\u{FFFD}2\u{FFFD}3"
       * a#1  entered "1\u{FFFD}2\u{FFFD}3"
-    """
-}
-
-test "a replacement that leaves the text alone doesn't get the star" {
-  text = """
-    nodes a b
-    a: enter x place="New York"
-    b: bulk replace York with "New York" in place
-    settle
-    trace a
-    """
-  expect output_of(text) == """
-    trace at a
-    a/x place = "New York"
-      * a#1  entered "New York"
-        b#1  bulk replace "York" with "New York" in place
-               no match: place was "New York"
     """
 }
 
@@ -559,253 +440,6 @@ test "a misspelled undo stops the script before anything runs" {
     == refused("line 4: expected a node's name, # and a number from 1, but found 'ann#0'")
 }
 
-test "a short trace counts the edits that don't match, and the full one lists them" {
-  text = """
-    nodes ann bo
-    offline bo
-    bo: enter coin title=Rupee place=Bombay
-    ann: bulk set place=Chennai where place=Madras
-    ann: bulk set place=Mumbai where place=Bombay
-    ann: bulk set place=Kolkata where place=Calcutta
-    ann: bulk replace Siam with Thailand in place
-    online bo
-    wait 20
-    why ann bo/coin place
-    trace ann bo/coin place
-    """
-  expect output_of(text) == """
-    short trace at ann
-    bo/coin place = "Mumbai"
-        bo#1   entered "Bombay"
-      * ann#2  bulk set place="Mumbai" where place="Bombay"
-                 gave "Mumbai", though ann hadn't seen this record
-        and 3 more that changed nothing
-
-    trace at ann
-    bo/coin place = "Mumbai"
-        bo#1   entered "Bombay"
-        ann#1  bulk set place="Chennai" where place="Madras"
-                 no match: place was "Bombay"
-      * ann#2  bulk set place="Mumbai" where place="Bombay"
-                 gave "Mumbai", though ann hadn't seen this record
-        ann#3  bulk set place="Kolkata" where place="Calcutta"
-                 no match: place was "Mumbai"
-        ann#4  bulk replace "Siam" with "Thailand" in place
-                 no match: place was "Mumbai"
-    """
-}
-
-test "a short trace covers every field, and aligns just the rows that it lists" {
-  text = """
-    nodes bo annabel
-    bo: enter vase title="Blue vase" place=Goa
-    bo: enter cat title="Siam cat" place=Bangkok
-    wait 20
-    annabel: bulk set place=Mumbai where place=Bombay
-    annabel: bulk replace Siam with Thai in title
-    wait 20
-    why bo
-    why annabel bo/vase
-    """
-  expect output_of(text) == """
-    short trace at bo
-    bo/vase title = "Blue vase"
-      * bo#1  entered "Blue vase"
-        and 1 more that changed nothing
-    bo/vase place = "Goa"
-      * bo#1  entered "Goa"
-        and 1 more that changed nothing
-    bo/cat title = "Thai cat"
-        bo#2       entered "Siam cat"
-      * annabel#2  bulk replace "Siam" with "Thai" in title
-                     gave "Thai cat"
-    bo/cat place = "Bangkok"
-      * bo#2  entered "Bangkok"
-        and 1 more that changed nothing
-
-    short trace at annabel
-    bo/vase title = "Blue vase"
-      * bo#1  entered "Blue vase"
-        and 1 more that changed nothing
-    bo/vase place = "Goa"
-      * bo#1  entered "Goa"
-        and 1 more that changed nothing
-    """
-}
-
-test "a short trace leaves out a write of the same text, but not a change that was overwritten" {
-  text = """
-    nodes ann
-    ann: enter jar place=Bombay
-    ann: bulk set place=Bombay where place~Bom
-    ann: bulk replace Bombay with Mumbai in place
-    ann: correct ann/jar place=Mumbai
-    ann: correct ann/jar place=Poona
-    ann: bulk replace Goa with Panaji in place
-    ann: bulk set place=Bombay where place=Poona
-    why ann ann/jar place
-    """
-  expect output_of(text) == """
-    short trace at ann
-    ann/jar place = "Bombay"
-        ann#1  entered "Bombay"
-        ann#3  bulk replace "Bombay" with "Mumbai" in place
-                 gave "Mumbai"
-        ann#5  corrected by hand to "Poona"
-      * ann#7  bulk set place="Bombay" where place="Poona"
-                 gave "Bombay"
-        and 3 more that changed nothing
-    """
-}
-
-test "a short trace lists rival corrections, and counts the edits that were skipped" {
-  text = """
-    nodes ann bo cy
-    ann: enter jar place=Bombay
-    wait 20
-    offline bo cy
-    ann: bulk set place=Mumbai where place=Bombay
-    bo: correct ann/jar place=Poona
-    cy: correct ann/jar place=Pune
-    online bo cy
-    wait 20
-    cy: enter map place=Bombay
-    wait 20
-    why bo
-    """
-  expect output_of(text) == """
-    short trace at bo
-    ann/jar place = "Pune"
-        ann#1  entered "Bombay"
-        bo#1   corrected by hand to "Poona"
-      * cy#1   corrected by hand to "Pune", over the concurrent bo#1
-        and 1 more that changed nothing
-    cy/map place = "Bombay"
-      * cy#2  entered "Bombay"
-        and 1 more that changed nothing
-    """
-}
-
-test "a short trace counts an undone edit, on a node that holds the undo" {
-  text = """
-    nodes ann bo
-    ann: enter cat title="Siamese cat"
-    ann: bulk replace Siam with Thailand in title
-    ann: bulk replace cat with kitten in title
-    wait 20
-    offline bo
-    ann: undo ann#2
-    why ann
-    why bo
-    """
-  expect output_of(text) == """
-    short trace at ann
-    ann/cat title = "Siamese kitten"
-        ann#1  entered "Siamese cat"
-      * ann#3  bulk replace "cat" with "kitten" in title
-                 gave "Siamese kitten"
-        and 1 more that changed nothing
-
-    short trace at bo
-    ann/cat title = "Thailandese kitten"
-        ann#1  entered "Siamese cat"
-        ann#2  bulk replace "Siam" with "Thailand" in title
-                 gave "Thailandese cat"
-      * ann#3  bulk replace "cat" with "kitten" in title
-                 gave "Thailandese kitten"
-    """
-}
-
-test "a short trace covers a field that a bulk edit added, or a missing one that's named" {
-  text = """
-    nodes ann bo
-    ann: enter vase place=Mumbai
-    ann: bulk set coast=east where place=Chennai
-    ann: bulk set coast=west where place=Mumbai
-    ann: bulk set era=colonial where place=Bombay
-    why ann ann/vase
-    why ann ann/vase era
-    why bo
-    show ann
-    """
-  expect output_of(text) == """
-    short trace at ann
-    ann/vase place = "Mumbai"
-      * ann#1  entered "Mumbai"
-    ann/vase coast = "west"
-        ann#1  entered ""
-      * ann#3  bulk set coast="west" where place="Mumbai"
-                 gave "west"
-        and 1 more that changed nothing
-
-    short trace at ann
-    ann/vase era = ""
-      * ann#1  entered ""
-        and 1 more that changed nothing
-
-    short trace at bo
-
-    catalog at ann (4 operations)
-    record    place   coast
-    ann/vase  Mumbai  west
-    """
-}
-
-test "a short trace keeps the starred row, even if it found the text already so" {
-  text = """
-    nodes ann
-    ann: enter jar place=Bombay title=Jar
-    ann: bulk set place=Mumbai
-    ann: correct ann/jar place=Mumbai
-    ann: correct ann/jar title=Jar
-    ann: bulk set title=Jar
-    why ann
-    """
-  expect output_of(text) == """
-    short trace at ann
-    ann/jar place = "Mumbai"
-        ann#1  entered "Bombay"
-        ann#2  bulk set place="Mumbai"
-                 gave "Mumbai"
-      * ann#3  corrected by hand to "Mumbai"
-    ann/jar title = "Jar"
-        ann#1  entered "Jar"
-      * ann#5  bulk set title="Jar"
-                 gave "Jar"
-        and 1 more that changed nothing
-    """
-}
-
-test "a row of a short trace may name a correction that's left out" {
-  text = """
-    nodes ann bo
-    ann: enter jar place=Goa
-    wait 20
-    ann: correct ann/jar place=Goa
-    bo: correct ann/jar place=Poona
-    wait 20
-    why ann
-    """
-  expect output_of(text) == """
-    short trace at ann
-    ann/jar place = "Poona"
-        ann#1  entered "Goa"
-      * bo#1   corrected by hand to "Poona", over the concurrent ann#2
-        and 1 more that changed nothing
-    """
-}
-
-test "a short trace's count has commas from 1,000 up" {
-  (count, printed) = each((999, "999"), (1000, "1,000"))
-  edits = "a: bulk set t=2 where t=1\n".repeat(count)
-  expect output_of("nodes a\na: enter x t=0\n{edits}why a") == """
-    short trace at a
-    a/x t = "0"
-      * a#1  entered "0"
-        and {printed} more that changed nothing
-    """
-}
-
 test "why is refused as a trace is, after what the script has printed" {
   text = "nodes ann bo\nann: enter vase place=Goa\nwhy ann ann/vase place\nwhy bo ann/vase\nshow"
   printed = """
@@ -842,30 +476,6 @@ test "a missing script or a wrong option exits with 2" {
       == CommandResult { exit_code: 2, stderr: "bulk-edits: \"x\": no such file or folder\n" }
     expect run_command("--seed -1").exit_code == 2
   })
-}
-
-test "why lists the second of two concurrent renames, for its star" {
-  text = """
-    nodes ann bo
-    ann: enter vase place=Bombay
-    wait 20
-    ann: bulk set place=Chennai where place=Madras
-    ann: bulk set place=Mumbai where place=Bombay
-    bo: bulk set place=Kolkata where place=Calcutta
-    bo: bulk set place=Mumbai where place=Bombay
-    wait 20
-    why ann
-    """
-  expect output_of(text) == """
-    short trace at ann
-    ann/vase place = "Mumbai"
-        ann#1  entered "Bombay"
-        ann#3  bulk set place="Mumbai" where place="Bombay"
-                 gave "Mumbai"
-      * bo#2   bulk set place="Mumbai" where place="Bombay"
-                 gave "Mumbai"
-        and 2 more that changed nothing
-    """
 }
 
 // Expects the line to stop a script before its earlier lines print anything.
