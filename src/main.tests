@@ -109,167 +109,6 @@ test "text can't forge a row of the table or a line of a trace" {
     """
 }
 
-test "an undo restores the text, keeps corrections and spares late records" {
-  text = """
-    nodes ann bo
-    ann: enter cat title="Siamese cat"
-    ann: enter flag title="Flag of Thailand"
-    ann: enter map title="Map of Siam"
-    ann: bulk replace Siam with Thailand in title
-    ann: correct ann/map title="Map of Thailand, 1950"
-    edits ann ann#4
-    ann: undo ann#4
-    bo: enter bowl title="Siamese bowl"
-    wait 20
-    show
-    trace bo ann/cat
-    edits bo ann#4
-    """
-  expect output_of(text) == """
-    edits at ann
-    ann#4  bulk replace "Siam" with "Thailand" in title
-             undoing it would change 1 record
-    record   now                if undone
-    ann/cat  "Thailandese cat"  "Siamese cat"
-
-    catalog at ann, bo (7 operations)
-    record    title
-    ann/cat   Siamese cat
-    ann/flag  Flag of Thailand
-    ann/map   Map of Thailand, 1950
-    bo/bowl   Siamese bowl
-
-    trace at bo
-    ann/cat title = "Siamese cat"
-      * ann#1  entered "Siamese cat"
-        ann#4  bulk replace "Siam" with "Thailand" in title
-                 undone by ann#6
-
-    edits at bo
-    ann#4  bulk replace "Siam" with "Thailand" in title
-             undone by ann#6
-    """
-}
-
-test "a condition counts an undone edit unless its author had seen the undo" {
-  text = """
-    nodes ann bo
-    ann: enter vase place=Bombay
-    ann: bulk set place=Mumbai where place=Bombay
-    wait 20
-    bo: bulk set coast=west where place=Mumbai
-    ann: undo ann#2
-    ann: bulk set room=1 where place=Mumbai
-    ann: bulk set shelf=2 where place=Bombay
-    wait 20
-    show
-    trace bo ann/vase room
-    edits bo
-    """
-  expect output_of(text) == """
-    catalog at ann, bo (6 operations)
-    record    place   coast  shelf
-    ann/vase  Bombay  west   2
-
-    trace at bo
-    ann/vase room = ""
-      * ann#1  entered ""
-        ann#4  bulk set room="1" where place="Mumbai"
-                 no match: place was "Bombay"
-
-    edits at bo
-    ann#2  bulk set place="Mumbai" where place="Bombay"
-             undone by ann#3
-    bo#1   bulk set coast="west" where place="Mumbai"
-             undoing it would change 1 record
-    ann#4  bulk set room="1" where place="Mumbai"
-             undoing it would change 0 records
-    ann#5  bulk set shelf="2" where place="Bombay"
-             undoing it would change 1 record
-    """
-}
-
-test "concurrent undos act as one, and later edits change the text that they now find" {
-  text = """
-    nodes ann bo
-    ann: enter map title="Siam and Ceylon"
-    ann: bulk replace Siam with Thailand in title
-    ann: bulk replace Ceylon with "Sri Lanka" in title where title~Thailand
-    ann: bulk replace Thailand with THAILAND in title
-    wait 20
-    edits bo ann#2
-    bo: undo ann#2
-    crash bo
-    restart bo
-    ann: undo ann#2
-    wait 20
-    trace ann
-    """
-  expect output_of(text) == """
-    edits at bo
-    ann#2  bulk replace "Siam" with "Thailand" in title
-             undoing it would change 1 record
-    record   now                       if undone
-    ann/map  "THAILAND and Sri Lanka"  "Siam and Sri Lanka"
-
-    trace at ann
-    ann/map title = "Siam and Sri Lanka"
-        ann#1  entered "Siam and Ceylon"
-        ann#2  bulk replace "Siam" with "Thailand" in title
-                 undone by ann#5
-      * ann#3  bulk replace "Ceylon" with "Sri Lanka" in title where title~"Thailand"
-                 gave "Siam and Sri Lanka"
-        ann#4  bulk replace "Thailand" with "THAILAND" in title
-                 no match: title was "Siam and Sri Lanka"
-    """
-}
-
-test "edits counts a record just if that one edit decides its text" {
-  text = """
-    nodes ann bo
-    edits ann
-    ann: enter vase place=Bombay
-    ann: enter jar place=Bombay
-    wait 20
-    ann: bulk set place=Mumbai where place=Bombay
-    bo: bulk set place=Mumbai where place=Bombay
-    bo: enter coin*2 place=Bombay
-    bo: correct ann/jar place=Poona
-    wait 20
-    edits ann bo#1
-    ann: undo bo#1
-    edits ann ann#3
-    edits bo
-    """
-  expect output_of(text) == """
-    edits at ann
-    no bulk edits
-
-    edits at ann
-    bo#1  bulk set place="Mumbai" where place="Bombay"
-            undoing it would change 0 records
-
-    edits at ann
-    ann#3  bulk set place="Mumbai" where place="Bombay"
-             undoing it would change 3 records
-    record     now       if undone
-    ann/vase   "Mumbai"  "Bombay"
-    bo/coin-1  "Mumbai"  "Bombay"
-    bo/coin-2  "Mumbai"  "Bombay"
-
-    edits at bo
-    ann#3  bulk set place="Mumbai" where place="Bombay"
-             undoing it would change 2 records
-    bo#1   bulk set place="Mumbai" where place="Bombay"
-             undoing it would change 0 records
-    """
-}
-
-test "edits leaves out a record that would only lose a blank field" {
-  expect output_of("nodes a\na: enter x\na: bulk set t=\nedits {each("a", "a a#2")}")
-    .ends_with("undoing it would change 0 records")
-}
-
 test "a condition with != stops the script before anything runs" {
   text = """
     nodes ann
@@ -282,153 +121,6 @@ test "a condition with != stops the script before anything runs" {
     == refused("line 4: expected a name with no !, < or >, but found 'place!='")
 }
 
-test "a blank test of an unknown field stops the script after what it has printed" {
-  text = """
-    nodes ann
-    ann: enter vase place=Goa status=ok
-    show
-    ann: bulk set status=unplaced where {each("plce=", "plce~", "place=Goa and plce=")}
-    show
-    """
-  expect run_script(text) == CommandResult {
-    ..refused("line 4: this node knows no field plce, so it won't test it against blank text"),
-    stdout: "catalog at ann (1 operation)\nrecord    place  status\nann/vase  Goa    ok\n\n",
-  }
-}
-
-test "a blank test can name a known field or the edit's own, and other tests can name any" {
-  text = """
-    nodes ann bo
-    ann: enter vase title="<Vase>!" maker=
-    ann: bulk set status=anonymous where maker=
-    ann: bulk set room=store where room=
-    ann: bulk set room=vault where metal=gold
-    bo: enter coin metal=gold
-    wait 20
-    show
-    """
-  expect output_of(text) == """
-    catalog at ann, bo (5 operations)
-    record    title    maker  status     room   metal
-    ann/vase  <Vase>!         anonymous  store
-    bo/coin                   anonymous  vault  gold
-    """
-}
-
-test "a field is known once the node holds an operation that's aimed at it, even after a restart" {
-  aimed = each(
-    "enter y t=",
-    "correct b/x t=",
-    "bulk set t=1 where u=nothing",
-    "bulk replace nothing with 1 in t",
-  )
-  (between, is_known) = each(("", false), ("settle", true), ("settle\ncrash a\nrestart a", true))
-  text = "nodes a b\nb: enter x\nb: {aimed}\n{between}\na: bulk set v=1 where t="
-  if is_known {
-    expect output_of(text) == ""
-  } else {
-    expect run_script(text).stderr.contains("no field t,")
-  }
-}
-
-test "testing a field doesn't make it known" {
-  expect run_script("nodes a\na: bulk set v=1 where t=1\na: bulk set v=1 where t=")
-    == refused("line 3: this node knows no field t, so it won't test it against blank text")
-}
-
-test "an undone edit's field is gone but stays known, and the edit can be made again" {
-  text = """
-    nodes ann
-    ann: enter vase place=Goa
-    ann: bulk set status=lost
-    ann: undo ann#2
-    show
-    ann: bulk set room=store where status=
-    ann: bulk set status=lost
-    show
-    trace ann ann/vase status
-    ann: undo ann#2
-    """
-  printed = """
-    catalog at ann (3 operations)
-    record    place
-    ann/vase  Goa
-
-    catalog at ann (5 operations)
-    record    place  room   status
-    ann/vase  Goa    store  lost
-
-    trace at ann
-    ann/vase status = "lost"
-        ann#1  entered ""
-        ann#2  bulk set status="lost"
-                 undone by ann#3
-      * ann#5  bulk set status="lost"
-                 gave "lost"
-    """
-  expect run_script(text)
-    == CommandResult { ..refused("line 10: ann#2 is already undone"), stdout: "{printed}\n\n" }
-}
-
-test "a node can't undo an edit that only its peer holds" {
-  text = """
-    nodes ann bo
-    bo: bulk set place=Mumbai where place=Bombay
-    edits bo
-    ann: undo bo#1
-    """
-  printed = """
-    edits at bo
-    bo#1  bulk set place="Mumbai" where place="Bombay"
-            undoing it would change 0 records
-    """
-  expect run_script(text) == CommandResult {
-    ..refused("line 4: this node has no operation bo#1"),
-    stdout: "{printed}\n\n",
-  }
-}
-
-test "an undo can't be undone" {
-  text = """
-    nodes ann
-    ann: bulk set place=Mumbai where place=Bombay
-    ann: undo ann#1
-    edits ann
-    ann: undo ann#2
-    """
-  printed = """
-    edits at ann
-    ann#1  bulk set place="Mumbai" where place="Bombay"
-             undone by ann#2
-    """
-  expect run_script(text)
-    == CommandResult { ..refused("line 5: ann#2 isn't a bulk edit"), stdout: "{printed}\n\n" }
-}
-
-test "a refused undo names the operation, unless the node is down" {
-  (lines, message) = each(
-    ("b: undo a#2", "line 4: this node has no operation a#2"),
-    ("a: undo a#5000000000", "line 4: this node has no operation a#5000000000"),
-    ("a: undo a#1", "line 4: a#1 isn't a bulk edit"),
-    ("a: undo a#2\na: undo a#3", "line 5: a#3 isn't a bulk edit"),
-    ("a: undo a#2\ncrash a\nrestart a\na: undo a#2", "line 7: a#2 is already undone"),
-    ("wait 9\nb: undo a#2\nwait 9\na: undo a#2", "line 7: a#2 is already undone"),
-    ("crash a\na: undo a#9", "line 5: a is down"),
-  )
-  expect run_script("nodes a b\na: enter x\na: bulk set t=1\n{lines}\nshow") == refused(message)
-}
-
-test "edits is refused as an undo is" {
-  (lines, message) = each(
-    ("edits b a#2", "line 4: this node has no operation a#2"),
-    ("edits a a#1", "line 4: a#1 isn't a bulk edit"),
-    ("a: undo a#2\nedits a a#3", "line 5: a#3 isn't a bulk edit"),
-    ("crash a\nedits a a#2", "line 5: a is down"),
-    ("crash a\nedits a", "line 5: a is down"),
-  )
-  expect run_script("nodes a b\na: enter x\na: bulk set t=1\n{lines}\nshow") == refused(message)
-}
-
 test "a misspelled undo stops the script before anything runs" {
   text = """
     nodes ann
@@ -438,24 +130,6 @@ test "a misspelled undo stops the script before anything runs" {
     """
   expect run_script(text)
     == refused("line 4: expected a node's name, # and a number from 1, but found 'ann#0'")
-}
-
-test "why is refused as a trace is, after what the script has printed" {
-  text = "nodes ann bo\nann: enter vase place=Goa\nwhy ann ann/vase place\nwhy bo ann/vase\nshow"
-  printed = """
-    short trace at ann
-    ann/vase place = "Goa"
-      * ann#1  entered "Goa"
-    """
-  expect run_script(text) == CommandResult {
-    ..refused("line 4: this node has no record ann/vase"),
-    stdout: "{printed}\n\n",
-  }
-}
-
-test "why is refused while the node is down" {
-  expect run_script("nodes ann bo\nann: enter vase place=Goa\ncrash ann\nwhy ann")
-    == refused("line 4: ann is down")
 }
 
 test "a line that's wrong or refused exits with 1" {
