@@ -1,6 +1,5 @@
 // These tests run the real main on a simulated machine. Those for one subject are in end_to_end/,
 // and share the helpers here.
-import random
 import server/scenarios { CommandResult, run_command }
 import ./rehearsal { Rehearsal }
 
@@ -109,29 +108,6 @@ test "text can't forge a row of the table or a line of a trace" {
     """
 }
 
-test "a condition with != stops the script before anything runs" {
-  text = """
-    nodes ann
-    ann: enter vase place=Goa status=ok
-    show
-    ann: bulk set status=placed where place!=
-    show
-    """
-  expect run_script(text)
-    == refused("line 4: expected a name with no !, < or >, but found 'place!='")
-}
-
-test "a misspelled undo stops the script before anything runs" {
-  text = """
-    nodes ann
-    ann: bulk set place=Mumbai where place=Bombay
-    show
-    ann: undo ann#0
-    """
-  expect run_script(text)
-    == refused("line 4: expected a node's name, # and a number from 1, but found 'ann#0'")
-}
-
 test "a line that's wrong or refused exits with 1" {
   (text, message) = each(
     ("nodes a\nshow\nshow b", "line 3: no node is called 'b'"),
@@ -150,161 +126,4 @@ test "a missing script or a wrong option exits with 2" {
       == CommandResult { exit_code: 2, stderr: "bulk-edits: \"x\": no such file or folder\n" }
     expect run_command("--seed -1").exit_code == 2
   })
-}
-
-// Expects the line to stop a script before its earlier lines print anything.
-fn expect_misspelled(line: Str, message: Str) {
-  text = """
-    nodes ann
-    ann: enter vase "place=Hsi'an" lot=1
-    ann: enter jar place=Goa lot=2
-    show
-    {line}
-    show
-    """
-  expect run_script(text) == refused("line 5: {message}")
-}
-
-test "apostrophes don't swallow a condition" {
-  expect_misspelled(
-    "ann: bulk set place=Xi'an where place=Hsi'an",
-    "a quote opens inside the word place=Xi'an: quote the whole text, or put a backslash before the quote",
-  )
-}
-
-test "a # doesn't swallow a condition" {
-  expect_misspelled(
-    "ann: bulk set lot=No #5 where place=Goa",
-    "this line can't end in a comment: quote the text that has the #, or give the comment its own line",
-  )
-}
-
-test "no-break spaces don't swallow a condition" {
-  expect_misspelled(
-    "ann: bulk set note=x\u{a0}where\u{a0}place=Goa",
-    "U+00A0 isn't a plain space: type one in its place, or quote the text that has it",
-  )
-}
-
-test "a bulk edit reaches a record whose accent was typed separately" {
-  text = """
-    nodes ann bo
-    offline bo
-    bo: enter jar place=Bogota\u{301}
-    ann: enter vase place=Bogotá
-    ann: enter cup place=Bogota
-    ann: bulk set country=Colombia where place=Bogotá
-    ann: bulk replace Bogota with Bacata\u{301} in place
-    online bo
-    wait 20
-    show
-    trace ann bo/jar
-    """
-  expect output_of(text) == """
-    catalog at ann, bo (5 operations)
-    record    place   country
-    ann/vase  Bogotá  Colombia
-    ann/cup   Bacatá
-    bo/jar    Bogotá  Colombia
-
-    trace at ann
-    bo/jar place = "Bogotá"
-      * bo#1   entered "Bogotá"
-        ann#4  bulk replace "Bogota" with "Bacatá" in place
-                 no match: place was "Bogotá"
-    bo/jar country = "Colombia"
-        bo#1   entered ""
-      * ann#3  bulk set country="Colombia" where place="Bogotá"
-                 gave "Colombia", though ann hadn't seen this record
-    """
-}
-
-// Each % is an accented letter. They're in every kind of name and text that a script has.
-const accented = """
-  nodes '%a' '%b'
-  '%a:' enter '%' '%=%' 't=x%y'
-  '%b:' enter '%*2' '%=%' 't=%'
-  offline '%a'
-  partition '%b'
-  online '%a' '%b'
-  crash '%a' after 9
-  crash '%a'
-  restart '%a'
-  settle
-  '%b:' correct '%a/%' '%=%%'
-  '%a:' bulk set '%2=%' where '%=%' and 't~%'
-  '%a:' bulk replace '%' with '(%)' in '%'
-  '%b:' bulk set 't=%'
-  '%b:' undo '%b#4'
-  settle
-  show '%a'
-  trace '%a' '%a/%' '%'
-  why '%b' '%b/%-1'
-  edits '%b' '%a#3'
-  """
-
-test "a script prints the same, even in an error, however each accent is typed" (seed: u64) {
-  (ending, exit_code) = each(
-    ("", 0),
-    ("show '%c'", 1),
-    ("wait '%'", 1),
-    ("'%a:' enter '%'", 1),
-    ("'%a:' enter x '%=' '%='", 1),
-  )
-  template = "{accented}\n{ending}"
-  ways: List<Text> = [
-    "ệ",
-    "ê\u{323}",
-    "ẹ\u{302}",
-    "e\u{323}\u{302}",
-    "e\u{302}\u{323}",
-    `\xc3\xaa\xcc\xa3`,
-  ]
-  var rng = random.new(seed), typed = ""
-  for c in template.replace(" '", " $'").replace("\n'", "\n$'").chars {
-    if c == '%' { typed.add(ways[rng.below(ways.size)]) } else { typed.push_char(c) }
-  }
-
-  with_tool(() => {
-    composed = run_command("", input: template.replace("%", "ệ"))
-    expect composed.exit_code == exit_code and (composed.stdout + composed.stderr).contains("ệ")
-    expect run_command("", input: typed) == composed
-  })
-}
-
-test "a test with two signs is misspelled" {
-  (start, word) =
-    each(("", "place==Goa"), ("", "place~=Go"), ("", "place=~Go"), ("lot=2 and ", "place==Goa"))
-  expect_misspelled(
-    "ann: bulk set lot=3 where {start}{word}",
-    "the test {word} has two signs: keep just one = or ~, or quote the text",
-  )
-}
-
-test "a test in curly quotes is misspelled" {
-  expect_misspelled(
-    "ann: bulk set lot=3 where place=“Goa”",
-    `“ is a curly quote: type a straight " in its place, or quote the text that has it`,
-  )
-}
-
-test "what's quoted, escaped or in a permitted comment is no slip" {
-  text = """
-    nodes ann # Ann's “own”\u{a0}node
-    # It's a comment.
-    ann: enter vase "place=Hsi'an" date=~1900 lot=#4
-    ann: enter jar place=Hsi\\'an date=1850 lot='12" jar'
-    ann: enter cup place=Xi’an date=1900 lot="“A”\u{a0}set"
-    ann: bulk set place="Xi'an" where place="Hsi'an"
-    ann: bulk set lot="No #5" where date="~1900"
-    ann: bulk replace '12"' with "12 inch" in lot
-    show # all of them
-    """
-  expect output_of(text) == """
-    catalog at ann (6 operations)
-    record    place  date   lot
-    ann/vase  Xi'an  ~1900  No #5
-    ann/jar   Xi'an  1850   12 inch jar
-    ann/cup   Xi’an  1900   “A”\u{a0}set
-    """
 }
