@@ -1,7 +1,7 @@
 // Names and texts whose accents were typed in different ways.
 import random
-import server/scenarios { run_command }
-import /src/main { output_of, with_tool }
+import server/scenarios { CommandResult, run_command }
+import /src/main { output_of, refused, run_script, with_tool }
 
 with scenarios
 
@@ -89,4 +89,32 @@ test "a script prints the same, even in an error, however each accent is typed" 
     expect composed.exit_code == exit_code and (composed.stdout + composed.stderr).contains("ệ")
     expect run_command("", input: typed) == composed
   })
+}
+
+test "a node, a label and a field are each one name, however their accents are typed" {
+  text = """
+    nodes José
+    Jose\u{301}: enter cafe\u{301} anne\u{301}e=1900
+    José: correct Jose\u{301}/café année=1901
+    Jose\u{301}: bulk replace 19 with 18 in anne\u{301}e where anne\u{301}e~19
+    edits Jose\u{301} Jose\u{301}#3
+    why Jose\u{301} José/cafe\u{301} anne\u{301}e
+    José: enter café
+    """
+  printed = """
+    edits at José
+    José#3  bulk replace "19" with "18" in année where année~"19"
+              undoing it would change 1 record
+    record     now     if undone
+    José/café  "1801"  "1901"
+
+    short trace at José
+    José/café année = "1801"
+        José#1  entered "1900"
+        José#2  corrected by hand to "1901"
+      * José#3  bulk replace "19" with "18" in année where année~"19"
+                  gave "1801"
+    """
+  expect run_script(text)
+    == CommandResult { ..refused("line 7: José/café already exists"), stdout: "{printed}\n\n" }
 }

@@ -151,3 +151,32 @@ test "a current name is left alone where it overlaps itself" {
     """
   expect output_of(text).ends_with("a/x     George II and George III  babab")
 }
+
+test "a lengthening replacement that's made twice acts once, and any other acts twice" {
+  text = """
+    nodes ann bo
+    ann: enter map place="York and New York" title="George I and George III" price=1000
+    wait 20
+    ann: bulk replace York with "New York" in place
+    bo: bulk replace York with "New York" in place
+    ann: bulk replace I with II in title
+    ann: bulk replace 00 with 0 in price where price=1000
+    bo: bulk replace 00 with 0 in price where price=1000
+    wait 20
+    show
+    trace bo ann/map place
+    """
+  expect output_of(text) == """
+    catalog at ann, bo (6 operations)
+    record   place                  title                     price
+    ann/map  New York and New York  George II and George III  10
+
+    trace at bo
+    ann/map place = "New York and New York"
+        ann#1  entered "York and New York"
+      * ann#2  bulk replace "York" with "New York" in place
+                 gave "New York and New York"
+        bo#1   bulk replace "York" with "New York" in place
+                 no match: place was "New York and New York"
+    """
+}

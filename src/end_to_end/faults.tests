@@ -1,6 +1,6 @@
 // The simulated network, crashes and power cuts.
-import server/scenarios { run_command }
-import /src/main { museum, output_of, printed_by, with_tool }
+import server/scenarios { CommandResult, run_command }
+import /src/main { museum, output_of, printed_by, refused, run_script, with_tool }
 
 with scenarios
 
@@ -107,4 +107,58 @@ test "a restarted node still refuses a used label, and still knows what it had s
     expect run_command("", input: "{text}\nb: enter x").stderr
       == "bulk-edits: line 12: b/x already exists\n"
   })
+}
+
+test "a bulk edit reaches a partition's records once it heals, but not those entered after it" {
+  text = """
+    nodes ann bo cy dee
+    ann: enter vase place=Bombay
+    wait 20
+    partition bo cy
+    crash dee
+    ann: bulk set place=Mumbai where place=Bombay
+    bo: enter coin*2 place=Bombay
+    wait 20
+    show
+    restart dee
+    online bo cy
+    wait 20
+    dee: enter map place=Bombay
+    wait 20
+    show
+    trace cy dee/map
+    """
+  expect output_of(text) == """
+    dee is down
+
+    catalog at ann (2 operations)
+    record    place
+    ann/vase  Mumbai
+
+    catalog at bo, cy (3 operations)
+    record     place
+    ann/vase   Bombay
+    bo/coin-1  Bombay
+    bo/coin-2  Bombay
+
+    catalog at ann, bo, cy, dee (5 operations)
+    record     place
+    ann/vase   Mumbai
+    bo/coin-1  Mumbai
+    bo/coin-2  Mumbai
+    dee/map    Bombay
+
+    trace at cy
+    dee/map place = "Bombay"
+      * dee#1  entered "Bombay"
+        ann#2  bulk set place="Mumbai" where place="Bombay"
+                 skipped: dee had seen it before entering this record
+    """
+}
+
+test "a node that lost power refuses the next action" {
+  notice = "ann lost power during the entry of coin-3, which may or may not be saved"
+  expect run_script(
+    "nodes ann\ncrash ann after 2\nann: enter coin*5 place=Goa\nshow\nann: enter jar"
+  ) == CommandResult { ..refused("line 5: ann is down"), stdout: "{notice}\n\nann is down\n\n" }
 }

@@ -1,7 +1,7 @@
 // Misspelled lines, which stop the script before anything runs. script.tests tries each rule
 // further.
-import server/scenarios
-import /src/main { output_of, refused, run_script }
+import server/scenarios { run_command }
+import /src/main { output_of, printed_by, refused, run_script, with_tool }
 
 with scenarios
 
@@ -96,5 +96,53 @@ test "what's quoted, escaped or in a permitted comment is no slip" {
     ann/vase  Xi'an  ~1900  No #5
     ann/jar   Xi'an  1850   12 inch jar
     ann/cup   Xi’an  1900   “A”\u{a0}set
+    """
+}
+
+test "a file's lines may end in CR LF, and a backslash is dropped unless it's quoted" {
+  text = """
+    nodes ann
+    ann: enter vase title=$'Ann\\'s\\tvase' path=C:\\scans cost=$5
+    ann: enter jar title=Jar path='C:\\scans'
+    show
+    trace ann ann/jar path
+    """
+  file = "{text}\n".replace("\n", "\r\n")
+  with_tool(files: [("museum.txt", file)], () => {
+    expect printed_by(run_command("--seed 7 museum.txt")) == """
+      catalog at ann (2 operations)
+      record    title       path      cost
+      ann/vase  Ann's\u{FFFD}vase  C:scans   $5
+      ann/jar   Jar         C:\\scans
+
+      trace at ann
+      ann/jar path = "C:\\\\scans"
+        * ann#2  entered "C:\\\\scans"
+      """
+  })
+}
+
+test "two signs outside a test, a text that's a keyword and a comment on an undo are no slips" {
+  text = """
+    nodes ann
+    ann: enter vase note=where date=~1900 place=Goa
+    ann: enter jar note=where date=1900 place=Goa
+    ann: bulk replace where with a==b in note where place=Goa and date="~1900"
+    ann: bulk set date==1900 where note=where
+    ann: undo ann#4 # It was a slip.
+    show
+    edits ann
+    """
+  expect output_of(text) == """
+    catalog at ann (5 operations)
+    record    note   date   place
+    ann/vase  a==b   ~1900  Goa
+    ann/jar   where  1900   Goa
+
+    edits at ann
+    ann#3  bulk replace "where" with "a==b" in note where place="Goa" and date="~1900"
+             undoing it would change 1 record
+    ann#4  bulk set date="=1900" where note="where"
+             undone by ann#5
     """
 }
