@@ -1,4 +1,5 @@
 import ./model
+import ./samples { texts_of }
 
 test "a test compares the exact text" {
   equals = Test { field: "place", comparison: :equals, text: "Bombay" }
@@ -29,21 +30,13 @@ test "replace doesn't lengthen a name that's already current" {
   expect Change.replace("京", "東京").applied_to("京都, 東京, 京") == "東京都, 東京, 東京"
 }
 
-// Returns every text of up to this many letters, each of which is a or b.
-fn texts_up_to(size: Size) -> List<Text> {
-  var texts: List<Text> = [""]
-  if size > 0 {
-    for shorter in texts_up_to(size - 1) { texts.append(["a{shorter}", "b{shorter}"]) }
-  }
-
-  texts
-}
-
 // With two letters, names overlap themselves and each other in every way.
+const two_letters: [Str] = ["a", "b"]
+
 test "replace agrees with the model on every short text" {
-  texts = texts_up_to(6)
-  for outdated in texts_up_to(2)[1..] {
-    for current in texts_up_to(3) {
+  texts = texts_of(two_letters, 6)
+  for outdated in texts_of(two_letters, 2)[1..] {
+    for current in texts_of(two_letters, 3) {
       rename = Change.replace(outdated, current)
       for text in texts {
         expect rename.applied_to(text) == model.replaced(text, outdated, current)
@@ -53,9 +46,9 @@ test "replace agrees with the model on every short text" {
 }
 
 test "lengthening any name leaves the current one alone, and twice is the same as once" {
-  texts = texts_up_to(7)
-  for outdated in texts_up_to(3)[1..] {
-    for current in texts_up_to(4).filter(name => name.contains(outdated)) {
+  texts = texts_of(two_letters, 7)
+  for outdated in texts_of(two_letters, 3)[1..] {
+    for current in texts_of(two_letters, 4).filter(name => name.contains(outdated)) {
       rename = Change.replace(outdated, current)
       for text in texts {
         once = rename.applied_to(text) else text

@@ -41,6 +41,13 @@ fn World.step(edit self) -> NodeId {
   node
 }
 
+// Returns a world that has taken 40 random steps.
+fn busy_world(seed: u64) -> World {
+  var world = World { rng: random.new(seed) }
+  for _ in 0..40 { _ = world.step() }
+  world
+}
+
 test "every node's catalog matches the model's at every step" (seed: u64) {
   var world = World { rng: random.new(seed) }
   for _ in 0..30 {
@@ -87,15 +94,9 @@ test "whatever came before, a cataloger's action does just what it says to what 
   }
 }
 
-fn checked_traces(seed: u64) -> Text {
-  var world = World { rng: random.new(seed) }
-  for _ in 0..40 { _ = world.step() }
-  checked_traces_of(world)
-}
-
 // Returns the traces of every field at the first node. Each has to be the model's, and so does its
 // short form, even for a field that the record lacks.
-fn checked_traces_of(world: World) -> Text {
+fn checked_traces(world: World) -> Text {
   var traces = ""
   catalog = Catalog(world.logs[0])
   for story in model.stories_of(world.held[0]) {
@@ -137,12 +138,12 @@ fn check_abridges(short: Str, full: Str) {
 fn begins_operation(row: Text) -> Bool { row.trim_prefix("* ").cut(' ').0.contains("#") }
 
 test "a trace has the model's star, and its reason for each operation" (seed: u64) {
-  _ = checked_traces(seed)
+  _ = checked_traces(busy_world(seed))
 }
 
 test "the random runs meet every reason, and replace parts of a text" {
   var traces = ""
-  for seed in 0..40 { traces.add(checked_traces(u64(seed))) }
+  for seed in 0..40 { traces.add(checked_traces(busy_world(u64(seed)))) }
   for words in [
     "hadn't seen this record",
     "had seen it before entering",
@@ -161,8 +162,7 @@ test "the random runs meet every reason, and replace parts of a text" {
 test "the random runs meet writes of the text that was there, with and without the star" {
   var stars = Set<Bool>()
   for seed in 0..40 {
-    var world = World { rng: random.new(u64(seed)) }
-    for _ in 0..40 { _ = world.step() }
+    world = busy_world(u64(seed))
     for story in model.stories_of(world.held[0]) {
       for write in story.writes.filter(each => not story.is_changed_by(each.field, each.event)) {
         stars.add(story.source_of(write.field).id == write.event.id)
@@ -219,7 +219,7 @@ test "many overlapping edits of one field are each judged on what the model says
   }
 
   for node in 1..3 { world.pull(0, node) }
-  _ = checked_traces_of(world)
+  _ = checked_traces(world)
   catalog = Catalog(world.logs[0])
   for at, count in preview.counts(catalog) { expect count == preview.differences(catalog, at).size }
 }
@@ -227,8 +227,7 @@ test "many overlapping edits of one field are each judged on what the model says
 test "whether an edit reaches a record doesn't depend on edits or undos that its author hadn't seen" (
   seed: u64,
 ) {
-  var world = World { rng: random.new(seed) }
-  for _ in 0..40 { _ = world.step() }
+  world = busy_world(seed)
   catalog = Catalog(world.logs[0])
   for name, entry in catalog.entries {
     corrections = catalog.corrections.get(name) else []

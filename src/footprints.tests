@@ -1,10 +1,6 @@
 import random
-
-fn replayed(start: Str, changes: [Change]) -> Text {
-  var text: Text = start
-  for change in changes { text = change.applied_to(text) else text }
-  text
-}
+import ./model { replayed }
+import ./samples { letters }
 
 // Also expects each change to give its usual result.
 fn lasting(start: Str, changes: [Change], unfollowed: Size? = none) -> List<Size> {
@@ -27,10 +23,6 @@ test "names that could overlap last if they don't in this text" {
 test "a step may not last if a later one would act without it, where the text has since changed" {
   expect lasting("ac", [:replace("a", "x"), :replace("c", "b"), :replace("ab", "xb")]) == [1]
   expect lasting("a-a", [:replace("a", ""), :replace("-", ""), :replace("aa", "")]) == [1]
-}
-
-fn letters(edit rng: random.Rng, alphabet: [Char], size: Size) -> Text {
-  List.filled_by(size, _ => "{alphabet[rng.below(alphabet.size)]}").join("")
 }
 
 // Returns a replacement that would make up for a missing step, which is rare by chance.

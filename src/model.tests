@@ -1,6 +1,6 @@
 // A slow, plain model of the rules. It calls nothing in the program, and has no stamps: each event
 // lists every event that its author had seen.
-import ./bulk { BulkEdit }
+import ./bulk { BulkEdit, Change }
 import ./operation { Action, Entry, OperationName, RecordName }
 
 // `id` is the event's position among all that were made, and `past` holds such ids.
@@ -71,6 +71,8 @@ pub fn verdict_on(bulk: BulkEdit, judged: Row, row: Row) -> Verdict {
 
 // Reads the text from left to right. Returns none if it would stay as it is.
 pub fn replaced(text: Str, from: Str, to: Str) -> Text? {
+  if from.is_empty() { return none }
+
   // Marks every letter of every "New York", if "York" is being replaced with it.
   var is_current = List.filled(text.size, false)
   for start in 0..text.size {
@@ -92,6 +94,19 @@ pub fn replaced(text: Str, from: Str, to: Str) -> Text? {
   }
 
   if result == text.bytes { none } else { result.into_text() }
+}
+
+// Returns the text that the changes leave, one after another.
+pub fn replayed(start: Str, changes: [Change]) -> Text {
+  var text: Text = start
+  for change in changes {
+    text = match change {
+      :set(given) => given
+      :replace(from, to) => replaced(text, from, to) else text
+    }
+  }
+
+  text
 }
 
 pub data ModelWrite { event: Event, field: Text, text: Text }

@@ -3,21 +3,21 @@ import ./bulk { Change, Test }
 import ./log { OperationLog }
 import ./model
 import ./operation { Action, Entry, FieldText, Operation }
+import ./samples { letters }
 
 // With so few letters, replacements often overlap, and often don't.
-fn letters(edit rng: random.Rng, size: Size) -> Text {
-  List.filled_by(size, _ => "{"abcde"[rng.below(5)..][..1]}").join("")
-}
+const alphabet: List<Char> = ['a', 'b', 'c', 'd', 'e']
 
 fn random_change(edit rng: random.Rng) -> Change {
-  outdated = letters(edit rng, 1 + rng.below(2))
-  other = letters(edit rng, rng.below(3))
+  outdated = letters(edit rng, alphabet, 1 + rng.below(2))
+  other = letters(edit rng, alphabet, rng.below(3))
   match rng.below(12) {
     0 => :set(outdated + other)
     1 | 2 => :replace(outdated, outdated + other)
     3 | 4 => :replace(outdated, other + outdated)
     5 | 6 => {
-      (head, tail) = (letters(edit rng, rng.below(2)), letters(edit rng, rng.below(2)))
+      (head, tail) =
+        (letters(edit rng, alphabet, rng.below(2)), letters(edit rng, alphabet, rng.below(2)))
       :replace(head + outdated + tail, head + other + tail)
     }
     else => :replace(outdated, other)
@@ -39,29 +39,18 @@ fn catalog_of(texts: [Text], changes: [Change]) -> Catalog {
   Catalog(log)
 }
 
-fn replayed(start: Str, changes: [Change]) -> Text {
-  var text: Text = start
-  for change in changes {
-    text = match change {
-      :set(given) => given
-      :replace(from, to) => model.replaced(text, from, to) else text
-    }
-  }
-
-  text
-}
-
 fn expect_plain_counts(texts: [Text], changes: [Change]) {
   for at, count in counts(catalog_of(texts, changes)) {
     others = changes[..at] + changes[at + 1..]
-    expect count == texts.count(text => replayed(text, changes) != replayed(text, others))
+    expect count
+      == texts.count(text => model.replayed(text, changes) != model.replayed(text, others))
   }
 }
 
 test "the counts are those that replaying every text without each edit gives" (seed: u64) {
   var rng = random.new(seed)
   for _ in 0..10 {
-    texts = List.filled_by(30, _ => letters(edit rng, rng.below(7)))
+    texts = List.filled_by(30, _ => letters(edit rng, alphabet, rng.below(7)))
     expect_plain_counts(texts, List.filled_by(2 + rng.below(4), _ => random_change(edit rng)))
   }
 }
@@ -71,7 +60,7 @@ test "the counts are exact with little text or much, which take different shortc
   for _ in 0..10 {
     texts = List.filled_by(
       [3, 2 * places_per_comparison][rng.below(2)],
-      _ => letters(edit rng, rng.below(20)),
+      _ => letters(edit rng, alphabet, rng.below(20)),
     )
     expect_plain_counts(texts, List.filled_by(4 + rng.below(6), _ => random_change(edit rng)))
   }

@@ -31,10 +31,7 @@ pub fn table_of(held: [Event]) -> Text {
 
 pub fn trace_of(story: Story, field: Str, held: [Event], is_short: Bool = false) -> Text {
   var rows: List<List<Text>> = [
-    [
-      marked(story, field, story.entry, held),
-      "entered {quoted(model.text_in(story.entered, field))}",
-    ],
+    [marked(story, field, story.entry), "entered {quoted(model.text_in(story.entered, field))}"],
   ]
 
   var previous: Event? = none  // The last correction so far.
@@ -46,21 +43,17 @@ pub fn trace_of(story: Story, field: Str, held: [Event], is_short: Bool = false)
       :correct(correction) if correction.record == story.name and correction.field == field => {
         var words = "corrected by hand to {quoted(correction.text)}"
         if previous is some(other) and not event.past.has(other.id) {
-          words.add(", over the concurrent {event_title(other, held)}")
+          words.add(", over the concurrent {event_title(other)}")
         }
 
-        if is_listed {
-          rows.push([marked(story, field, event, held), words])
-        } else {
-          left_out += 1
-        }
+        if is_listed { rows.push([marked(story, field, event), words]) } else { left_out += 1 }
 
         previous = event
       }
       :bulk(bulk) if bulk.field == field and not is_listed => left_out += 1
       :bulk(bulk) if bulk.field == field => {
-        rows.push([marked(story, field, event, held), bulk_words(bulk)])
-        rows.push(["", "  {reason(story, field, event, held)}"])
+        rows.push([marked(story, field, event), bulk_words(bulk)])
+        rows.push(["", "  {reason(story, field, event)}"])
       }
       else => {}
     }
@@ -76,26 +69,22 @@ pub fn trace_of(story: Story, field: Str, held: [Event], is_short: Bool = false)
   "{heading}\n{aligned(rows)}{ending}"
 }
 
-fn marked(story: Story, field: Str, event: Event, held: [Event]) -> Text {
+fn marked(story: Story, field: Str, event: Event) -> Text {
   star = if story.source_of(field).id == event.id { "*" } else { " " }
-  "  {star} {event_title(event, held)}"
+  "  {star} {event_title(event)}"
 }
 
-fn event_title(event: Event, held: [Event]) -> Text {
-  number = held.count(other => other.author == event.author and other.id <= event.id)
-  "{nodes[event.author]}#{number}"
-}
+pub fn event_title(event: Event) -> Text { "{nodes[event.author]}#{event.number}" }
 
-fn reason(story: Story, field: Str, event: Event, held: [Event]) -> Text {
+fn reason(story: Story, field: Str, event: Event) -> Text {
   match story.verdicts[event.id] {
     :wrote(text) if event.past.has(story.entry.id) => "gave {quoted(text)}"
     :wrote(text) => "gave {quoted(text)}, though {nodes[event.author]} hadn't seen this record"
-    :undone_by(undo) => "undone by {event_title(undo, held)}"
+    :undone_by(undo) => "undone by {event_title(undo)}"
     :entered_after => "skipped: {nodes[story.entry.author]} had seen it before entering this record"
     :lost_to(rival) if story.source_of(field).id == rival.id =>
-      "skipped: the concurrent hand correction {event_title(rival, held)} wins"
-    :lost_to(rival) =>
-      "skipped: the concurrent hand correction {event_title(rival, held)} stopped it"
+      "skipped: the concurrent hand correction {event_title(rival)} wins"
+    :lost_to(rival) => "skipped: the concurrent hand correction {event_title(rival)} stopped it"
     :mismatch(tested, found) => "no match: {tested} was {quoted(found)}"
   }
 }
@@ -120,13 +109,13 @@ pub fn preview_of(bulk: Event, held: [Event]) -> Text {
 fn edit_rows(bulk: Event, held: [Event]) -> List<List<Text>> {
   :bulk(body) = bulk.action else return []
   effect = if model.first_undo(bulk, held) is some(undo) {
-    "undone by {event_title(undo, held)}"
+    "undone by {event_title(undo)}"
   } else {
     count = model.if_undone(bulk, held).size
     "undoing it would change {count} record{if count == 1 { "" } else { "s" }}"
   }
 
-  [[event_title(bulk, held), bulk_words(body)], ["", "  {effect}"]]
+  [[event_title(bulk), bulk_words(body)], ["", "  {effect}"]]
 }
 
 // A script spells a bulk edit just as a trace does.

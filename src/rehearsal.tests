@@ -158,6 +158,6 @@ fn Rehearsal.edits(edit self, id: NodeId) {
 fn Rehearsal.preview(edit self, id: NodeId) {
   held = @peers[id].held
   bulk = @rng.choice(held.filter(event => event.action is :bulk(_))) else return
-  @script.add("edits {nodes[id]} {nodes[bulk.author]}#{bulk.number}\n")
+  @script.add("edits {nodes[id]} {printout.event_title(bulk)}\n")
   @output.add("edits at {nodes[id]}\n{printout.preview_of(bulk, held)}\n")
 }

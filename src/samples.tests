@@ -1,10 +1,27 @@
-// Helpers for comparing random runs with the model.
+// Texts and actions for the tests to try, and a helper for comparing a run with the model.
 import random
 import ./bulk { BulkEdit, Change, Comparison, Test }
 import ./catalog { Catalog }
 import ./log { OperationLog }
 import ./model { Event, Row }
 import ./operation { Action, Correction, Entry, FieldText, RecordName }
+
+// Returns every text of up to `count` pieces. The first is empty.
+pub fn texts_of(pieces: [Str], count: Size) -> List<Text> {
+  var texts: List<Text> = [""]
+  if count > 0 {
+    for shorter in texts_of(pieces, count - 1) {
+      texts.append(pieces.map(piece => "{piece}{shorter}"))
+    }
+  }
+
+  texts
+}
+
+// Returns a text of `size` random letters.
+pub fn letters(edit rng: random.Rng, alphabet: [Char], size: Size) -> Text {
+  List.filled_by(size, _ => "{alphabet[rng.below(alphabet.size)]}").join("")
+}
 
 // With so few fields and texts, random actions often overlap. Some names are part of another, and
 // some texts hold several names, so that `~` differs from `=` and a replacement has a choice.

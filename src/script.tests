@@ -1,3 +1,5 @@
+import ./samples { texts_of }
+
 fn command(line: Str) -> Command { parse("nodes ann bo\n{line}").steps[0].command }
 
 fn mistake(text: Str) -> Text {
@@ -116,18 +118,6 @@ test "texts, labels and nodes' names can have !, < and >" {
     "trace <a>! <a>!/<x>! t",
   )
   expect mistake("nodes <a>!\n{line}") == "none"
-}
-
-// Returns every text of up to `count` pieces.
-fn texts_of(pieces: [Str], count: Size) -> List<Text> {
-  var texts: List<Text> = [""]
-  if count > 0 {
-    for shorter in texts_of(pieces, count - 1) {
-      texts.append(pieces.map(piece => "{piece}{shorter}"))
-    }
-  }
-
-  texts
 }
 
 // Returns none if the line is misspelled.
