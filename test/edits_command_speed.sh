@@ -10,9 +10,18 @@ cpu_seconds() {
   { time "$PROGRAM" script > "$1.out" 2>&3; } 3>&2 2>&1
 }
 
-# Each # in `term` is a random letter. In `replacement`, @ is the term and # is its number.
-try() {
-  awk -v records="$1" -v used="$2" -v count="$3" -v term="$4" -v gap="$5" -v replacement="$6" 'BEGIN {
+# Takes these settings, each as NAME=VALUE:
+#   records      how many descriptions there are
+#   terms        how many terms there are, each with its own replacement
+#   per_record   how many of them each description has
+#   shape        what a term looks like, where each # is a random letter
+#   gap          what separates the terms in a description
+#   replacement  what follows `bulk replace`, where @ is the term and # is its number
+compare_with_show() {
+  local records=20000 terms=100 per_record=30 shape='##########' gap=' and the ' replacement
+  local "$@"
+  awk -v records="$records" -v count="$terms" -v used="$per_record" -v term="$shape" \
+    -v gap="$gap" -v replacement="$replacement" 'BEGIN {
     srand(1)
     for (i = 0; i < count; i++) {
       do {
@@ -49,14 +58,14 @@ try() {
 }
 
 code=0
-try 100000 30 100 '##########' ' and the ' '@ with "@ (#)"'
-try 100000 30 100 '##########' ' and the ' '@ with W#X'
+compare_with_show records=100000 replacement='@ with "@ (#)"'
+compare_with_show records=100000 replacement='@ with W#X'
 
 # Other ways to replace a term, terms of several words, long descriptions, and a large thesaurus.
-try 20000 30 100 '##########' ', ' '@ with "#: @"'
-try 20000 30 100 '##########' ' ' '" @ " with " @ (#) "'
-try 20000 30 100 '##########' ' and the ' '@ with ""'
-try 20000 30 100 '## ###### ##' ', ' '"@" with "@ (#)"'
-try 500 300 300 '##########' ' and the ' '@ with W#X'
-try 500 30 10000 '##########' ' and the ' '@ with W#X'
+compare_with_show gap=', ' replacement='@ with "#: @"'
+compare_with_show gap=' ' replacement='" @ " with " @ (#) "'
+compare_with_show replacement='@ with ""'
+compare_with_show shape='## ###### ##' gap=', ' replacement='"@" with "@ (#)"'
+compare_with_show records=500 terms=300 per_record=300 replacement='@ with W#X'
+compare_with_show records=500 terms=10000 replacement='@ with W#X'
 exit "$code"
