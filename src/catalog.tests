@@ -243,7 +243,7 @@ test "whether an edit reaches a record doesn't depend on edits or undos that its
       if alone is not :applied(_) | :nothing_to_replace(_) {
         expect record.outcomes[index] == alone
       } else if catalog.undos.has_undone(bulk.stamp) {
-        expect record.outcomes[index] is :withdrawn
+        expect record.outcomes[index] is :undone(_)
       } else {
         expect record.outcomes[index] is :applied(_) | :nothing_to_replace(_)
       }

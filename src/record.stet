@@ -4,7 +4,7 @@ part proofs/record
 import ./bulk { BulkEdit, Test }
 import ./field { Field, Write, written }
 import ./history { History }
-import ./operation { Correction, Entry, RecordName, Stamp, Stamped }
+import ./operation { Correction, Entry, OperationName, RecordName, Stamp, Stamped }
 import ./rules { ByHand, Written }
 import ./undos { Undos }
 
@@ -15,10 +15,10 @@ pub type Outcome =
   | yielded_to(correction: Stamp)
   | failed_test(index: Size, found: Text)
   | nothing_to_replace(found: Text)
-  | withdrawn  // It reached the record, but has been undone.
+  | undone(by: OperationName)  // It reached the record, but has been undone.
 
 pub fn Outcome.is_reached(self) -> Bool {
-  self is :applied(_) | :nothing_to_replace(_) | :withdrawn
+  self is :applied(_) | :nothing_to_replace(_) | :undone(_)
 }
 
 pub type Record {
@@ -303,7 +303,7 @@ fn Record.apply(
   blank = Field("")
   before = @fields.get(bulk.body.field) else blank
   histories.get_or_insert(bulk.body.field, History()).add(before, bulk, proof_only(undos))
-  if undos.has_undone(bulk.stamp) { return @outcomes.push(:withdrawn) }
+  if undos.first_of(bulk.stamp) is some(undo) { return @outcomes.push(:undone(undo)) }
   found = before.text_at_turn(bulk.stamp)
   text = bulk.body.change.applied_to(found) else return @outcomes.push(:nothing_to_replace(found))
   edit field = @fields.get_or_insert(bulk.body.field, Field(""))

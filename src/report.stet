@@ -1,13 +1,7 @@
-// Prints a catalog. `nodes` always holds the nodes' names.
+// Prints a catalog as a table. `nodes` always holds the nodes' names.
 import unicode
 import ./catalog { Catalog }
-import ./operation { OperationName, RecordName }
-
-pub fn record_title(nodes: [Text], name: RecordName) -> Text { "{nodes[name.author]}/{name.label}" }
-
-pub fn operation_title(nodes: [Text], name: OperationName) -> Text {
-  "{nodes[name.author]}#{name.number}"
-}
+import ./wording { record_title }
 
 // Has a row for each record, and a column for each field that any record has.
 pub fn catalog_table(nodes: [Text], catalog: Catalog) -> Text {

@@ -7,6 +7,7 @@ import ./operation { Action, Entry, NodeId, OperationName, RecordName, Version }
 import ./report
 import ./script { Command, ScriptError, Step }
 import ./trace as tracing { Form }
+import ./wording
 
 pub type Session { nodes: List<Text>, cluster: Cluster }
 
@@ -22,15 +23,15 @@ pub fn Session.run(edit self, step: Step) -> Text {
   @carry_out(step.command) catch e {
     message = match e {
       NodeDown(down) => "{@nodes[down.id]} is down"
-      Refusal(:label_taken(name)) => "{report.record_title(@nodes, name)} already exists"
+      Refusal(:label_taken(name)) => "{wording.record_title(@nodes, name)} already exists"
       Refusal(:unknown_record(name)) =>
-        "this node has no record {report.record_title(@nodes, name)}"
+        "this node has no record {wording.record_title(@nodes, name)}"
       Refusal(:unknown_field(field)) =>
         "this node knows no field {field}, so it won't test it against blank text"
       Refusal(:unknown_operation(name)) =>
-        "this node has no operation {report.operation_title(@nodes, name)}"
-      Refusal(:not_a_bulk_edit(name)) => "{report.operation_title(@nodes, name)} isn't a bulk edit"
-      Refusal(:already_undone(name)) => "{report.operation_title(@nodes, name)} is already undone"
+        "this node has no operation {wording.operation_title(@nodes, name)}"
+      Refusal(:not_a_bulk_edit(name)) => "{wording.operation_title(@nodes, name)} isn't a bulk edit"
+      Refusal(:already_undone(name)) => "{wording.operation_title(@nodes, name)} is already undone"
     }
 
     fail ScriptError { line_number: step.line_number, message }
@@ -64,9 +65,9 @@ fn Session.perform(edit self, id: NodeId, action: Action) -> Text? {
   @cluster.perform(id, action) catch PowerCut(_) {
     work = match action {
       :enter(entry) => "the entry of {entry.label}"
-      :correct(correction) => "a correction to {report.record_title(@nodes, correction.record)}"
+      :correct(correction) => "a correction to {wording.record_title(@nodes, correction.record)}"
       :bulk(bulk) => "a bulk edit of {bulk.field}"
-      :undo(name) => "the undo of {report.operation_title(@nodes, name)}"
+      :undo(name) => "the undo of {wording.operation_title(@nodes, name)}"
     }
 
     return "{@nodes[id]} lost power during {work}, which may or may not be saved\n\n"

@@ -1,13 +1,11 @@
 // Explains how each field of a record got its text. `nodes` always holds the nodes' names.
-import printf
 import unicode
-import ./bulk { BulkEdit }
 import ./catalog { Catalog }
 import ./events { Event }
 import ./field { Field, Write }
-import ./operation { Stamp, Stamped }
-import ./record { Outcome, Record }
-import ./report { operation_title }
+import ./operation { Stamp }
+import ./record { Record }
+import ./wording { operation_title, quoted, record_title }
 
 // `trace` prints the full form, and `why` the short one.
 pub table Form | heading: Str {
@@ -30,16 +28,13 @@ pub fn of_field(nodes: [Text], record: Record, name: Str, catalog: Catalog, form
     match event.origin {
       :correction(at) => rows.push([title, describe_correction(nodes, field.corrections, at)])
       :bulk(at) => {
-        bulk = catalog.bulk_edits[at]
-        effect = describe_undo(nodes, catalog, bulk.stamp)
-          else describe_outcome(nodes, record, bulk, record.outcomes[at])
-        rows.push([title, describe_bulk_edit(bulk.body)])
-        rows.push(["", "  {effect}"])
+        effect = describe_outcome(nodes, record, catalog, at)
+        wording.add_bulk_edit_rows(edit rows, title, catalog.bulk_edits[at].body, effect)
       }
     }
   }
 
-  heading = "{report.record_title(nodes, record.name)} {name} = {quoted(field.text())}"
+  heading = "{record_title(nodes, record.name)} {name} = {quoted(field.text())}"
   "{heading}\n{unicode.format_table(rows, [])}{describe_left_out(all.size - listed.size)}"
 }
 
@@ -63,30 +58,13 @@ fn describe_correction(nodes: [Text], corrections: [Write], at: Size) -> Text {
   action
 }
 
-pub fn describe_bulk_edit(bulk: BulkEdit) -> Text {
-  change = match bulk.change {
-    :set(text) => "bulk set {bulk.field}={quoted(text)}"
-    :replace(outdated, current) =>
-      "bulk replace {quoted(outdated)} with {quoted(current)} in {bulk.field}"
-  }
-
-  tests = bulk.condition.map(test => "{test.field}{test.comparison.symbol}{quoted(test.text)}")
-  if tests.is_empty() { change } else { "{change} where {tests.join(" and ")}" }
-}
-
-// Returns none if the bulk edit stands.
-pub fn describe_undo(nodes: [Text], catalog: Catalog, bulk: Stamp) -> Text? {
-  first = try catalog.undos.of(bulk).first()
-  "undone by {operation_title(nodes, first.name())}"
-}
-
-fn describe_outcome(
-  nodes: [Text],
-  record: Record,
-  bulk: Stamped<BulkEdit>,
-  outcome: Outcome,
-) -> Text {
-  match outcome {
+// Says what the catalog's bulk edit at this position did to the record, or why it did nothing.
+fn describe_outcome(nodes: [Text], record: Record, catalog: Catalog, at: Size) -> Text {
+  bulk = catalog.bulk_edits[at]
+  match record.outcomes[at] {
+    :undone(undo) => wording.undone_by(nodes, undo)
+    // An undo is also the reason for a record that the edit never reached.
+    _ if catalog.undos.first_of(bulk.stamp) is some(undo) => wording.undone_by(nodes, undo)
     :applied(text) if bulk.stamp.has_seen(record.entered_at) => "gave {quoted(text)}"
     :applied(text) =>
       "gave {quoted(text)}, though {nodes[bulk.stamp.author]} hadn't seen this record"
@@ -99,11 +77,5 @@ fn describe_outcome(
     }
     :failed_test(index, found) => "no match: {bulk.body.condition[index].field} was {quoted(found)}"
     :nothing_to_replace(found) => "no match: {bulk.body.field} was {quoted(found)}"
-    :withdrawn => panic("an undone edit is described by its undo")
   }
-}
-
-pub fn quoted(text: Str) -> Text {
-  escaped = text.replace("\\", "\\\\").replace("\"", "\\\"")
-  "\"{printf.replace_control_chars(escaped)}\""
 }

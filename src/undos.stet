@@ -32,3 +32,10 @@ pub fn Undos.has_undone(self, bulk: Stamp) -> Bool {
 
   not @of(bulk).is_empty()
 }
+
+// Returns the edit's first undo in the agreed order, or none if it stands.
+pub fn Undos.first_of(self, bulk: Stamp) -> OperationName? {
+  claim (result is not none) == rules.is_undone(bulk, @all)
+
+  @of(bulk).first()?.name()
+}
