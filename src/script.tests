@@ -227,6 +227,11 @@ test "a text isn't composed with the sign before it" {
     == BulkEdit { condition, field: "t", change: :set("\u{338}=") }
 }
 
+test "a name can't have an = that composing would hide, but can have a < that it would" {
+  expect mistake("nodes a=\u{338}") == "1: expected a name with no spaces or =~/:*, but found 'a≠'"
+  expect bulk_edit("set t<\u{338}=1")?.field == "t≮"
+}
+
 test "a curly double quote is a slip" { expect_slip(each('“', '”'), "is a curly quote") }
 
 test "a test's bare text is read exactly, or is misspelled if it begins with a sign" {
@@ -261,4 +266,18 @@ test "any text but a test's can begin with a sign" {
     "bulk replace a==b with ~~ in t where u=1",
   )
   expect mistake("nodes a\na: {line}") == "none"
+}
+
+test "a line with two mistakes is refused for the one that's looked for first" {
+  (text, message) = each(
+    ("a: enter x t=$'\\c' u=a'b'", "a quote opens inside"),
+    ("a: enter x t=$'\\c' # Why.", "is left open"),
+    ("b: enter x # Why.", "can't end in a comment"),
+    ("a: bulk set t=1 where u==1 or v=1", "or: and TEST"),
+    ("a: bulk set t=1 where u or v=1", "but found 'u'"),
+    ("a: bulk replace x with y in t! where u", "but found 'u'"),
+    ("a: bulk replace x with y in t! where u==1", "but found 't!'"),
+  )
+  expect mistake("nodes a\n{text}").contains(message)
+  expect mistake("a: enter x # Why.").contains("can't end in a comment")
 }
