@@ -1,13 +1,10 @@
 // Reads the script that drives a simulation. README.md describes its lines.
-//
-// Each name and text is composed (NFC) once it has been cut from its word. Any sooner, an escape
-// could still hide an accent, and a text's first character could merge with the = before it.
-import unicode { nfc }
 import ./bulk { BulkEdit, Change, Comparison, Test }
 import ./network { NetworkFaults, Percent }
 import ./operation { Action, Correction, Entry, FieldText, NodeId, OperationName, RecordName }
 import ./spelling { Line, Mistake }
 import ./trace { Form }
+import ./word { Word }
 
 pub data Script { nodes: List<Text>, steps: List<Step> }
 pub data Step { line_number: Size, command: Command }
@@ -30,11 +27,25 @@ pub type Command =
 
 pub data ScriptError { line_number: Size, message: Text }
 
+// The word that follows `NODE:`. A line that writes text can't end in a comment.
+table Verb | writes_text: Bool {
+  enter    | true
+  correct  | true
+  bulk     | true
+  undo     | false
+}
+
+// A line that begins with `NODE:`, whose verb may be missing or unknown.
+data ActionLine { node: Word, verb: Verb?, operands: [Word] }
+
+// A test, and the word that it was read from.
+data TypedTest { test: Test, word: read Word }
+
 pub fn parse(text: Str) -> Script {
   var script = Script { nodes: [], steps: [] }
   for index, line in text.lines() {
     script.add_line(index + 1, Line(line)) catch mistake {
-      fail ScriptError { line_number: index + 1, message: nfc(mistake.message) }
+      fail ScriptError { line_number: index + 1, message: mistake.message }
     }
   }
 
@@ -44,73 +55,69 @@ pub fn parse(text: Str) -> Script {
 fn Script.add_line(edit self, line_number: Size, line: Line) {
   words = line.words
   if words.is_empty() { return }
-  if line.has_comment and writes_text(words) {
-    mend = "quote the text that has the #, or give the comment its own line"
-    fail Mistake { message: "this line can't end in a comment: {mend}" }
-  }
-
+  action = as_action(words)
+  if action?.verb is some(verb) and verb.writes_text { line.refuse_comment() }
   if @nodes.is_empty() {
     @nodes = parse_node_names(words)
+  } else if action is some(found) {
+    @steps.push(Step { line_number, command: @parse_action(found) })
   } else {
-    command = @parse_command(words)
-    for word in typed_condition(line, command) { spelling.refuse_second_sign(word) }
-    @steps.push(Step { line_number, command })
+    @steps.push(Step { line_number, command: @parse_command(words[0].text(), words[1..]) })
   }
 }
 
-fn writes_text(words: [Text]) -> Bool {
-  words is [node, "enter" | "correct" | "bulk", ..] and node.ends_with(":")
+fn as_action(words: [Word]) -> ActionLine? {
+  node = try words[0].strip_suffix(":")
+  verb = words.get(1) else return ActionLine { node, verb: none, operands: [] }
+  ActionLine { node, verb: Verb.from_name(verb.text()), operands: words[2..] }
 }
 
-// A condition ends its line, and has a `where` or an `and` before each test.
-fn typed_condition(line: Line, command: Command) -> [Str] {
-  test_count = if command is :perform(_, :bulk(bulk)) { bulk.condition.size } else { 0 }
-  line.typed.last_items(2 * test_count)
-}
+fn expected(form: Str) -> Mistake { Mistake("expected {form}") }
 
-fn expected(form: Str) -> Mistake { Mistake { message: "expected {form}" } }
+fn parse_node_names(words: [Word]) -> List<Text> {
+  if words.size < 2 or not words[0].is_keyword("nodes") {
+    fail expected("the script to begin with: nodes NAME...")
+  }
 
-fn parse_node_names(words: [Text]) -> List<Text> {
-  ["nodes", _, ..] = words else fail expected("the script to begin with: nodes NAME...")
   var names = List<Text>()
   for word in words[1..] {
     name = parse_name(word)
-    if names.has(name) { fail Mistake { message: "two nodes are called {name}" } }
+    if names.has(name) { fail Mistake("two nodes are called {name}") }
     names.push(name)
   }
 
   names
 }
 
-fn Script.parse_command(self, words: [Text]) -> Command {
-  if words[0].strip_suffix(":") is some(node) { return @parse_action(@node(node), words[1..]) }
-  match words {
-    ["faults", ..] => parse_faults(words[1..])
-    ["offline", _, ..] => :offline(words[1..].map(word => @node(word)))
-    ["partition", _, ..] => :partition(words[1..].map(word => @node(word)))
-    ["online", _, ..] => :online(words[1..].map(word => @node(word)))
-    ["crash", node] => :crash(@node(node))
-    ["crash", node, "after", writes] => :crash_after(@node(node), parse_count(writes))
-    ["restart", node] => :restart(@node(node))
-    ["wait", ticks] => :wait(parse_count(ticks))
-    ["settle"] => :settle
-    ["show"] => :show(none)
-    ["show", node] => :show(@node(node))
-    ["trace", ..] => @parse_trace(:full, words)
-    ["why", ..] => @parse_trace(:short, words)
-    ["edits", node] => :edits(@node(node), none)
-    ["edits", node, name] => :edits(@node(node), @operation_name(name))
-    else => fail expected(form_of_command(words[0]))
+fn Script.parse_command(self, name: Str, operands: [Word]) -> Command {
+  match (name, operands) {
+    ("faults", _) => parse_faults(operands)
+    ("offline", [_, ..]) => :offline(operands.map(word => @node(word)))
+    ("partition", [_, ..]) => :partition(operands.map(word => @node(word)))
+    ("online", [_, ..]) => :online(operands.map(word => @node(word)))
+    ("crash", [node]) => :crash(@node(node))
+    ("crash", [node, after, writes]) if after.is_keyword("after") =>
+      :crash_after(@node(node), parse_count(writes.text()))
+    ("restart", [node]) => :restart(@node(node))
+    ("wait", [ticks]) => :wait(parse_count(ticks.text()))
+    ("settle", []) => :settle
+    ("show", []) => :show(none)
+    ("show", [node]) => :show(@node(node))
+    ("trace", _) => @parse_trace(:full, name, operands)
+    ("why", _) => @parse_trace(:short, name, operands)
+    ("edits", [node]) => :edits(@node(node), none)
+    ("edits", [node, operation]) => :edits(@node(node), @operation_name(operation))
+    else => fail expected(form_of_command(name))
   }
 }
 
-fn Script.parse_trace(self, form: Form, words: [Text]) -> Command {
-  match words {
-    [_, node] => :trace(form, @node(node), none, none)
-    [_, node, record] => :trace(form, @node(node), @record_name(record), none)
-    [_, node, record, field] =>
-      :trace(form, @node(node), @record_name(record), parse_field_name(field, field))
-    else => fail expected(form_of_command(words[0]))
+fn Script.parse_trace(self, form: Form, name: Str, operands: [Word]) -> Command {
+  match operands {
+    [node] => :trace(form, @node(node), none, none)
+    [node, record] => :trace(form, @node(node), @record_name(record), none)
+    [node, record, field] =>
+      :trace(form, @node(node), @record_name(record), parse_field_name(field))
+    else => fail expected(form_of_command(name))
   }
 }
 
@@ -128,80 +135,96 @@ fn form_of_command(word: Str) -> Text {
   }
 }
 
-fn Script.parse_action(self, node: NodeId, words: [Text]) -> Command {
-  match words {
-    ["enter", label, ..] => {
-      (stem, count) = label.cut('*')
-      entry = Entry { label: parse_name(stem), fields: parse_fields(words[2..]) }
-      digits = count else return :perform(node, :enter(entry))
-      :enter_many(node, entry, parse_count(digits))
-    }
-    ["correct", record, assignment] => {
+fn Script.parse_action(self, line: ActionLine) -> Command {
+  node = @node(line.node)
+  match (line.verb, line.operands) {
+    (some(:enter), [label, ..]) => parse_entry(node, label, line.operands[1..])
+    (some(:correct), [record, assignment]) => {
       FieldText { field, text } = parse_assignment(assignment)
       :perform(node, :correct(Correction { record: @record_name(record), field, text }))
     }
-    ["bulk", ..] => :perform(node, :bulk(parse_bulk_edit(words[1..])))
-    ["undo", name] => :perform(node, :undo(@operation_name(name)))
-    ["undo", ..] => fail expected("undo NODE#NUMBER")
+    (some(:bulk), _) => :perform(node, :bulk(parse_bulk_edit(line.operands)))
+    (some(:undo), [name]) => :perform(node, :undo(@operation_name(name)))
+    (some(:undo), _) => fail expected("undo NODE#NUMBER")
     else => fail expected("enter LABEL FIELD=TEXT..., correct NODE/LABEL FIELD=TEXT, bulk, or undo")
   }
 }
 
-fn parse_bulk_edit(words: [Text]) -> BulkEdit {
+fn parse_entry(node: NodeId, label: Word, fields: [Word]) -> Command {
+  if label.cut("*") is some((stem, count)) {
+    entry = Entry { label: parse_name(stem), fields: parse_fields(fields) }
+    return :enter_many(node, entry, parse_count(count.text()))
+  }
+
+  :perform(node, :enter(Entry { label: parse_name(label), fields: parse_fields(fields) }))
+}
+
+fn parse_bulk_edit(words: [Word]) -> BulkEdit {
   match words {
-    ["set", assignment, ..] => {
+    [kind, assignment, ..] if kind.is_keyword("set") => {
       FieldText { field, text } = parse_assignment(assignment)
-      BulkEdit { condition: parse_condition(words[2..]), field, change: :set(text) }
+      bulk_edit_of(parse_condition(words[2..]), field, :set(text))
     }
-    ["replace", outdated, "with", current, "in", field, ..] => {
-      if outdated.is_empty() { fail expected("some text to replace") }
-      change = Change.replace(nfc(outdated), nfc(current))
-      condition = parse_condition(words[6..])
-      BulkEdit { condition, field: parse_field_name(field, field), change }
+    [kind, outdated, with_word, current, in_word, field, ..]
+        if kind.is_keyword("replace")
+          and with_word.is_keyword("with")
+          and in_word.is_keyword("in") => {
+      change = Change.replace(outdated.text(), current.text())
+      if change is :replace("", _) { fail expected("some text to replace") }
+      bulk_edit_of(parse_condition(words[6..]), parse_field_name(field), change)
     }
     else => fail expected("bulk set FIELD=TEXT, or bulk replace TEXT with TEXT in FIELD")
   }
 }
 
-fn parse_condition(words: [Text]) -> List<Test> {
-  var tests = List<Test>()
+// A second sign is only reported once the rest of the line has been found right.
+fn bulk_edit_of(tests: [TypedTest], take field: Text, take change: Change) -> BulkEdit {
+  for each in tests { spelling.refuse_second_sign(each.word) }
+  BulkEdit { condition: tests.map(each => each.test), field, change }
+}
+
+fn parse_condition(words: [Word]) -> List<TypedTest> {
+  var tests = List<TypedTest>()
   for pair in words.chunks(2) {
     keyword = if tests.is_empty() { "where" } else { "and" }
-    if pair.size < 2 or pair[0] != keyword { fail expected("the line to end, or: {keyword} TEST") }
-    tests.push(parse_test(pair[1]))
+    if pair.size < 2 or not pair[0].is_keyword(keyword) {
+      fail expected("the line to end, or: {keyword} TEST")
+    }
+
+    tests.push(TypedTest { test: parse_test(pair[1]), word: pair[1] })
   }
 
   tests
 }
 
 // The first symbol ends the field's name, so the text may contain either.
-fn parse_test(word: Str) -> Test {
+fn parse_test(word: Word) -> Test {
   for comparison in Comparison.all {
-    if word.cut_text(comparison.symbol) is (field, some(text)) and is_name(field) {
-      return Test { field: parse_field_name(field, word), comparison, text: nfc(text) }
+    if word.cut(comparison.symbol) is some((field, value)) and field.is_name() {
+      return Test { field: parse_field_name(field), comparison, text: value.text() }
     }
   }
 
-  fail expected("FIELD=TEXT or FIELD~TEXT, but found '{word}'")
+  fail expected("FIELD=TEXT or FIELD~TEXT, but found '{word.text()}'")
 }
 
-fn parse_fields(words: [Text]) -> List<FieldText> {
+fn parse_fields(words: [Word]) -> List<FieldText> {
   var names = Set<Text>()
   fields = words.map(word => parse_assignment(word))
   for each in fields {
-    if not names.add(each.field) { fail Mistake { message: "{each.field} is given twice" } }
+    if not names.add(each.field) { fail Mistake("{each.field} is given twice") }
   }
 
   fields
 }
 
-fn parse_assignment(word: Str) -> FieldText {
-  (field, some(text)) = word.cut('=') else fail expected("NAME=VALUE, but found '{word}'")
-  FieldText { field: parse_field_name(field, word), text: nfc(text) }
+fn parse_assignment(word: Word) -> FieldText {
+  (field, value) = word.cut("=") else fail expected("NAME=VALUE, but found '{word.text()}'")
+  FieldText { field: parse_field_name(field), text: value.text() }
 }
 
 // A fault that isn't named is turned off.
-fn parse_faults(words: [Text]) -> Command {
+fn parse_faults(words: [Word]) -> Command {
   var faults = NetworkFaults {}, crash_rate: Percent = 0
   for setting in parse_fields(words) {
     match setting.field {
@@ -229,47 +252,47 @@ fn parse_count(word: Str) -> u32 {
   fail expected("a number from 0 to {u32.max_value()}, but found '{word}'")
 }
 
-fn Script.node(self, name: Str) -> NodeId {
-  @nodes.find(nfc(name)) else fail Mistake { message: "no node is called '{name}'" }
+fn Script.node(self, word: Word) -> NodeId {
+  name = word.text()
+  @nodes.find(name) else fail Mistake("no node is called '{name}'")
 }
 
-fn Script.record_name(self, word: Str) -> RecordName {
-  (author, some(label)) = word.cut('/') else fail expected("NODE/LABEL, but found '{word}'")
+fn Script.record_name(self, word: Word) -> RecordName {
+  (author, label) = word.cut("/") else fail expected("NODE/LABEL, but found '{word.text()}'")
   RecordName { author: @node(author), label: parse_name(label) }
 }
 
 // A node's name may have a `#` of its own.
-fn Script.operation_name(self, word: Str) -> OperationName {
-  if word.cut_last('#') is (node, some(digits))
-      and @nodes.find(nfc(node)) is some(author)
+fn Script.operation_name(self, word: Word) -> OperationName {
+  text = word.text()
+  if text.cut_last('#') is (node, some(digits))
+      and @nodes.find(node) is some(author)
       and digits.parse_digits(10) is some(number)
       and number >= 1 {
     return OperationName { author, number }
   }
 
-  fail expected("a node's name, # and a number from 1, but found '{word}'")
+  fail expected("a node's name, # and a number from 1, but found '{text}'")
 }
 
 // Without this rule, `place!=` and `year<=1950` would test fields called `place!` and `year<`.
-// `word` is the whole word that the name is part of.
-fn parse_field_name(name: Str, word: Str) -> Text {
-  if nfc(name).bytes.any(byte => byte is '!' | '<' | '>') {
-    fail expected("a name with no !, < or >, but found '{word}'")
+fn parse_field_name(name: Word) -> Text {
+  text = name.text()
+  if text.bytes.any(byte => byte is '!' | '<' | '>') {
+    fail expected("a name with no !, < or >, but found '{name.whole_text()}'")
   }
 
-  parse_name(name)
+  check_name(name)
+  text
 }
 
-fn parse_name(word: Str) -> Text {
-  if not is_name(word) {
-    fail expected("a name with no spaces or =~/:*, but found '{word}'")
+fn parse_name(word: Word) -> Text {
+  check_name(word)
+  word.text()
+}
+
+fn check_name(word: Word) {
+  if not word.is_name() {
+    fail expected("a name with no spaces or =~/:*, but found '{word.text()}'")
   }
-
-  nfc(word)
-}
-
-fn is_name(word: Str) -> Bool {
-  not word.is_empty() and word.char_list().all(c => {
-    not (c.is_space() or c.is_unsafe_to_print() or c is '=' | '~' | '/' | ':' | '*')
-  })
 }

@@ -1,3 +1,4 @@
+import unicode { nfc }
 import ./samples { texts_of }
 
 fn command(line: Str) -> Command { parse("nodes ann bo\n{line}").steps[0].command }

@@ -1,15 +1,18 @@
 // Splits a line into words as a shell does, but refuses the slips in typing that would silently
-// give it another meaning.
-import shlex
+// give it another meaning. README.md lists them, and all their rules are here.
+//
+// `Line.new` refuses those that are slips on any line. The other two depend on what the line says,
+// so script.stet calls `refuse_comment` and `refuse_second_sign` where they apply.
+import unicode { nfc }
+import ./word { Word }
 
-pub data Line {
-  words: List<Text>,
-  typed: List<Str>,  // The same words, still with their quotes and backslashes.
-  has_comment: Bool,
-}
+pub type Line { pub readonly words: List<Word>, has_comment: Bool }
 
 // What's wrong with a line, before its number is attached.
-pub data Mistake { message: Text }
+pub type Mistake { pub readonly message: Text }
+
+// A message may quote a word as it was typed, so it has to be composed too.
+pub fn Mistake.new(message: Str) -> Mistake { Mistake { message: nfc(message) } }
 
 const blanks = ascii_set(" \t")
 const signs = ascii_set("=~")
@@ -25,20 +28,30 @@ pub fn Line.new(text: Str) -> Line {
     at = text.bytes.skip(at + word.size, blanks)
   }
 
-  words = shlex.split(text[..at]) else fail left_open()
-  Line { words, typed, has_comment: at < text.size }
+  // Unquoting comes after, so that a slip anywhere in the line is reported before a bad escape.
+  words = typed.map(word => Word.of(word) else fail left_open())
+  Line { words, has_comment: at < text.size }
 }
 
-// Fails if the test's text, as it was typed, begins with a bare = or ~.
-pub fn refuse_second_sign(test: Str) {
-  if opening_quote(test) is not none { return }  // No other quote can open before the first sign.
-  if test.bytes.find_in(signs) is some(at) and test.get(at + 1) is some(next) and signs.has(next) {
-    mend = "keep just one = or ~, or quote the text"
-    fail Mistake { message: "the test {test} has two signs: {mend}" }
+// On a line that writes text, a # that was meant as part of it would swallow the rest.
+pub fn Line.refuse_comment(self) {
+  if @has_comment {
+    mend = "quote the text that has the #, or give the comment its own line"
+    fail Mistake("this line can't end in a comment: {mend}")
   }
 }
 
-fn left_open() -> Mistake { Mistake { message: "a quote or a backslash is left open" } }
+// Fails if the test's text, as it was typed, begins with a bare = or ~.
+pub fn refuse_second_sign(word: Word) {
+  test = word.typed
+  if opening_quote(test) is not none { return }  // No other quote can open before the first sign.
+  if test.bytes.find_in(signs) is some(at) and test.get(at + 1) is some(next) and signs.has(next) {
+    mend = "keep just one = or ~, or quote the text"
+    fail Mistake("the test {test} has two signs: {mend}")
+  }
+}
+
+fn left_open() -> Mistake { Mistake("a quote or a backslash is left open") }
 
 // Returns the word as it was typed, with its quotes and backslashes.
 fn first_word(text: Str) -> Str {
@@ -61,12 +74,12 @@ fn refuse_look_alike(text: Str, at: Size) {
   (c, _) = text.bytes.decode_char(at) else panic("a character starts here")
   if c.is_space() {
     mend = "type one in its place, or quote the text that has it"
-    fail Mistake { message: "U+{Int(c).hex(4).upper_ascii()} isn't a plain space: {mend}" }
+    fail Mistake("U+{Int(c).hex(4).upper_ascii()} isn't a plain space: {mend}")
   }
 
   if c is '“' | '”' {
     mend = `type a straight " in its place, or quote the text that has it`
-    fail Mistake { message: "{c} is a curly quote: {mend}" }
+    fail Mistake("{c} is a curly quote: {mend}")
   }
 }
 
@@ -98,5 +111,5 @@ fn quoted_word(text: Str, start: Size, quote: Quote) -> Str {
 fn misplaced_quote(verb: Str, text: Str, at: Size) -> Mistake {
   word = if text.bytes[at..].find_in(blanks) is some(more) { text[..at + more] } else { text }
   mend = "quote the whole text, or put a backslash before the quote"
-  Mistake { message: "a quote {verb} inside the word {word}: {mend}" }
+  Mistake("a quote {verb} inside the word {word}: {mend}")
 }
