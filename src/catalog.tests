@@ -1,5 +1,6 @@
 import random
 import ./bulk { Change, Test }
+import ./counts
 import ./model { Event }
 import ./operation { Action, FieldText, NodeId, Operation }
 import ./preview
@@ -221,7 +222,9 @@ test "many overlapping edits of one field are each judged on what the model says
   for node in 1..3 { world.pull(0, node) }
   _ = checked_traces(world)
   catalog = Catalog(world.logs[0])
-  for at, count in preview.counts(catalog) { expect count == preview.differences(catalog, at).size }
+  for at, count in counts.of_every_edit(catalog) {
+    expect count == preview.differences(catalog, at).size
+  }
 }
 
 test "whether an edit reaches a record doesn't depend on edits or undos that its author hadn't seen" (

@@ -2,6 +2,7 @@
 // nodes' names.
 import unicode
 import ./catalog { Catalog }
+import ./counts
 import ./operation { OperationName }
 import ./preview
 import ./wording { operation_title, quoted, record_title }
@@ -9,7 +10,9 @@ import ./wording { operation_title, quoted, record_title }
 pub fn of_all(nodes: [Text], catalog: Catalog) -> Text {
   if catalog.bulk_edits.is_empty() { return "no bulk edits\n" }
   var rows = List<List<Text>>()
-  for at, count in preview.counts(catalog) { add_summary(edit rows, nodes, catalog, at, count) }
+  for at, count in counts.of_every_edit(catalog) {
+    add_summary(edit rows, nodes, catalog, at, count)
+  }
 
   unicode.format_table(rows, [])
 }

@@ -1,25 +1,22 @@
 // Works out what undoing a bulk edit would change. Nobody has seen an undo that's yet to be made,
 // so it can't change which edits reach a record, and only the edit's own field has to be replayed.
+//
+// This is the plain way, for one edit, and it's proved. counts.stet takes shortcuts, for all edits.
 part proofs/preview
 
 import ./bulk { BulkEdit }
 import ./catalog { Catalog, bulk_edits_rise, follows_rules, is_rising }
-import ./footprints { Footprints }
-import ./lasting { Exposure }
 import ./log { OperationLog }
 import ./operation { Correction, Entry, Operation, OperationName, RecordName, Stamp, Stamped }
 import ./record { Record }
 import ./rules { ByHand, Written }
-
-// Comparing two edits takes about as long as checking one against this many places in a text.
-const places_per_comparison = 50
 
 // A record whose text would change, in the edit's field.
 pub data Difference { record: RecordName, now: Text, if_undone: Text }
 
 // All that a field's text rests on: what was last typed into it, and the standing bulk edits that
 // have reached it since. Those are given by their positions in the catalog's list.
-data Chain { typed: Text, edits: List<Size> }
+pub data Chain { typed: Text, edits: List<Size> }
 
 // Lists the records in the catalog's order. `undone` is the position of a bulk edit.
 pub fn differences(catalog: Catalog, undone: Size) -> List<Difference> {
@@ -68,48 +65,8 @@ fn difference(catalog: Catalog, name: RecordName, undone: Size, others: [Size]) 
   if now == if_undone { none } else { Difference { record: name, now, if_undone } }
 }
 
-// Returns how many records undoing each bulk edit would change. Records with the same chain are
-// only worked out once.
-pub fn counts(catalog: Catalog) -> List<Size> {
-  var counts = List.filled(catalog.bulk_edits.size, Size(0))
-  var exposures = List<Exposure?>.filled(catalog.bulk_edits.size, none)
-  record_counts = chains(catalog)
-
-  // Comparing every two edits beforehand saves following footprints, but only pays for much text.
-  text_size = record_counts.map((chain, _) => chain.typed.size).sum(size => Int(size))
-  if text_size >= places_per_comparison * catalog.bulk_edits.size {
-    for at in 0..exposures.size { _ = exposure_of(at, catalog.bulk_edits, edit exposures) }
-  }
-
-  for chain, record_count in record_counts {
-    for at in chain.decisive_edits(catalog.bulk_edits, edit exposures) {
-      counts[at] += record_count
-    }
-  }
-
-  counts
-}
-
-// Returns how many records have each chain.
-fn chains(catalog: Catalog) -> Map<Chain, Int> {
-  var standing = Map<Text, List<Size>>(), chains = Map<Chain, Int>()
-  for bulk in catalog.bulk_edits {
-    _ = standing.get_or_insert_by(bulk.body.field, () => standing_edits(catalog, bulk.body.field))
-  }
-
-  for name in catalog.names() {
-    record = catalog.record(name) else panic("a listed record exists")
-    for field, edits in standing {
-      chain = chain_of(record, field, edits, catalog.bulk_edits)
-      if not chain.edits.is_empty() { chains.increment(chain) }
-    }
-  }
-
-  chains
-}
-
 // Returns the positions of the field's bulk edits that aren't undone.
-fn standing_edits(catalog: Catalog, field: Str) -> List<Size> {
+pub fn standing_edits(catalog: Catalog, field: Str) -> List<Size> {
   claim is_ascending(result)
   claim every at: Size { result.has(at) == is_standing(catalog, field, at) }
 
@@ -122,7 +79,12 @@ fn standing_edits(catalog: Catalog, field: Str) -> List<Size> {
 }
 
 // Only the edits in `standing` are considered.
-fn chain_of(record: Record, name: Str, standing: [Size], bulk_edits: [Stamped<BulkEdit>]) -> Chain {
+pub fn chain_of(
+  record: Record,
+  name: Str,
+  standing: [Size],
+  bulk_edits: [Stamped<BulkEdit>],
+) -> Chain {
   claim result.is_of(record, name, standing, bulk_edits)
 
   reached = standing.filter(at => record.outcomes[at].is_reached())
@@ -141,63 +103,6 @@ fn Chain.text(self, bulk_edits: [Stamped<BulkEdit>]) -> Text {
   }
 
   text
-}
-
-// Returns each edit without which the chain would end in another text. `exposures` keeps those that
-// have been worked out, by the edit's position. An edit is only left out in a replay if neither its
-// footprint nor its exposure shows that it lasts.
-fn Chain.decisive_edits(
-  self,
-  bulk_edits: [Stamped<BulkEdit>],
-  edit exposures: [Exposure?],
-) -> List<Size> {
-  // These are what each edit finds, and then the final text.
-  var texts: List<Frozen<Text>> = [Frozen.of(@typed)]
-  var footprints = Footprints()
-  for step, at in @edits {
-    change = bulk_edits[at].body.change
-    is_likely_to_last = exposures[at] is some(exposure) and exposure.is_likely_to_last(change)
-    changed = footprints.apply(step, change, texts[step], is_followed: not is_likely_to_last)
-    texts.push(if take changed is some(text) { Frozen.of(text) } else { texts[step] })
-  }
-
-  last_set = @edits.find_last_where(at => bulk_edits[at].body.change is :set(_)) else 0
-  undisturbed = footprints.lasting_steps()
-  var decisive = List<Size>()
-  for step, at in @edits {
-    if step < last_set or texts[step] == texts[step + 1] { continue }
-    if undisturbed.has(step)
-        or exposure_of(at, bulk_edits, edit exposures)
-          .is_sure_to_last(bulk_edits[at].body.change, texts[@edits.size])
-        or not rejoins(texts[step], @edits[step + 1..], texts[step + 1..], bulk_edits) {
-      decisive.push(at)
-    }
-  }
-
-  decisive
-}
-
-fn exposure_of(at: Size, bulk_edits: [Stamped<BulkEdit>], edit exposures: [Exposure?]) -> Exposure {
-  exposure = exposures[at] else Exposure(bulk_edits[at].body, bulk_edits[at + 1..])
-  exposures[at] = exposure
-  exposure
-}
-
-// Returns whether the edits end in the same text from `start` as they really did. `texts` has what
-// each really found, and then the final text. Once the two agree, the rest needn't be replayed.
-fn rejoins(
-  start: Str,
-  edits: [Size],
-  texts: [Frozen<Text>],
-  bulk_edits: [Stamped<BulkEdit>],
-) -> Bool {
-  var text: Text = start
-  for step, at in edits {
-    if text == texts[step].value { return true }
-    if bulk_edits[at].body.change.applied_to(text) is some(changed) { text = changed }
-  }
-
-  text == texts[edits.size].value
 }
 
 // If I undo an edit straight after its records are listed, just those records change, in that field

@@ -3,7 +3,7 @@
 // Suppose that nothing which those look for overlaps these places, either as they are or as they
 // would be without the replacement. Then they do just the same around both, so the difference
 // stays. Unlike lasting.stet, this goes by the text, and not by what could overlap in some other.
-import ./bulk { Change }
+import ../bulk { Change }
 import ./needle { Needle, Piece }
 
 // `places` are in the text's order, and don't overlap. A step loses all of its places once a later

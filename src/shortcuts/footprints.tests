@@ -1,6 +1,6 @@
 import random
-import ./model { replayed }
-import ./samples { letters }
+import ../model { replayed }
+import ../samples { letters }
 
 // Also expects each change to give its usual result.
 fn lasting(start: Str, changes: [Change], unfollowed: Size? = none) -> List<Size> {

@@ -1,7 +1,7 @@
 // Tells when a replacement's effect is sure to last, whatever the later replacements find. Without
 // this, a record that 100 replacements changed would take 5,000 steps to try leaving each one out.
-import ./bulk { BulkEdit, Change }
-import ./operation { Stamped }
+import ../bulk { BulkEdit, Change }
+import ../operation { Stamped }
 
 // What the later replacements in the same field could do to a replacement's two texts.
 pub data Exposure { can_alter_outdated: Bool = false, can_see_either: Bool = false }

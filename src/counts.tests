@@ -1,7 +1,7 @@
 import random
 import ./bulk { Change, Test }
 import ./log { OperationLog }
-import ./model
+import ./model { replayed }
 import ./operation { Action, Entry, FieldText, Operation }
 import ./samples { letters }
 
@@ -40,10 +40,9 @@ fn catalog_of(texts: [Text], changes: [Change]) -> Catalog {
 }
 
 fn expect_plain_counts(texts: [Text], changes: [Change]) {
-  for at, count in counts(catalog_of(texts, changes)) {
+  for at, count in of_every_edit(catalog_of(texts, changes)) {
     others = changes[..at] + changes[at + 1..]
-    expect count
-      == texts.count(text => model.replayed(text, changes) != model.replayed(text, others))
+    expect count == texts.count(text => replayed(text, changes) != replayed(text, others))
   }
 }
 
@@ -67,10 +66,11 @@ test "the counts are exact with little text or much, which take different shortc
 }
 
 test "a replacement doesn't count where later ones make up for it" {
-  expect counts(catalog_of(["Siam"], [:replace("Siam", "Goa"), :replace("Goa", "Siam")])) == [0, 1]
-  expect counts(catalog_of(["Siam"], [:replace("Siam", "Goa"), :set("Poona")])) == [0, 1]
-  expect counts(catalog_of(["ab"], [:replace("a", "c"), :replace("ab", "cb")])) == [0, 0]
+  expect of_every_edit(catalog_of(["Siam"], [:replace("Siam", "Goa"), :replace("Goa", "Siam")]))
+    == [0, 1]
+  expect of_every_edit(catalog_of(["Siam"], [:replace("Siam", "Goa"), :set("Poona")])) == [0, 1]
+  expect of_every_edit(catalog_of(["ab"], [:replace("a", "c"), :replace("ab", "cb")])) == [0, 0]
 
   // The second replacement finds neither of the first one's texts, but only acts without it.
-  expect counts(catalog_of(["xb"], [:replace("x", "xa"), :replace("b", "ab")])) == [0, 0]
+  expect of_every_edit(catalog_of(["xb"], [:replace("x", "xa"), :replace("b", "ab")])) == [0, 0]
 }
