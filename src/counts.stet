@@ -1,30 +1,59 @@
-// Counts the records that undoing each bulk edit would change.
+// Counts the records that undoing each bulk edit would change. The counts are the sizes of
+// preview.stet's lists, but take shortcuts, and are tested and not proved.
+//
+// A field's text rests on its chain alone, so records with the same chain are worked out once. An
+// edit is decisive if the chain would end in another text without it. Replaying a chain of 100
+// edits without each in turn takes 5,000 steps, so `Counter.is_decisive` has four ways to tell. It
+// takes the first that applies, and each is exact when it does.
+//
+// 1. No, if the edit left the text as it was, or a later `set` overwrote it. Either way, all that
+//    follows is the same without it.
+// 2. Yes, by its footprints, if in this text no later replacement looked at a place that it
+//    changed, or would have without it. They then do the same around those places, so the
+//    difference stays.
+// 3. Yes, by its exposure, which compares it with the later replacements themselves. If they can't
+//    overlap either of its texts, the difference stays, as in 2. If they can't alter the text that
+//    it replaced, and none of that is left at the end, then some would be left without it.
+// 4. Otherwise, by replaying the later edits without it. That stops if the text rejoins the real
+//    one, since the rest is then the same.
+//
+// Footprints are followed afresh in each chain, while an exposure is worked out once and serves
+// them all. So if there's much text, the exposures come first, and an edit that its exposure will
+// probably settle isn't followed. A wrong guess there only costs time, as it falls through to 4.
 import ./bulk { BulkEdit }
 import ./catalog { Catalog }
 import ./operation { Stamped }
 import ./preview { Chain, chain_of, standing_edits }
-import ./shortcuts/exposure { Exposure }
+import ./shortcuts/exposure { Exposures }
 import ./shortcuts/footprints { Footprints }
 
 // Comparing two edits takes about as long as checking one against this many places in a text.
 const places_per_comparison = 50
 
-// Returns how many records undoing each bulk edit would change. Records with the same chain are
-// only worked out once.
-pub fn of_every_edit(catalog: Catalog) -> List<Size> {
-  var counts = List.filled(catalog.bulk_edits.size, Size(0))
-  var exposures = List<Exposure?>.filled(catalog.bulk_edits.size, none)
-  record_counts = chains(catalog)
+type Counter { bulk_edits: [Stamped<BulkEdit>], exposures: Exposures }
 
-  // Comparing every two edits beforehand saves following footprints, but only pays for much text.
+// What happened in one chain. A step is a position in its list of edits.
+data Replay {
+  edits: [Size],
+  texts: List<Frozen<Text>>,  // What each step found, and then the final text.
+  last_set: Size,             // The last step that's a `set`, or 0 if there's none.
+  undisturbed: Set<Size>,     // The steps whose footprints no later step looked at.
+}
+
+// Returns a count for each of the catalog's bulk edits.
+pub fn of_every_edit(catalog: Catalog) -> List<Size> {
+  record_counts = chains(catalog)
+  var counter = Counter { bulk_edits: catalog.bulk_edits, exposures: Exposures(catalog.bulk_edits) }
   text_size = record_counts.map((chain, _) => chain.typed.size).sum(size => Int(size))
   if text_size >= places_per_comparison * catalog.bulk_edits.size {
-    for at in 0..exposures.size { _ = exposure_of(at, catalog.bulk_edits, edit exposures) }
+    counter.exposures.work_out_all()
   }
 
+  var counts = List.filled(catalog.bulk_edits.size, Size(0))
   for chain, record_count in record_counts {
-    for at in decisive_edits(chain, catalog.bulk_edits, edit exposures) {
-      counts[at] += record_count
+    replay = counter.replay(chain)
+    for step, at in chain.edits {
+      if counter.is_decisive(replay, step) { counts[at] += record_count }
     }
   }
 
@@ -49,59 +78,42 @@ fn chains(catalog: Catalog) -> Map<Chain, Int> {
   chains
 }
 
-// Returns each edit without which the chain would end in another text. `exposures` keeps those that
-// have been worked out, by the edit's position. An edit is only left out in a replay if neither its
-// footprint nor its exposure shows that it lasts.
-fn decisive_edits(
-  chain: Chain,
-  bulk_edits: [Stamped<BulkEdit>],
-  edit exposures: [Exposure?],
-) -> List<Size> {
-  // These are what each edit finds, and then the final text.
+fn Counter.replay(self, chain: read Chain) -> Replay {
+  from chain
+
   var texts: List<Frozen<Text>> = [Frozen.of(chain.typed)]
   var footprints = Footprints()
   for step, at in chain.edits {
-    change = bulk_edits[at].body.change
-    is_likely_to_last = exposures[at] is some(exposure) and exposure.is_likely_to_last(change)
-    changed = footprints.apply(step, change, texts[step], is_followed: not is_likely_to_last)
+    change = @bulk_edits[at].body.change
+    changed = footprints.apply(step, change, texts[step], is_followed: @needs_footprints(at))
     texts.push(if take changed is some(text) { Frozen.of(text) } else { texts[step] })
   }
 
-  last_set = chain.edits.find_last_where(at => bulk_edits[at].body.change is :set(_)) else 0
-  undisturbed = footprints.lasting_steps()
-  var decisive = List<Size>()
-  for step, at in chain.edits {
-    if step < last_set or texts[step] == texts[step + 1] { continue }
-    if undisturbed.has(step)
-        or exposure_of(at, bulk_edits, edit exposures)
-          .is_sure_to_last(bulk_edits[at].body.change, texts[chain.edits.size])
-        or not rejoins(texts[step], chain.edits[step + 1..], texts[step + 1..], bulk_edits) {
-      decisive.push(at)
-    }
+  last_set = chain.edits.find_last_where(at => @bulk_edits[at].body.change is :set(_)) else 0
+  Replay { edits: chain.edits, texts, last_set, undisturbed: footprints.undisturbed_steps() }
+}
+
+// This only affects speed.
+fn Counter.needs_footprints(self, at: Size) -> Bool { not @exposures.will_probably_settle(at) }
+
+// Tries the four ways at the top of this file, in that order.
+fn Counter.is_decisive(edit self, replay: Replay, step: Size) -> Bool {
+  if step < replay.last_set or replay.texts[step] == replay.texts[step + 1] { return false }
+  if replay.undisturbed.has(step) { return true }
+  if @exposures.is_sure_to_last(replay.edits[step], replay.final_text()) { return true }
+  not @rejoins_without(replay, step)
+}
+
+// Returns whether the chain ends in the same text without this step.
+fn Counter.rejoins_without(self, replay: Replay, left_out: Size) -> Bool {
+  var text: Text = replay.texts[left_out].value
+  for step in left_out + 1..replay.edits.size {
+    if text == replay.texts[step].value { return true }
+    change = @bulk_edits[replay.edits[step]].body.change
+    if change.applied_to(text) is some(changed) { text = changed }
   }
 
-  decisive
+  text == replay.final_text()
 }
 
-fn exposure_of(at: Size, bulk_edits: [Stamped<BulkEdit>], edit exposures: [Exposure?]) -> Exposure {
-  exposure = exposures[at] else Exposure(bulk_edits[at].body, bulk_edits[at + 1..])
-  exposures[at] = exposure
-  exposure
-}
-
-// Returns whether the edits end in the same text from `start` as they really did. `texts` has what
-// each really found, and then the final text. Once the two agree, the rest needn't be replayed.
-fn rejoins(
-  start: Str,
-  edits: [Size],
-  texts: [Frozen<Text>],
-  bulk_edits: [Stamped<BulkEdit>],
-) -> Bool {
-  var text: Text = start
-  for step, at in edits {
-    if text == texts[step].value { return true }
-    if bulk_edits[at].body.change.applied_to(text) is some(changed) { text = changed }
-  }
-
-  text == texts[edits.size].value
-}
+fn Replay.final_text(self) -> Str { @texts[@edits.size].value }

@@ -1,12 +1,45 @@
-// Tells when a replacement's effect is sure to last, whatever the later replacements find. Without
-// this, a record that 100 replacements changed would take 5,000 steps to try leaving each one out.
+// One of counts.stet's shortcuts. It compares a replacement with the later ones in its field, to
+// tell when its effect is sure to last. Unlike footprints.stet, it goes by what could overlap in
+// any text, so one answer serves every record.
 import ../bulk { BulkEdit, Change }
 import ../operation { Stamped }
 
-// What the later replacements in the same field could do to a replacement's two texts.
-pub data Exposure { can_alter_outdated: Bool = false, can_see_either: Bool = false }
+// The exposure of each bulk edit, by its position. Each is worked out when it's first needed.
+pub type Exposures { bulk_edits: [Stamped<BulkEdit>], known: List<Exposure?> }
 
-pub fn Exposure.new(bulk: BulkEdit, later: [Stamped<BulkEdit>]) -> Exposure {
+// What the later replacements in the same field could do to a replacement's two texts.
+data Exposure { can_alter_outdated: Bool = false, can_see_either: Bool = false }
+
+pub fn Exposures.new(bulk_edits: [Stamped<BulkEdit>]) -> Exposures {
+  Exposures { bulk_edits, known: List<Exposure?>.filled(bulk_edits.size, none) }
+}
+
+pub fn Exposures.work_out_all(edit self) {
+  for at in 0..@bulk_edits.size { _ = @of(at) }
+}
+
+// Returns true only if the field would end in another text without this edit. The edit must have
+// altered the text, and only replacements may follow it.
+pub fn Exposures.is_sure_to_last(edit self, at: Size, final_text: Str) -> Bool {
+  @of(at).is_sure_to_last(@bulk_edits[at].body.change, final_text)
+}
+
+// Guesses what `is_sure_to_last` will say, before the final text is known, by taking that to be the
+// replacement's own new text. It's false if the exposure hasn't been worked out.
+pub fn Exposures.will_probably_settle(self, at: Size) -> Bool {
+  change = @bulk_edits[at].body.change
+  @known[at] is some(exposure)
+    and change is :replace(_, current)
+    and exposure.is_sure_to_last(change, current)
+}
+
+fn Exposures.of(edit self, at: Size) -> Exposure {
+  exposure = @known[at] else Exposure(@bulk_edits[at].body, @bulk_edits[at + 1..])
+  @known[at] = exposure
+  exposure
+}
+
+fn Exposure.new(bulk: BulkEdit, later: [Stamped<BulkEdit>]) -> Exposure {
   exposed = Exposure { can_alter_outdated: true, can_see_either: true }
   :replace(outdated, current) = bulk.change else return exposed
   var exposure = Exposure {}
@@ -20,19 +53,9 @@ pub fn Exposure.new(bulk: BulkEdit, later: [Stamped<BulkEdit>]) -> Exposure {
   exposure
 }
 
-// Returns true only if the field would end in another text without this change. The change must
-// have altered the text, and only replacements may follow it.
-//
-// If those can't see either text, they do just the same around both, and so the difference stays.
-// If they can't alter the outdated one, it would still be there at the end.
-pub fn Exposure.is_sure_to_last(self, change: Change, final_text: Str) -> Bool {
+fn Exposure.is_sure_to_last(self, change: Change, final_text: Str) -> Bool {
   :replace(outdated, _) = change else return false
   not @can_see_either or not @can_alter_outdated and not final_text.contains(outdated)
-}
-
-// Returns what `is_sure_to_last` will probably say, before the final text is known.
-pub fn Exposure.is_likely_to_last(self, change: Change) -> Bool {
-  change is :replace(_, current) and @is_sure_to_last(change, current)
 }
 
 // A replacement that lengthens a name also looks for the current one, to leave that alone.

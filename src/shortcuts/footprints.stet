@@ -1,8 +1,7 @@
-// Follows the places that each replacement changed in one text, as the later ones act on it.
-//
-// Suppose that nothing which those look for overlaps these places, either as they are or as they
-// would be without the replacement. Then they do just the same around both, so the difference
-// stays. Unlike lasting.stet, this goes by the text, and not by what could overlap in some other.
+// One of counts.stet's shortcuts. It follows the places that each replacement changed in one text,
+// as the later ones act on it. A step is undisturbed if nothing that those look for overlaps its
+// places, either as they are or as they would be without it. Unlike exposure.stet, this goes by the
+// text, and not by what could overlap in some other.
 import ../bulk { Change }
 import ./needle { Needle, Piece }
 
@@ -22,7 +21,7 @@ data Place {
 pub fn Footprints.new() -> Footprints { Footprints { places: [] } }
 
 // Returns steps without which the text would now be different. There may be others.
-pub fn Footprints.lasting_steps(self) -> Set<Size> { Set.of(@places.map(place => place.step)) }
+pub fn Footprints.undisturbed_steps(self) -> Set<Size> { Set.of(@places.map(place => place.step)) }
 
 // Returns what `change.applied_to(text)` does. Each call needs a step of its own, and the text that
 // the last call left. A step that isn't followed keeps no places, which makes later calls quicker.

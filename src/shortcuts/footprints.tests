@@ -11,7 +11,7 @@ fn lasting(start: Str, changes: [Change], unfollowed: Size? = none) -> List<Size
     text = changed else text
   }
 
-  footprints.lasting_steps().keys().sorted()
+  footprints.undisturbed_steps().keys().sorted()
 }
 
 test "names that could overlap last if they don't in this text" {
