@@ -3,6 +3,7 @@
 // any text, so one answer serves every record.
 import ../bulk { BulkEdit, Change }
 import ../operation { Stamped }
+import ./ends { common_ends }
 
 // The exposure of each bulk edit, by its position. Each is worked out when it's first needed.
 pub type Exposures { bulk_edits: [Stamped<BulkEdit>], known: List<Exposure?> }
@@ -63,14 +64,9 @@ fn can_see(from: [u8], to: [u8], text: [u8]) -> Bool {
   can_overlap(from, text) or to.contains(from) and can_overlap(to, text)
 }
 
-// A replacement doesn't alter what both its texts start or end with, such as the spaces around a
-// word.
+// Returns whether replacing `from` with `to` could break up an occurrence of `text`.
 fn can_alter(from: [u8], to: [u8], text: [u8]) -> Bool {
-  shorter = min(from.size, to.size)
-  var head = 0, tail = 0
-  while head < shorter and from[head] == to[head] { head += 1 }
-  while head + tail < shorter and from[from.size - 1 - tail] == to[to.size - 1 - tail] { tail += 1 }
-
+  (head, tail) = common_ends(from, to)
   any start in 1 + tail - from.size..text.size - head { agrees_at(from, start, text) }
 }
 

@@ -9,11 +9,12 @@ test can_overlap {
 }
 
 test can_alter {
-  " York ", " Goa ", " Siam "     => false
-  " York ", " Goa ", "k Siam"     => true
-  "York", "New York", "Yorkshire" => false
-  "York", "New York", " York"     => true
-  "ab", "axb", "ab"               => true
-  "aa", "a", "ba"                 => false
-  "aa", "a", "ab"                 => true
+  " York ", " Goa ", " Siam "      => false
+  " York ", " Goa ", "k Siam"      => true
+  " York ", " York (1) ", " Siam " => false
+  "York", "New York", "Yorkshire"  => false
+  "York", "New York", " York"      => true
+  "ab", "axb", "ab"                => true
+  "aa", "a", "ba"                  => false
+  "aa", "a", "ab"                  => true
 }

@@ -3,6 +3,7 @@
 // places, either as they are or as they would be without it. Unlike exposure.stet, this goes by the
 // text, and not by what could overlap in some other.
 import ../bulk { Change }
+import ./ends { common_ends }
 import ./needle { Needle, Piece }
 
 // `places` are in the text's order, and don't overlap. A step loses all of its places once a later
@@ -175,17 +176,4 @@ fn spliced(text: Str, starts: [Int], size: Size, current: Str) -> Text {
 
   spliced.add(text[done..])
   spliced
-}
-
-// Returns how many bytes both texts start with, and how many others they both end with. The two
-// ends take turns, so that a space on each side of a word stays out of its place.
-fn common_ends(a: [u8], b: [u8]) -> (Size, Size) {
-  shorter = min(a.size, b.size)
-  var head = 0, tail = 0
-  for _ in 0..shorter {
-    if head + tail < shorter and a[head] == b[head] { head += 1 }
-    if head + tail < shorter and a[a.size - 1 - tail] == b[b.size - 1 - tail] { tail += 1 }
-  }
-
-  (head, tail)
 }

@@ -87,11 +87,3 @@ test "every replacement lasts if none finds or alters another's text" (seed: u64
   expect lasting(text, changes)
     == List.filled_by(terms.size, step => step).filter(step => text.contains(terms[step]))
 }
-
-test common_ends {
-  "Siam", "Goa"          => (0, 0)
-  "York", "New York"     => (0, 4)
-  " York ", " York (1) " => (5, 1)
-  " York ", " New York " => (1, 5)
-  "aa", "a"              => (1, 0)
-}
