@@ -43,6 +43,9 @@ pub fn Change.applied_to(self, text: Str) -> Text? {
 
 // If the current name contains the outdated one, text that already has it is left alone. Otherwise
 // two catalogers who each replaced "York" with "New York" would get "New New York" between them.
+//
+// shortcuts/footprints.stet redoes this, and must agree with it. shortcuts/exposure.stet relies on
+// what it looks for.
 fn replace_outdated(text: Str, outdated: Str, current: Str) -> Text {
   claim result == rules.replaced(text, outdated, current)
 

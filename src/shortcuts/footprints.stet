@@ -56,6 +56,9 @@ pub fn Footprints.apply(
 
 // Returns the starts of the occurrences that are to be replaced. A replacement that lengthens a
 // name also looks for the current one, to leave that alone.
+//
+// This and `spliced` redo bulk.stet's `replace_outdated`, which doesn't tell where it looked. They
+// must give just the text that it does, so change all three together. A test compares them.
 fn Footprints.find_outdated(edit self, text: [u8], outdated: [u8], current: [u8]) -> List<Int> {
   var starts = @look_for(outdated, text), done = 0
   if starts.is_empty() { return starts }

@@ -1,6 +1,6 @@
 import random
 import ../model { replayed }
-import ../samples { letters }
+import ../samples { letters, texts_of }
 
 // Also expects each change to give its usual result.
 fn lasting(start: Str, changes: [Change], unfollowed: Size? = none) -> List<Size> {
@@ -12,6 +12,15 @@ fn lasting(start: Str, changes: [Change], unfollowed: Size? = none) -> List<Size
   }
 
   footprints.undisturbed_steps().keys().sorted()
+}
+
+test "a replacement gives just the text that bulk.stet's does, on every short text" {
+  texts = texts_of(["a", "b"], 6)
+  for outdated in texts_of(["a", "b"], 3) {
+    for current in texts_of(["a", "b"], 4) {
+      for text in texts { _ = lasting(text, [:replace(outdated, current)]) }
+    }
+  }
 }
 
 test "names that could overlap last if they don't in this text" {

@@ -29,6 +29,12 @@ pub fn Needle.is_inside(self, other: Piece) -> Bool {
 
 // Returns whether the needle lies across a point in some text. `byte_at` gives the byte at an
 // offset from that point, and `edge` has those at -1 and 0, if there are any.
+//
+// The needle can only be cut by the point at a position that has `edge.1`, with `edge.0` just
+// before it. Moving the bits of `edge.0` up by one marks the positions that follow it, so `cuts`
+// has a bit for each position that might do. That's a rotation because positions are modulo 32, so
+// 0 follows
+// 31. Other bytes and positions share those bits, so each candidate is then compared in full.
 pub fn Needle.spans(self, edge: (u8, u8), byte_at: fn(Int) -> u8?) -> Bool {
   var cuts = @positions[edge.0 % 64].rotate_left(1) & @positions[edge.1 % 64]
   while cuts != 0 {
@@ -36,7 +42,7 @@ pub fn Needle.spans(self, edge: (u8, u8), byte_at: fn(Int) -> u8?) -> Bool {
       if cut > 0 and every at, byte in @piece.bytes { byte_at(at - cut) == byte } { return true }
     }
 
-    cuts &= cuts - 1
+    cuts &= cuts - 1  // Clears the lowest bit.
   }
 
   false
