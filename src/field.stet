@@ -36,7 +36,7 @@ pub fn Field.concurrent_correction(self, bulk: Stamp) -> read Write? {
 
 // Returns the write that gave the field its text, or none if it's still as it was entered.
 pub fn Field.source(self) -> read Write? {
-  claim if @is_in_turn() { written(result) == @latest(@corrections.last()) }
+  claim if @has_writes_in_turn() { written(result) == @latest(@corrections.last()) }
 
   correction = @corrections.last() else return @bulk_writes.last()
   if @bulk_writes.last() is some(write) and write.stamp.has_seen(correction.stamp) { return write }
@@ -87,7 +87,8 @@ pub spec fn Field.latest(self, correction: Write?) -> Written? {
   rules.later(written(correction), written(@bulk_writes.last()))
 }
 
-pub spec fn Field.is_in_turn(self) -> Bool {
+// Of a correction and a bulk write, one that had seen the other comes later in the agreed order.
+pub spec fn Field.has_writes_in_turn(self) -> Bool {
   every correction in @corrections {
     every write in @bulk_writes { rules.are_in_turn(correction.stamp, write.stamp) }
   }

@@ -22,7 +22,7 @@ pub data Chain { typed: Text, edits: List<Size> }
 pub fn differences(catalog: Catalog, undone: Size) -> List<Difference> {
   require undone < catalog.bulk_edits.size
 
-  claim if is_in_turn(catalog) {
+  claim if has_corrections_in_turn(catalog) {
     every each: Difference { result.has(each) == is_difference(catalog, undone, each) }
   }
 
@@ -30,7 +30,7 @@ pub fn differences(catalog: Catalog, undone: Size) -> List<Difference> {
   names = catalog.names()
   var found = List<Difference>()
   for done, name in names {
-    invariant if is_in_turn(catalog) {
+    invariant if has_corrections_in_turn(catalog) {
       every each: Difference {
         found.has(each) == (names[..done].has(each.record) and is_difference(catalog, undone, each))
       }
@@ -50,7 +50,7 @@ fn difference(catalog: Catalog, name: RecordName, undone: Size, others: [Size]) 
       == (at != undone and is_standing(catalog, catalog.bulk_edits[undone].body.field, at))
   }
 
-  claim if is_in_turn(catalog) {
+  claim if has_corrections_in_turn(catalog) {
     every each: Difference {
       (result == each) == (each.record == name and is_difference(catalog, undone, each))
     }

@@ -58,18 +58,9 @@ pub fn Record.new(
   // The outcomes say which bulk edits the rules let reach the record.
   claim result.reports_reach(entry, corrections, bulk_edits, undos)
 
-  // A field's last correction stands, unless someone saw it and then bulk edited that field.
-  claim every index, correction in corrections {
-    if is_last_to_its_field(corrections, index) and not is_revised(correction, bulk_edits) {
-      result.text(correction.body.field) == correction.body.text
-    }
-  }
-
-  // If every bulk edit is undone, or was seen before the entry, the record is just as it was
-  // entered and corrected.
-  claim if every bulk in bulk_edits {
-    entry.stamp.has_seen(bulk.stamp) or rules.is_undone(bulk.stamp, undos.all)
-  } {
+  // The claims above, like promises.stet, go by text, and can't tell a missing field from a blank
+  // one. This adds that edits which are ruled out give the record no field, and so no column.
+  claim if are_all_ruled_out(bulk_edits, entry.stamp, undos) {
     identical(result.fields, corrected_fields(entry.body, corrections))
   }
 
@@ -81,8 +72,6 @@ pub fn Record.new(
 
   var histories = Map<Text, History>()
   for done, bulk in bulk_edits {
-    invariant record.entered_at == entry.stamp and record.outcomes.size == done
-    invariant ends_with_last_corrections(record.fields, corrections)
     invariant is_written_only_by(record.fields, bulk_edits)
     invariant record.follows_rules(histories, entry, corrections, bulk_edits, undos, done)
 
@@ -122,43 +111,15 @@ pub spec fn Record.reports_reach(
   }
 }
 
-spec fn is_last_to_its_field(corrections: [Stamped<Correction>], index: Int) -> Bool {
-  0 <= index < corrections.size and every later in index + 1..corrections.size {
-    corrections[later].body.field != corrections[index].body.field
-  }
-}
-
-spec fn is_revised(correction: Stamped<Correction>, bulk_edits: [Stamped<BulkEdit>]) -> Bool {
-  any bulk in bulk_edits {
-    bulk.body.field == correction.body.field and bulk.stamp.has_seen(correction.stamp)
-  }
-}
-
-spec fn ends_with_last_corrections(
-  fields: Map<Text, Field>,
-  corrections: [Stamped<Correction>],
-) -> Bool {
-  every index, correction in corrections {
-    if is_last_to_its_field(corrections, index) {
-      fields.get(correction.body.field) is some(field)
-        and field.corrections.last() is some(last)
-        and last.stamp == correction.stamp
-        and last.text == correction.body.text
-    }
-  }
-}
-
-spec fn is_written_only_by(fields: Map<Text, Field>, bulk_edits: [Stamped<BulkEdit>]) -> Bool {
-  every name, field in fields {
-    every write in field.bulk_writes {
-      any bulk in bulk_edits { bulk.body.field == name and bulk.stamp == write.stamp }
-    }
+// Each bulk edit is undone, or was seen before the entry.
+spec fn are_all_ruled_out(bulk_edits: [Stamped<BulkEdit>], entry: Stamp, undos: Undos) -> Bool {
+  every bulk in bulk_edits {
+    entry.has_seen(bulk.stamp) or rules.is_undone(bulk.stamp, undos.all)
   }
 }
 
 fn corrected_fields(entry: Entry, corrections: [Stamped<Correction>]) -> Map<Text, Field> {
   claim every _, field in result { field.bulk_writes.is_empty() }
-  claim ends_with_last_corrections(result, corrections)
   claim has_hand_writes(result, entry, corrections)
 
   var fields = Map<Text, Field>()
@@ -177,7 +138,6 @@ fn corrected_fields(entry: Entry, corrections: [Stamped<Correction>]) -> Map<Tex
 
   for done, correction in corrections {
     invariant every _, field in fields { field.bulk_writes.is_empty() }
-    invariant ends_with_last_corrections(fields, corrections[..done])
     invariant has_hand_writes(fields, entry, corrections[..done])
 
     edit field = fields.get_or_insert(correction.body.field, Field(""))

@@ -114,8 +114,6 @@ spec fn Inputs.text(self, field: Text) -> List<u8> {
   rules.final_write(@entry, @corrections, @bulk_edits, @undos, field).text
 }
 
-spec fn Inputs.is_in_turn(self) -> Bool { rules.are_all_in_turn(@corrections, @bulk_edits) }
-
 spec fn Inputs.write_with(
   self,
   undos: [Stamped<OperationName>],
@@ -134,7 +132,7 @@ proof fn chain_is_the_rule(
   count: Int,
 ) {
   require 0 <= count <= inputs.bulk_edits.size
-  require inputs.is_in_turn(), is_rising(inputs.bulk_edits)
+  require rules.are_all_in_turn(inputs.corrections, inputs.bulk_edits), is_rising(inputs.bulk_edits)
   require every at, bulk in inputs.bulk_edits {
     rules.is_undone(bulk.stamp, undos)
       == (at == undone or rules.is_undone(bulk.stamp, inputs.undos))
@@ -195,7 +193,9 @@ spec fn Inputs.with_undo(self, undo: Stamped<OperationName>) -> Inputs {
 }
 
 proof fn text_after_undo(inputs: Inputs, undo: Stamped<OperationName>, undone: Int, field: Text) {
-  require 0 <= undone < inputs.bulk_edits.size, inputs.is_in_turn(), is_rising(inputs.bulk_edits)
+  require 0 <= undone < inputs.bulk_edits.size,
+    rules.are_all_in_turn(inputs.corrections, inputs.bulk_edits),
+    is_rising(inputs.bulk_edits)
   require every at, bulk in inputs.bulk_edits {
     not bulk.stamp.has_seen(undo.stamp) and (bulk.stamp.name() == undo.body) == (at == undone)
   }
@@ -224,7 +224,9 @@ proof fn other_fields_keep_their_chains(inputs: Inputs, field: Text, undone: Int
   }
 }
 
-spec fn is_in_turn(catalog: Catalog) -> Bool {
+// Of a correction and a bulk edit, one that had seen the other comes later in the agreed order.
+// That's so in the catalog of any log.
+spec fn has_corrections_in_turn(catalog: Catalog) -> Bool {
   every _, corrections in catalog.corrections {
     rules.are_all_in_turn(corrections, catalog.bulk_edits)
   }
@@ -314,7 +316,7 @@ proof fn undo_gives_the_differences(
     }
   }
 
-  claim is_in_turn(catalog)
+  claim has_corrections_in_turn(catalog)
   claim if inputs_of(catalog, name) is some(inputs) {
     rules.field_of(operations, name, field)?.text == inputs.text(field)
       and rules.field_of(operations + [undo], name, field)?.text

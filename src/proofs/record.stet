@@ -23,8 +23,12 @@ spec fn are_same(writes: [Write], expected: [Written]) -> Bool {
     and every index, write in writes { written(write) == expected[index] }
 }
 
-spec fn is_in_turn(fields: Map<Text, Field>) -> Bool {
-  every name: Text { field_in(fields, name).is_in_turn() }
+spec fn is_written_only_by(fields: Map<Text, Field>, bulk_edits: [Stamped<BulkEdit>]) -> Bool {
+  every name, field in fields {
+    every write in field.bulk_writes {
+      any bulk in bulk_edits { bulk.body.field == name and bulk.stamp == write.stamp }
+    }
+  }
 }
 
 // All that `apply` does, in the terms that the rules use.
@@ -104,7 +108,7 @@ proof fn fields_are_in_turn(
   require has_hand_writes(record.fields, entry.body, corrections)
   require is_written_only_by(record.fields, bulk_edits)
 
-  claim is_in_turn(record.fields)
+  claim every name: Text { field_in(record.fields, name).has_writes_in_turn() }
 }
 
 proof fn reaches_by_rules(
