@@ -63,6 +63,20 @@ test "the spec's story ends the same way, whatever the faults" {
     """
 }
 
+const readme: Str = embed "../README.md"
+const first_example: Str = embed "../examples/rename.txt"
+
+// Returns the text as README.md shows it, between two paragraphs.
+fn as_block(text: Str) -> Text {
+  lines = text.trim().lines().map(line => if line.is_empty() { "" } else { "    {line}" })
+  "\n\n{lines.join("\n")}\n\n"
+}
+
+test "README.md shows its first example, and all that it prints" {
+  expect readme.contains(as_block(first_example))
+  expect readme.contains("The script prints:{as_block(run_script(first_example).stdout)}The rename")
+}
+
 test "a random script prints just the tables and traces that the model does" (
   script_seed: u64,
   fault_seed: u32,
