@@ -1,5 +1,5 @@
-// The rules in NOTES.md, as definitions for claims. None of this is built. Keep it apart from the
-// code that it judges, so that one slip can't change both.
+// The rules in README.md and NOTES.md, as definitions for claims. None of this is built. Keep it
+// apart from the code that it judges, so that one slip can't change both.
 import ./bulk { BulkEdit, Change, Test }
 import ./operation { Correction, Entry, Operation, OperationName, RecordName, Stamp, Stamped }
 
